@@ -1,0 +1,158 @@
+// One generation's walk: what can be struck on it, and what is remembered of that afterward.
+import ./children { Child, chance_of_recall }
+import ./geometry { Point }
+import ./landmarks { Landmark }
+import ./route
+
+pub const most_strikes = 8
+pub const most_buns = 2
+
+// How far from the border a landmark may stand, and still be struck.
+const reach = 42.0
+
+// Stops are kept this far apart, so that there's time to choose between two at one corner.
+const stop_spacing = 24
+
+// A landmark, and how far along the walk the procession comes to it.
+pub data Stop { landmark: Landmark, along: Int }
+
+// `stop` is a position in the walk's stops. Buns bring every child back to watch.
+pub data Strike { key stop: Int, with_buns: Bool = false }
+
+// A landmark that was struck, and the children who saw it.
+pub data Spot { landmark: Landmark, witnesses: List<Child> }
+
+pub type Fate = remembered | landmark_gone | forgotten
+
+pub type Walk {
+  pub readonly generation: Int,
+  pub readonly border: List<Point>,
+  pub readonly stops: List<Stop>,
+  pub readonly children: List<Child>,
+  pub readonly strikes: List<Strike> = [],
+}
+  claim @strikes.size <= most_strikes
+  claim @strikes.count(strike => strike.with_buns) <= most_buns
+  claim every strike in @strikes { 0 <= strike.stop < @stops.size }
+  // Stops are in walking order, and so are strikes, so no stop is struck twice.
+  claim every i in 1..@stops.size { @stops[i - 1].along < @stops[i].along }
+  claim every i in 1..@strikes.size { @strikes[i - 1].stop < @strikes[i].stop }
+
+pub fn Walk.new(
+  generation: Int,
+  take border: List<Point>,
+  landmarks: [Landmark],
+  take children: List<Child>,
+) -> Walk {
+  claim result.generation == generation and result.border == border and result.strikes.is_empty()
+
+  stops = spaced_out(within_reach(border, landmarks.filter(it => it.stands_in(generation))))
+  Walk { generation, border, stops, children }
+}
+
+fn within_reach(border: [Point], landmarks: [Landmark]) -> List<Stop> {
+  var stops = List<Stop>()
+  for landmark in landmarks {
+    approach = route.closest_approach(border, landmark.at)
+    if approach.gap <= reach {
+      stops.push(Stop { landmark, along: approach.along.round().to_int_clamped() })
+    }
+  }
+
+  stops.sorted_by(stop => stop.along)
+}
+
+fn spaced_out(stops: [Stop]) -> List<Stop> {
+  claim every i in 1..result.size { result[i - 1].along < result[i].along }
+
+  var spaced = List<Stop>()
+  for stop in stops {
+    earliest = if spaced.last() is some(previous) { previous.along + stop_spacing } else { 0 }
+    spaced.push(Stop { ..stop, along: max(stop.along, earliest) })
+  }
+
+  spaced
+}
+
+pub fn Walk.strikes_left(self) -> Int { most_strikes - @strikes.size }
+pub fn Walk.buns_left(self) -> Int { most_buns - @strikes.count(strike => strike.with_buns) }
+
+// The first stop that's beyond all those that have been struck.
+pub fn Walk.first_open_stop(self) -> Int {
+  if @strikes.last() is some(last) { last.stop + 1 } else { 0 }
+}
+
+pub fn Walk.allows(self, strike: Strike) -> Bool {
+  @strikes_left() > 0
+    and @first_open_stop() <= strike.stop < @stops.size
+    and (@buns_left() > 0 or not strike.with_buns)
+}
+
+// Returns false if the strike isn't allowed.
+pub fn Walk.strike(edit self, strike: Strike) -> Bool {
+  claim result == old @allows(strike)
+  claim if result {
+    identical(self, Walk { ..old self, strikes: old @strikes + [strike] })
+  }
+
+  claim if not result { identical(self, old self) }
+
+  if not @allows(strike) { return false }
+  @strikes.push(strike)
+  true
+}
+
+pub fn Walk.spot(self, strike: Strike) -> Spot {
+  stop = @stops[strike.stop]
+  witnesses = @children.filter(child => strike.with_buns or child.is_watching(stop.along))
+  Spot { landmark: stop.landmark, witnesses }
+}
+
+// The chance that a spot survives, as a percentage, going only by what the player can know. No
+// child is certain to remember, so it's never rounded up to 100.
+pub fn Spot.odds(self) -> Int {
+  (F64(@landmark.kind.odds) * chance_of_recall(@witnesses)).round().to_int_clamped(0, 99)
+}
+
+// The rule: a spot survives if its landmark is still there in the next generation, and some child
+// who saw it struck remembers.
+pub spec fn survives(walk: Walk, strike: Strike) -> Bool {
+  stop = walk.stops[strike.stop]
+  stop.landmark.since <= walk.generation + 1 < stop.landmark.until
+    and (any child in walk.children {
+      child.will_remember and (strike.with_buns or child.is_watching(stop.along))
+    })
+}
+
+pub fn Walk.fate(self, strike: Strike) -> Fate {
+  require 0 <= strike.stop < @stops.size
+  claim (result == :remembered) == survives(self, strike)
+
+  spot = @spot(strike)
+  if not spot.landmark.stands_in(@generation + 1) { return :landmark_gone }
+  if spot.witnesses.any(child => child.will_remember) { :remembered } else { :forgotten }
+}
+
+// The rule: the next border joins exactly the surviving spots, in walking order.
+pub spec fn surviving_spots(walk: Walk) -> [Point] {
+  walk.strikes.filter(it => survives(walk, it)).map(it => walk.stops[it.stop].landmark.at)
+}
+
+pub fn Walk.next_border(self) -> List<Point> {
+  claim result == surviving_spots(self)
+
+  // The border never turns at a place that the player didn't strike, or whose landmark has gone.
+  claim every corner in result {
+    any strike in @strikes {
+      @stops[strike.stop].landmark.at == corner
+        and @stops[strike.stop].landmark.until > @generation + 1
+    }
+  }
+
+  var corners = List<Point>()
+  for strike in @strikes {
+    if @fate(strike) == :remembered { corners.push(@stops[strike.stop].landmark.at) }
+  }
+
+  corners
+}
