@@ -1,0 +1,74 @@
+// Two centuries of walks, each on the border that the one before remembered.
+import json { Json }
+import random
+import ../land/land { Land }
+import ./children { draw_children }
+import ./geometry { Point, fewest_corners }
+import ./landmarks { last_generation }
+import ./route
+import ./walk { Strike, Walk, surviving_spots }
+
+// All that a player can do. A game is saved as a list of these.
+pub type Move = strike(stop: Int, with_buns: Bool) | pass_years
+pub Move is Json
+
+// `past` has the walks that are over, and `walk` is this generation's. Once the game is over,
+// nobody goes on that walk, and it only holds the final border.
+pub type Game { pub readonly past: List<Walk>, pub readonly walk: Walk }
+  claim @past.size == @walk.generation and @walk.generation <= last_generation
+  claim every index, earlier in @past { earlier.generation == index }
+  // Each generation walks the outline that the previous one remembered.
+  claim every i in 1..@past.size { @past[i].border == surviving_spots(@past[i - 1]) }
+  claim if @past.last() is some(previous) { @walk.border == surviving_spots(previous) }
+
+pub fn Game.new(land: Land) -> Game {
+  claim result.past.is_empty() and result.walk.border == land.ancient_border
+
+  Game { past: [], walk: set_out(land, 0, land.ancient_border) }
+}
+
+fn set_out(land: Land, generation: Int, take border: List<Point>) -> Walk {
+  claim result.generation == generation and result.border == border and result.strikes.is_empty()
+
+  var rng = random.stream(land.number, generation + 1)
+  party = draw_children(edit rng, route.length(border).to_int_clamped(0, 100_000))
+  Walk(generation, border, land.landmarks, party)
+}
+
+// With too few corners there's no border to walk, and the neighbours share out the parish.
+pub fn Game.is_lost(self) -> Bool { @walk.border.size < fewest_corners }
+
+pub fn Game.is_over(self) -> Bool { @walk.generation == last_generation or @is_lost() }
+
+// Returns false if the move isn't allowed.
+pub fn Game.play(edit self, land: Land, move: Move) -> Bool {
+  claim if not result { identical(self, old self) }
+  claim if old @is_over() { not result }
+  claim if move == :pass_years and not old @is_over() {
+    result and @past == old @past + [old @walk]
+  }
+
+  claim if move != :pass_years { @past == old @past and @walk.border == old @walk.border }
+
+  if @is_over() { return false }
+  match move {
+    :strike(stop, with_buns) => @walk.strike(Strike { stop, with_buns })
+    :pass_years => {
+      next = set_out(land, @walk.generation + 1, @walk.next_border())
+      @past.push(replace(edit @walk, next))
+      true
+    }
+  }
+}
+
+// Saved moves may have been edited, so any that isn't allowed is passed over.
+pub fn replay(land: Land, moves: [Move]) -> Game {
+  var game = Game(land)
+  for move in moves { _ = game.play(land, move) }
+  game
+}
+
+// The border in a generation. That's the present one for any generation that hasn't been reached.
+pub fn Game.border_in(self, generation: Int) -> [Point] {
+  if 0 <= generation < @past.size { @past[generation].border } else { @walk.border }
+}

@@ -1,0 +1,46 @@
+import ./parishes { parish_at }
+import ./players { careful_strikes, careless_strikes, count_astray, play_out, stony_strikes }
+
+test "a game is eight walks, and takes no moves after them" {
+  land = Land(6)
+  var game = replay(land, play_out(land, walk => stony_strikes(walk)))
+  expect game.is_over() and not game.is_lost() and game.past.size == 8
+  expect game.border_in(0) == land.ancient_border
+  for generation in 1..=8 {
+    expect game.border_in(generation) == game.past[generation - 1].next_border()
+  }
+
+  expect not game.play(land, each(Move.pass_years, Move.strike(0, false)))
+}
+
+test "a parish that remembers only two spots is shared out among its neighbours" {
+  land = Land(6)
+  game = replay(land, [:strike(0, true), :strike(9, true), :pass_years, :pass_years])
+  expect game.is_over() and game.is_lost() and game.past.size == 1
+  expect land.holdings.all(it => parish_at(game.walk.border, it.at) != :home)
+}
+
+test "any saved moves give a game in which every stop is standing" (moves: List<Move>) {
+  game = replay(Land(3), moves)
+  expect game.walk.stops.all(stop => stop.landmark.stands_in(game.walk.generation))
+}
+
+test "every remembered spot can be struck again on the next walk" {
+  land = Land(each(1..=6))
+  game = replay(land, play_out(land, walk => careless_strikes(walk)))
+  for walk in game.past[1..] {
+    expect walk.border.all(corner => walk.stops.any(stop => stop.landmark.at == corner))
+  }
+}
+
+fn astray_in_the_end(land: Land, choose: fn(Walk) -> List<Strike>) -> Int {
+  count_astray(land, replay(land, play_out(land, choose)).walk.border)
+}
+
+test "care does far better than striking blindly, or than trusting only in stones" {
+  set_time_limit(2m)
+  land = Land(each(5..=8))
+  careful = astray_in_the_end(land, walk => careful_strikes(land, walk))
+  expect careful + 10 < astray_in_the_end(land, walk => careless_strikes(walk))
+  expect careful < astray_in_the_end(land, walk => stony_strikes(walk))
+}
