@@ -1,0 +1,63 @@
+// The holdings and landmarks on a map.
+import ../land/land { Land }
+import ../rules/geometry { Point }
+import ../rules/parishes { Holding, parish_at }
+import ./paths
+import ./symbols { HoldingSymbol, LandmarkSymbol, RemainsSymbol }
+
+// Each holding is coloured for the parish that it's in, and is ringed if that isn't its old one.
+pub view Holdings(land: Land, border: [Point]) {
+  <defs>
+    <pattern
+      id="furrows"
+      width="6"
+      height="6"
+      patternUnits="userSpaceOnUse"
+      patternTransform="rotate(24)"
+    >
+      <path class="furrow" d="M3 0v6"/>
+    </pattern>
+  </defs>
+  for holding in land.holdings {
+    parish = parish_at(border, holding.at)
+    old_parish = parish_at(land.ancient_border, holding.at)
+    <g
+      class="holding in-{parish.name}"
+      class.astray={parish != old_parish}
+      data-tip="{holding.name}, a {holding.kind.noun} in {land.name_of(parish)}"
+    >
+      if holding.kind == :field {
+        <path class="tilth" d={field_shape(land, holding)}/>
+        <path fill="url(#furrows)" d={field_shape(land, holding)}/>
+      }
+      <g transform={paths.moved_to(holding.at)}>
+        if parish != old_parish { <circle class="ring" r="20"/> }
+        <HoldingSymbol kind={holding.kind}/>
+      </g>
+    </g>
+  }
+}
+
+// A field fills its plot, apart from a margin by the hedges.
+fn field_shape(land: Land, field: Holding) -> Text {
+  plot = land.patchwork.plots.first_where(it => it.middle == field.at)
+    else panic("every holding is in the middle of a plot")
+  paths.ring(plot.corners.map(corner => {
+    Point { x: (4 * corner.x + field.at.x) / 5, y: (4 * corner.y + field.at.y) / 5 }
+  }))
+}
+
+// The landmarks as faint scenery, but for those in `except`, which something else draws.
+pub view Scenery(land: Land, generation: Int, except: [Int]) {
+  <g class="scenery">
+    for landmark in land.landmarks if not except.has(landmark.id) {
+      if landmark.stands_in(generation) and landmark.kind != :ford {
+        <g transform="{paths.moved_to(landmark.at)} scale(0.7)">
+          <LandmarkSymbol kind={landmark.kind}/>
+        </g>
+      } else if landmark.until == generation and landmark.kind != :ford {
+        <g transform={paths.moved_to(landmark.at)}><RemainsSymbol kind={landmark.kind}/></g>
+      }
+    }
+  </g>
+}
