@@ -25,3 +25,8 @@ test "a border goes once round the middle of the map, and keeps clear of its edg
   expect not crosses_itself(border)
   expect border.all(point => 25 < point.x < map_width - 25 and 25 < point.y < map_height - 25)
 }
+
+test "the waves on two sides of a sharp corner don't cross" {
+  var rng = random.new(1573638)
+  expect not crosses_itself(draw_outline(edit rng).border)
+}

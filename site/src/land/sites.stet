@@ -57,12 +57,18 @@ pub fn plant_countryside(
 ) {
   for _ in 0..420 {
     at = Point { x: rng.below(map_width), y: rng.below(map_height) }
+    if is_under_a_name(at) { continue }
     if keep_clear.any(other => distance(other, at) < 42.0) { continue }
     if route.closest_approach(outline.border, at).gap > 150.0 { continue }
     may_be_stone = outline.corners.all(corner => distance(corner, at) > 90.0)
     kind = if may_be_stone and rng.chance(0.12) { LandmarkKind.stone } else { draw_tree(edit rng) }
     plant(edit rng, edit sites, kind, at)
   }
+}
+
+// The neighbours' names are written in the corners of the map.
+fn is_under_a_name(at: Point) -> Bool {
+  min(at.x, map_width - at.x) < 260 and min(at.y, map_height - at.y) < 80
 }
 
 // Every landmark that a site has in two centuries. A brook finds a new bed at once, but a tree

@@ -3,7 +3,7 @@ import ./players { careful_strikes, careless_strikes, count_astray, play_out, st
 
 test "a game is eight walks, and takes no moves after them" {
   land = Land(6)
-  var game = replay(land, play_out(land, walk => stony_strikes(walk)))
+  var game = replay(land, play_out(land, walk => careful_strikes(land, walk)))
   expect game.is_over() and not game.is_lost() and game.past.size == 8
   expect game.border_in(0) == land.ancient_border
   for generation in 1..=8 {
