@@ -44,6 +44,18 @@ pub fn position(border: [Point], along: F64) -> Vector {
   Vector.of(first)
 }
 
+// The corners that a walker passes between two distances, which may run on into a second lap.
+pub fn corners_between(border: [Point], from: F64, to: F64) -> List<Point> {
+  var passed = List<Point>(), walked = 0.0
+  for count in 0..2 * border.size {
+    index = count % border.size
+    if from < walked < to { passed.push(border[index]) }
+    walked += leg(border, index).1.length()
+  }
+
+  passed
+}
+
 // How far along the border a walker comes closest to something, and how close that is.
 pub data Approach { along: F64, gap: F64 }
 

@@ -1,0 +1,72 @@
+import ../land/land { Land }
+import ../rules/game { Game }
+import ../rules/walk { Strike }
+
+fn first_walk() -> Walk { Game(Land(6)).walk }
+
+test "a stroll has every stop in hand in turn, for long enough to strike it" {
+  walk = first_walk()
+  var procession = Procession(walk), frames = Map<Int, Int>()
+  expect procession.stop_in_hand(walk) is none and not procession.is_moving(walk)
+  procession.halt_or_walk_on()
+  while procession.stop_in_hand(walk) is some(stop) {
+    frames.get_or_insert(stop, 0) += 1
+    procession.advance(walk, 0.02)
+  }
+
+  expect procession.is_home(walk)
+  expect frames.keys() == List.filled_by(walk.stops.size, stop => stop)
+  expect frames.values().all(count => count >= 30)
+}
+
+test "they stop exactly at the landmark that they make for, going on or back" {
+  walk = first_walk()
+  var procession = Procession(walk)
+  for stop in [9, 4] {
+    procession.make_for(walk, stop)
+    for _ in 0..100 { procession.advance(walk, 0.05) }
+    expect procession.along == F64(walk.stops[stop].along) and not procession.is_moving(walk)
+  }
+}
+
+type Order = next | back | visit(u8) | halt_or_walk_on | strike | wait(u8)
+
+test "whatever the orders, the stop in hand is open or has just been struck" (orders: List<Order>) {
+  var walk = first_walk(), procession = Procession {}
+  for order in orders {
+    match order {
+      :next => procession.make_for_next(walk)
+      :back => procession.make_for(walk, procession.previous_stop(walk))
+      :visit(stop) => procession.make_for(walk, stop)
+      :halt_or_walk_on => procession.halt_or_walk_on()
+      :strike => {
+        stop = procession.stop_in_hand(walk) else continue
+        if walk.strike(Strike { stop }) { procession.follow_strike(walk) }
+      }
+      :wait(tenths) => procession.advance(walk, F64(tenths) / 10.0)
+    }
+
+    if procession.stop_in_hand(walk) is some(stop) {
+      expect can_visit(walk, stop) or stop == walk.strikes.last()?.stop
+    }
+  }
+}
+
+test "a strike on a stop that they're hurrying to counts as arriving there" {
+  var walk = first_walk(), procession = Procession {}
+  procession.make_for(walk, 20)
+  expect walk.strike(Strike { stop: 20 })
+  procession.follow_strike(walk)
+  procession.halt_or_walk_on()
+  expect procession.stop_in_hand(walk) == 20
+}
+
+test "after the last strike they go home, and can't be called back" {
+  var walk = first_walk()
+  for stop in 0..8 { expect walk.strike(Strike { stop }) }
+  var procession = Procession(walk)
+  procession.make_for(walk, 12)
+  procession.halt_or_walk_on()
+  procession.advance(walk, 60.0)
+  expect procession.is_home(walk)
+}
