@@ -17,8 +17,6 @@
   --radius: 5px;
 }
 
-body { background: var(--desk) }
-
 /* Each parish has its own colour, on the map and in the text. */
 .in-home { --tint: #c04a38 }
 .in-north_west { --tint: #3f76a8 }
@@ -26,4 +24,72 @@ body { background: var(--desk) }
 .in-south_east { --tint: #3d8a68 }
 .in-south_west { --tint: #80599f }
 
-.sheet svg { display: block; width: 1000px }
+/* So has each child, with a direction to wander off in. */
+.child-farm { --smock: #4c8a3c; --wander: -26px 24px }
+.child-forge { --smock: #c2452f; --wander: 28px -20px }
+.child-dairy { --smock: #e0ad2c; --wander: 24px 28px }
+.child-dreamer { --smock: #8a62b0; --wander: -30px -18px }
+.child-rover { --smock: #2f86b8; --wander: 4px -36px }
+
+.good { --rating: var(--good) }
+.fair { --rating: var(--fair) }
+.poor { --rating: var(--madder) }
+
+/* The map lies on a desk, with the parish book open beside it. */
+main {
+  --timeline-height: 4.25rem;
+  display: grid;
+  grid-template-columns: minmax(0, calc((100dvh - var(--timeline-height) - 2rem) * 1.25)) 23rem;
+  justify-content: center;
+  gap: 1rem;
+  height: 100dvh;
+  padding: 1rem;
+  color: var(--ink);
+  background: radial-gradient(at 35% 40%, #36473c, var(--desk) 75%);
+}
+
+.desk { align-self: center }
+
+.sheet {
+  position: relative;
+  border: 7px solid var(--paper);
+  outline: 1px solid var(--ink);
+  outline-offset: -7px;
+  border-radius: 3px;
+  background: var(--paper);
+  box-shadow: 0 6px 24px #0008;
+  user-select: none;
+  touch-action: manipulation;
+}
+.sheet svg[viewBox^="0 0 1000"] { display: block; width: 100% }
+.sheet .overlay { position: absolute; inset: 0; pointer-events: none; will-change: transform }
+
+.book {
+  display: flex;
+  flex-direction: column;
+  min-height: 0;
+  border-radius: 3px;
+  background: var(--paper);
+  box-shadow: 0 6px 24px #0008;
+}
+.book > header { display: flex; align-items: center; padding: 0.6rem 0.6rem 0.6rem 1.1rem; border-bottom: 3px double var(--rule) }
+.book h1 { flex: 1; margin: 0; font-size: 1.3rem; font-style: italic; font-weight: 600; letter-spacing: 0; white-space: nowrap }
+.book h2 { margin: 0; font-size: 1.45rem; line-height: 1.15; letter-spacing: 0 }
+.book h3 { margin: 0.3rem 0 0; font-size: 0.78rem; letter-spacing: 0.1em; text-transform: uppercase; color: var(--faded-ink) }
+.book p { margin: 0 }
+.book > footer { display: grid; gap: 0.5rem; padding: 0.75rem 1.1rem 1rem; border-top: 1px solid var(--rule); background: inherit }
+button { touch-action: manipulation }
+button:not(.primary, .danger, .ghost, .plain) { color: var(--ink); background: #ebe0bf; box-shadow: inset 0 0 0 1px var(--rule) }
+button:not(.primary, .danger, .ghost, .plain, :disabled):hover { background: #e2d4aa }
+.book .big { min-height: 3rem; font-size: 1.1rem }
+
+.leaf { flex: 1; display: flex; flex-direction: column; gap: 0.65rem; padding: 0.9rem 1.1rem; overflow-y: auto; line-height: 1.38 }
+.leaf > * { flex: none }
+
+.party { margin: 0; padding: 0; list-style: none; font-size: 0.95rem }
+.party li { display: flex; align-items: baseline; gap: 0.45rem; margin: 0; padding: 0.16rem 0; border-top: 1px dotted var(--rule) }
+.party li::before { content: ""; flex: none; width: 0.7rem; height: 0.7rem; border: 2px solid var(--smock); border-radius: 50%; background: var(--smock) }
+.party .away { color: var(--faded-ink); font-style: italic }
+.party .away::before { background: none }
+.party .away b { font-weight: normal }
+.party .chance { margin-left: auto }

@@ -1,12 +1,90 @@
-import test_tabs { css, open_tab }
+import test_tabs { becomes_true, css, role, wait }
 import ./map/paths
+import ./player { line_through, marker, open_yarnbury, path_of, strike, yarnbury }
 
 with test_tabs
 
 test "the map shows the ancient border, and every holding in its own parish" {
-  tab = open_tab("/")
-  expect tab.attribute(css(".border"), "d") == paths.ring(Land(6).ancient_border)
+  tab = open_yarnbury()
+  expect path_of(tab, ".border") == paths.ring(yarnbury().ancient_border)
   expect tab.count(css(".holding")) == 40
   expect tab.count(css(".holding.in-home")) == 27
   expect tab.count(css(".holding.astray")) == 0
+}
+
+test "the procession waits to set out, walks by itself, and halts when it's told" {
+  tab = open_yarnbury()
+  start = tab.attribute(css(".beadle"), "transform")
+  wait(2s)
+  expect tab.attribute(css(".beadle"), "transform") == start
+  tab.click("Set out")
+  expect becomes_true(10s, () => tab.is_visible("Crooked Thorn"))
+  tab.click("Halt")
+  wait(10s)
+  expect tab.is_visible("Crooked Thorn")
+  tab.press("h")
+  expect becomes_true(3s, () => tab.is_visible("Hangman's Stone"))
+}
+
+test "a landmark's card says who is watching, and how its odds come about" {
+  tab = open_yarnbury()
+  tab.click(marker(9))
+  expect tab.texts(css(".leaf h2")) == ["Martlet Elm"]
+  expect tab.texts(css(".party li:not(.away) b")) == ["Hob", "Caleb"]
+  expect tab.texts(css(".party .chance")) == ["away", "80%", "away", "away", "40%"]
+  expect tab.count(css(".follower.away")) == 3
+
+  // Both forget with a chance of 0.2 × 0.6.
+  expect tab.texts(css(".sum dd")) == ["78%", "88%", "69%"]
+  expect tab.texts(css(".in-hand .odds")) == ["69"]
+}
+
+test "buns bring every child back, and there are only two" {
+  tab = open_yarnbury()
+  strike(tab, 4, with_buns: true)
+  tab.click(marker(16))
+  expect tab.texts(css(".sum dd")) == ["100%", "0%", "0%"]
+  tab.press("b")
+  expect tab.texts(css(".sum dd")) == ["100%", "99%", "99%"]
+  expect tab.count(css(".away")) == 0
+  tab.click("Next")
+  expect tab.is_disabled("With buns") and tab.is_enabled("Strike")
+  tab.press("b")
+  expect tab.is_visible("6 strikes left")
+}
+
+test "a second press on a landmark strikes it, and a third does nothing" {
+  tab = open_yarnbury()
+  tab.click(marker(4))
+  expect tab.is_visible("8 strikes left")
+  tab.click(marker(4))
+  tab.click(marker(4))
+  tab.press("space")
+  expect tab.is_visible("7 strikes left")
+  expect tab.texts(css(".struck .order")) == ["1"]
+}
+
+test "the procession can double back, but not past a strike" {
+  tab = open_yarnbury()
+  strike(tab, 4)
+  tab.press("right")
+  tab.press("right")
+  tab.press("left")
+  expect tab.texts(css(".leaf h2")) == ["Monk's Stone"] and tab.is_disabled("Back")
+  tab.click(marker(1))
+  tab.press("left")
+  expect tab.texts(css(".leaf h2")) == ["Monk's Stone"]
+}
+
+test "the pencil joins the strikes to the landmark in hand, and marks what it would cut off" {
+  tab = open_yarnbury()
+  strike(tab, 0)
+  tab.click(marker(6))
+  expect path_of(tab, ".pencil") == "M283,136L854,261"
+
+  // The Malt House and Rose Cottage are north of that line. Goose Leys, at 563,198, is just south.
+  expect tab.count(css(".stake")) == 2
+  for place in ["628 189", "695 188"] {
+    expect tab.count(css(".stake:not(.returning)[transform='translate({place})']")) == 1
+  }
 }

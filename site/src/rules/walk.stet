@@ -108,11 +108,15 @@ pub fn Walk.spot(self, strike: Strike) -> Spot {
   Spot { landmark: stop.landmark, witnesses }
 }
 
-// The chance that a spot survives, as a percentage, going only by what the player can know. No
-// child is certain to remember, so it's never rounded up to 100.
+// The chance that a spot survives, as a percentage, going only by what the player can know.
 pub fn Spot.odds(self) -> Int {
-  (F64(@landmark.kind.odds) * chance_of_recall(@witnesses)).round().to_int_clamped(0, 99)
+  percentage(F64(@landmark.kind.odds) / 100.0 * chance_of_recall(@witnesses))
 }
+
+pub fn Spot.recall_odds(self) -> Int { percentage(chance_of_recall(@witnesses)) }
+
+// No child is certain to remember, so a chance is never rounded up to 100.
+fn percentage(chance: F64) -> Int { (100.0 * chance).round().to_int_clamped(0, 99) }
 
 // The rule: a spot survives if its landmark is still there in the next generation, and some child
 // who saw it struck remembers.

@@ -1,0 +1,78 @@
+// What the map shows during a walk: the landmarks within reach, and the line between the strikes.
+import ../play/outlook
+import ../play/procession { can_visit }
+import ../play/session
+import ../rules/parishes { parish_at, transfers }
+import ../rules/walk { Stop, Strike }
+import ./paths
+import ./symbols { LandmarkSymbol }
+
+pub view Stops() {
+  <Pencil/>
+  for index, stop in session.outing.stops key stop.landmark.id {
+    <StopMarker index={index} stop={stop}/>
+  }
+  <Stakes/>
+}
+
+view Pencil() {
+  live spots = outlook.chosen_spots(session.outing, session.in_hand)
+
+  <path
+    class="pencil"
+    d={if session.is_homeward { paths.ring(@spots) } else { paths.line(@spots) }}
+  />
+}
+
+view StopMarker(index: Int, stop: Stop) {
+  live order = session.outing.strikes.find_where(strike => strike.stop == index)
+  live odds = session.outing.spot(Strike { stop: index }).odds()
+  live is_open = can_visit(session.outing, index)
+
+  <g
+    class="stop"
+    class.open={@is_open}
+    class.struck={@order is not none}
+    class.in-hand={session.in_hand == index}
+    transform={paths.moved_to(stop.landmark.at)}
+    data-stop={index}
+    data-tip={stop.landmark.name}
+    on.click={session.press_stop(index)}
+  >
+    <g class="enlarged">
+      <circle class="halo" cy="-7" r="23"/>
+      <LandmarkSymbol kind={stop.landmark.kind}/>
+      if @order is some(order) {
+        <circle class="ripple" cy="-7" r="23"/>
+        <circle class="seal" cy="9" r="9.5"/>
+        <text class="order" y="13.5">{order + 1}</text>
+      } else if @is_open {
+        <g class="odds {rating(@odds)}">
+          <rect x="-11" y="4" width="22" height="14" rx="7"/>
+          <text y="15">{@odds}</text>
+        </g>
+      }
+    </g>
+  </g>
+}
+
+pub table rating(odds: Int) -> Literal {
+  75..=100 => "good"
+  50..=74  => "fair"
+  else     => "poor"
+}
+
+// Marks the holdings that the pencilled line would send astray, or bring back.
+view Stakes() {
+  live land = session.country
+
+  for transfer in transfers(@land.holdings, session.outing.border, session.hoped_for_border)
+      key transfer.holding.number {
+    is_return = transfer.to == parish_at(@land.ancient_border, transfer.holding.at)
+    <g class="stake" class.returning={is_return} transform={paths.moved_to(transfer.holding.at)}>
+      <circle class="alarm" r="21"/>
+      <circle class="flag" cx="15" cy="-15" r="8"/>
+      <path class="mark" d={if is_return { "M11-15l3 3 5-6" } else { "M15-19.5v5M15-11v.1" }}/>
+    </g>
+  }
+}

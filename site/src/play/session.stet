@@ -1,0 +1,75 @@
+// The game that's being played, and all that the player can do to it.
+import ../land/land { Land }
+import ../rules/children { Child }
+import ../rules/game { Move, replay }
+import ../rules/geometry { Point }
+import ../rules/parishes { transfers }
+import ../rules/walk { Strike }
+import ./outlook
+import ./procession { Procession }
+
+var moves: List<Move> = []
+pub var party = Procession {}
+
+pub live country = Land(6)
+pub live history = replay(@country, @moves)
+pub live outing = @history.walk
+
+pub live in_hand = @party.stop_in_hand(@outing)
+pub live has_begun = @party.heading != :gathering
+pub live is_strolling = @party.heading == :strolling
+pub live is_homeward = @party.heading == :homeward
+pub live is_home = @party.is_home(@outing)
+pub live can_go_back = procession.can_visit(@outing, @party.previous_stop(@outing))
+pub live hoped_for_border = outlook.hoped_for_border(@outing, @in_hand, @is_homeward)
+
+// The strike that was made at the stop in hand, or else a plain one that might be.
+pub live strike_in_hand = @in_hand.map(stop => {
+  @outing.strikes.first_where(it => it.stop == stop) else Strike { stop }
+})
+
+pub live spot_in_hand = @strike_in_hand.map(it => @outing.spot(it))
+
+pub fn is_away(child: Child) -> Bool {
+  spot = @spot_in_hand else return false
+  not spot.witnesses.any(witness => witness.name == child.name)
+}
+
+// How many holdings a border leaves in the parish that they began in.
+pub fn count_in_place(land: Land, border: [Point]) -> Int {
+  land.holdings.size - transfers(land.holdings, land.ancient_border, border).size
+}
+
+task keep_walking {
+  run while @party.is_moving(@outing)
+
+  var last_frame = await Window.next_frame()
+  loop {
+    now = await Window.next_frame()
+
+    // A hidden tab gets no frames, so a long gap counts as a short one.
+    @party.advance(@outing, min(now - last_frame, 100.0) / 1000.0)
+    last_frame = now
+  }
+}
+
+pub fn can_strike(with_buns: Bool) -> Bool {
+  @outing.allows(Strike { stop: @in_hand else return false, with_buns })
+}
+
+pub fn strike(with_buns: Bool) {
+  stop = @in_hand else return
+  if not can_strike(with_buns) { return }
+  @moves.push(:strike(stop, with_buns))
+  @party.follow_strike(@outing)
+}
+
+// The first press on a landmark sends the procession there, and the second strikes it.
+pub fn press_stop(stop: Int) {
+  if @in_hand == stop and not @is_strolling { return strike(false) }
+  @party.make_for(@outing, stop)
+}
+
+pub fn halt_or_walk_on() { @party.halt_or_walk_on() }
+pub fn go_to_next() { @party.make_for_next(@outing) }
+pub fn go_back() { @party.make_for(@outing, @party.previous_stop(@outing)) }

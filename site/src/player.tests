@@ -1,0 +1,38 @@
+// Helpers for page tests.
+import test_tabs { BrowserTab, css, open_tab }
+import ./land/land { Land }
+
+// The tests' answers are worked out by hand from the first walk of parish 6, King's Yarnbury.
+//
+//   stop  landmark       place     there in 1665  watching
+//   0     Weeping Thorn  283,136   yes            everyone
+//   4     Martlet Oak    681,122   yes            Caleb
+//   6     Bishop's Ford  854,261   no             Jude, Hob, Ned, Caleb
+//   8     Grey Stone     890,376   yes            Hob, Caleb
+//   9     Martlet Elm    835,396   yes            Hob, Caleb
+//   16    Palmer's Stone 543,724   yes            nobody
+//   20    Badger Stone   220,556   yes            Hob
+//   21    Badger Elm     133,509   yes            nobody
+//   24    Grey Elm       79,355    yes            everyone
+//
+// Jude, Ned and Caleb will remember the walk, and Hob and Ellen won't.
+pub fn yarnbury() -> Land { Land(6) }
+
+pub fn open_yarnbury() -> BrowserTab {
+  tab = open_tab("/")
+  tab.set_frame_rate(10)
+  tab
+}
+
+pub fn marker(stop: Int) -> Text { css(".stop[data-stop='{stop}']") }
+
+pub fn strike(tab: BrowserTab, stop: Int, with_buns: Bool = false) {
+  tab.click(marker(stop))
+  tab.click(if with_buns { "With buns" } else { "Strike" })
+}
+
+pub fn line_through(places: [(Int, Int)]) -> Text { places.map(((x, y)) => "{x},{y}").join("L") }
+
+pub fn path_of(tab: BrowserTab, selector: Str) -> Text {
+  tab.attribute(css(selector), "d") else panic("{selector} has no path")
+}
