@@ -61,7 +61,7 @@ main {
   user-select: none;
   touch-action: manipulation;
 }
-.sheet svg[viewBox^="0 0 1000"] { display: block; width: 100% }
+.map { display: block; width: 100% }
 .sheet .overlay { position: absolute; inset: 0; pointer-events: none; will-change: transform }
 
 .book {

@@ -1,12 +1,10 @@
 import widgets/shortcuts { Command }
 import widgets/tooltips
-import ./map/countryside { Countryside }
-import ./map/features { Holdings, Scenery }
-import ./map/stops { Stops }
-import ./map/walkers { Walkers }
+import ./map/sheets { ReckoningMap, WalkMap }
+import ./map/timeline { Timeline }
+import ./panel/reckoning { ReckoningPanel }
 import ./panel/walking { WalkPanel }
 import ./play/session
-import ./rules/geometry { map_height, map_width }
 
 type Order = strike | strike_with_buns | halt_or_walk_on | next | back
 
@@ -39,29 +37,20 @@ view Page() {
       }
     }
   >
-    <section class="desk" aria-label="The map"><WalkMap/></section>
+    <section class="desk" aria-label="The map">
+      match session.stage {
+        :walking => <WalkMap/>
+        :reckoning => <ReckoningMap/>
+      }
+      <Timeline/>
+    </section>
     <section class="book" aria-label="The parish book">
       <header><h1>"Beating the Bounds"</h1></header>
-      <WalkPanel/>
+      match session.stage {
+        :walking => <WalkPanel/>
+        :reckoning => <ReckoningPanel/>
+      }
     </section>
     <tooltips.Tooltips/>
   </main>
-}
-
-view WalkMap() {
-  live (country, walk) = (session.country, session.outing)
-
-  <div class="sheet">
-    <svg viewBox="0 0 {map_width} {map_height}" role="img" aria-label="The parish">
-      <Countryside land={@country} generation={@walk.generation} border={@walk.border}/>
-      <Scenery
-        land={@country}
-        generation={@walk.generation}
-        except={@walk.stops.map(it => it.landmark.id)}
-      />
-      <Holdings land={@country} border={@walk.border}/>
-      <Stops/>
-    </svg>
-    <svg class="overlay" viewBox="0 0 {map_width} {map_height}" aria-hidden="true"><Walkers/></svg>
-  </div>
 }

@@ -1,6 +1,6 @@
-import test_tabs { becomes_true, css, role, wait }
+import test_tabs { becomes_true, css, wait }
 import ./map/paths
-import ./player { line_through, marker, open_yarnbury, path_of, strike, yarnbury }
+import ./player { marker, open_yarnbury, path_of, strike, yarnbury }
 
 with test_tabs
 

@@ -1,5 +1,5 @@
 // Helpers for page tests.
-import test_tabs { BrowserTab, css, open_tab }
+import test_tabs { BrowserTab, becomes_true, css, open_tab }
 import ./land/land { Land }
 
 // The tests' answers are worked out by hand from the first walk of parish 6, King's Yarnbury.
@@ -31,8 +31,17 @@ pub fn strike(tab: BrowserTab, stop: Int, with_buns: Bool = false) {
   tab.click(if with_buns { "With buns" } else { "Strike" })
 }
 
-pub fn line_through(places: [(Int, Int)]) -> Text { places.map(((x, y)) => "{x},{y}").join("L") }
-
 pub fn path_of(tab: BrowserTab, selector: Str) -> Text {
   tab.attribute(css(selector), "d") else panic("{selector} has no path")
+}
+
+// Goes to the last landmark and on past it, unless the strikes have run out and it's going anyway.
+pub fn walk_home(tab: BrowserTab) {
+  while tab.is_enabled("Next") { tab.click("Next") }
+  expect becomes_true(10s, () => tab.is_enabled("Let 25 years pass"))
+}
+
+pub fn pass_years(tab: BrowserTab) {
+  walk_home(tab)
+  tab.click("Let 25 years pass")
 }

@@ -15,7 +15,15 @@ path { fill: none; stroke-linejoin: round; stroke-linecap: round }
   stroke-opacity: 0.2;
   stroke-width: 24;
 }
+.ancient { stroke: var(--madder); stroke-width: 2.6; stroke-dasharray: 0.1 6; opacity: 0.75 }
 .border { stroke: var(--madder); stroke-width: 3.2 }
+
+/* A newly remembered border is drawn in, from spot to spot. */
+:global(.reckoning) .border { stroke-dasharray: 1; animation: draw-in 2.2s linear backwards }
+
+@keyframes draw-in {
+  from { stroke-dashoffset: 1 }
+}
 
 .lanes { opacity: 0.6 }
 .verge { stroke: #9b8355; stroke-width: 7 }

@@ -31,7 +31,10 @@ pub view Countryside(land: Land, generation: Int, border: [Point]) {
   <path class="old-bed" d={paths.curve(land.brook(max(generation - 1, 0)))}/>
   <path class="banks" d={paths.curve(land.brook(generation))}/>
   <path class="water" d={paths.curve(land.brook(generation))}/>
-  <path class="border" d={paths.ring(border)}/>
+  if generation > 0 {
+    <path class="ancient" d={paths.ring(land.ancient_border)}/>
+  }
+  <path class="border" pathLength="1" d={paths.ring(border)}/>
   <Names land={land} border={border}/>
 }
 

@@ -1,8 +1,9 @@
 // What the map shows during a walk: the landmarks within reach, and the line between the strikes.
+import ../play/chronicle
 import ../play/outlook
 import ../play/procession { can_visit }
 import ../play/session
-import ../rules/parishes { parish_at, transfers }
+import ../rules/parishes { transfers }
 import ../rules/walk { Stop, Strike }
 import ./paths
 import ./symbols { LandmarkSymbol }
@@ -68,7 +69,7 @@ view Stakes() {
 
   for transfer in transfers(@land.holdings, session.outing.border, session.hoped_for_border)
       key transfer.holding.number {
-    is_return = transfer.to == parish_at(@land.ancient_border, transfer.holding.at)
+    is_return = chronicle.is_return(@land, transfer)
     <g class="stake" class.returning={is_return} transform={paths.moved_to(transfer.holding.at)}>
       <circle class="alarm" r="21"/>
       <circle class="flag" cx="15" cy="-15" r="8"/>

@@ -1,18 +1,68 @@
 // The panel beside the map during a walk.
-import icons { Icon }
+import ../land/land { holding_count }
 import ../map/stops { rating }
 import ../play/session
-import ../rules/walk { Spot, most_buns, most_strikes }
+import ../rules/geometry { fewest_corners }
+import ../rules/landmarks { last_generation, year_of }
+import ../rules/walk { Spot, most_strikes }
+import ./controls { Controls }
 
 pub view WalkPanel() {
   <div class="leaf">
-    if session.spot_in_hand is some(spot) { <Odds spot={spot}/> }
-    <Party/>
+    if session.spot_in_hand is some(spot) {
+      <Odds spot={spot}/>
+      <Party/>
+      <Outlook/>
+    } else if session.is_homeward {
+      <Homecoming/>
+    } else {
+      <Gathering/>
+    }
   </div>
   <footer>
-    <Purse/>
     <Controls/>
   </footer>
+}
+
+view Gathering() {
+  <h2>"Rogation week, {year_of(session.outing.generation)}"</h2>
+  if session.outing.generation == 0 {
+    <p>
+      "{session.country.name_of(:home)} has no map, so its children are walked round the border to learn it. "
+      <b>"Strike up to {most_strikes} landmarks"</b>
+      " as you pass. The next generation will draw the border straight between those that it remembers."
+    </p>
+    <p>"Keep every cottage, well and field in its own parish until {year_of(last_generation)}."</p>
+  } else {
+    <p>
+      "These children know nothing of the old spots. Whatever isn't struck again will be forgotten."
+    </p>
+    <Party/>
+  }
+}
+
+view Homecoming() {
+  live struck = session.outing.strikes.size
+
+  <h2>"The walk is done"</h2>
+  <p>"You struck {@struck.with_noun("spot", "spots")}."</p>
+  if @struck < fewest_corners {
+    <p class="poor warning-text">
+      "A border needs {fewest_corners} at least. Go back and strike more, or the neighbours will share out the parish."
+    </p>
+  } else {
+    <Outlook/>
+  }
+}
+
+view Outlook() {
+  live count = session.count_in_place(session.country, session.hoped_for_border)
+
+  <p class="outlook">
+    "If the pencilled line holds, "
+    <b>"{@count} of {holding_count}"</b>
+    " will be in their old parishes."
+  </p>
 }
 
 view Odds(spot: Spot) {
@@ -39,53 +89,4 @@ view Party() {
       </li>
     }
   </ul>
-}
-
-view Purse() {
-  live (strikes, buns) = (session.outing.strikes_left(), session.outing.buns_left())
-
-  <p class="purse">
-    <span>
-      for index in 0..most_strikes { <i class="wand" class.spent={index >= @strikes}></i> }
-      <span role="status">"{@strikes.with_noun("strike", "strikes")} left"</span>
-    </span>
-    <span>
-      for index in 0..most_buns { <i class="bun" class.spent={index >= @buns}></i> }
-      {@buns.with_noun("bun", "buns")}
-    </span>
-  </p>
-}
-
-view Controls() {
-  if not session.has_begun {
-    <button class="primary big" autofocus on.click={session.halt_or_walk_on()}>"Set out"</button>
-  } else {
-    <div class="strikes">
-      <button
-        class="primary big"
-        disabled={not session.can_strike(false)}
-        on.click={session.strike(false)}
-      >
-        "Strike"
-      </button>
-      <button class="big" disabled={not session.can_strike(true)} on.click={session.strike(true)}>
-        "With buns"
-      </button>
-    </div>
-    <div class="paces">
-      <button disabled={not session.can_go_back} on.click={session.go_back()}>
-        <Icon name={icons.chevron_left}/>"Back"
-      </button>
-      <button disabled={session.is_homeward} on.click={session.halt_or_walk_on()}>
-        if session.is_strolling {
-          <Icon name={icons.pause}/>"Halt"
-        } else {
-          <Icon name={icons.play}/>"Walk on"
-        }
-      </button>
-      <button disabled={session.is_homeward} on.click={session.go_to_next()}>
-        "Next"<Icon name={icons.chevron_right}/>
-      </button>
-    </div>
-  }
 }

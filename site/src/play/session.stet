@@ -8,12 +8,19 @@ import ../rules/walk { Strike }
 import ./outlook
 import ./procession { Procession }
 
+pub type Stage = walking | reckoning
+
 var moves: List<Move> = []
 pub var party = Procession {}
+
+// After the years pass, the page dwells on what became of the last walk until the player goes on.
+var is_reckoning = false
 
 pub live country = Land(6)
 pub live history = replay(@country, @moves)
 pub live outing = @history.walk
+
+pub live stage = if @is_reckoning { Stage.reckoning } else { Stage.walking }
 
 pub live in_hand = @party.stop_in_hand(@outing)
 pub live has_begun = @party.heading != :gathering
@@ -73,3 +80,12 @@ pub fn press_stop(stop: Int) {
 pub fn halt_or_walk_on() { @party.halt_or_walk_on() }
 pub fn go_to_next() { @party.make_for_next(@outing) }
 pub fn go_back() { @party.make_for(@outing, @party.previous_stop(@outing)) }
+
+pub fn pass_years() {
+  if not @is_home { return }
+  @moves.push(:pass_years)
+  @party = Procession {}
+  @is_reckoning = true
+}
+
+pub fn close_reckoning() { @is_reckoning = false }

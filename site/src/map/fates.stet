@@ -1,0 +1,29 @@
+// The spots of a past walk, as the next generation finds them.
+import ../play/chronicle { fate_in_words }
+import ../play/outlook
+import ../rules/walk { Walk }
+import ./paths
+import ./symbols { LandmarkSymbol, RemainsSymbol }
+
+pub view Fates(walk: Walk) {
+  <path class="hoped-for" d={paths.ring(outlook.chosen_spots(walk, none))}/>
+  for order, strike in walk.strikes {
+    (landmark, fate) = (walk.spot(strike).landmark, walk.fate(strike))
+    <g
+      class="fate {fate.name}"
+      transform={paths.moved_to(landmark.at)}
+      data-tip="{landmark.name} {fate_in_words(walk, strike)}"
+    >
+      <g class="enlarged" style.animation-delay="{order * 250}ms">
+        if fate == :landmark_gone {
+          <RemainsSymbol kind={landmark.kind}/>
+        } else {
+          <g class="standing"><LandmarkSymbol kind={landmark.kind}/></g>
+        }
+        <circle cy="11" r="10"/>
+        <text y="15.5">{order + 1}</text>
+        if fate != :remembered { <path class="cross" d="M-10 21 10 1"/> }
+      </g>
+    </g>
+  }
+}

@@ -1,0 +1,52 @@
+// The whole map, as it's drawn at each stage of a game.
+import ../play/session
+import ../rules/geometry { map_height, map_width }
+import ../rules/landmarks { year_of }
+import ./countryside { Countryside }
+import ./fates { Fates }
+import ./features { Holdings, Scenery }
+import ./stops { Stops }
+import ./walkers { Walkers }
+
+const view_box = "0 0 {map_width} {map_height}"
+
+// The children draw the landmarks that are named in `featured`.
+view Map(generation: Int, featured: [Int], children: view()) {
+  live country = session.country
+  live border = session.history.border_in(generation)
+
+  <svg
+    class="map"
+    viewBox={view_box}
+    role="img"
+    aria-label="{@country.name_of(:home)} in {year_of(generation)}"
+  >
+    <Countryside land={@country} generation={generation} border={@border}/>
+    <Scenery land={@country} generation={generation} except={featured}/>
+    <Holdings land={@country} border={@border}/>
+    children()
+  </svg>
+}
+
+pub view WalkMap() {
+  <div class="sheet">
+    <Map
+      generation={session.outing.generation}
+      featured={session.outing.stops.map(it => it.landmark.id)}
+    >
+      <Stops/>
+    </Map>
+
+    // The walkers have a layer of their own, so that the map isn't painted again at every frame.
+    <svg class="map overlay" viewBox={view_box} aria-hidden="true"><Walkers/></svg>
+  </div>
+}
+
+pub view ReckoningMap() {
+  walk = session.history.past.last() else return
+  struck = walk.strikes.map(strike => walk.spot(strike).landmark.id)
+
+  <div class="sheet reckoning">
+    <Map generation={walk.generation + 1} featured={struck}><Fates walk={walk}/></Map>
+  </div>
+}

@@ -1,0 +1,74 @@
+// The buttons for a walk, and what's left to spend on it.
+import icons { Icon }
+import ../play/session
+import ../rules/landmarks { generation_years }
+import ../rules/walk { most_buns, most_strikes }
+
+pub view Controls() {
+  <Purse/>
+  if not session.has_begun {
+    <button class="primary big" autofocus on.click={session.halt_or_walk_on()}>"Set out"</button>
+  } else {
+    <Strikes/>
+    <Paces/>
+  }
+}
+
+view Purse() {
+  live (strikes, buns) = (session.outing.strikes_left(), session.outing.buns_left())
+
+  <p class="purse">
+    <span>
+      for index in 0..most_strikes { <i class="wand" class.spent={index >= @strikes}></i> }
+      <span role="status">"{@strikes.with_noun("strike", "strikes")} left"</span>
+    </span>
+    <span>
+      for index in 0..most_buns { <i class="bun" class.spent={index >= @buns}></i> }
+      {@buns.with_noun("bun", "buns")}
+    </span>
+  </p>
+}
+
+view Strikes() {
+  if session.is_homeward {
+    <button
+      class="primary big"
+      autofocus={session.is_home}
+      disabled={not session.is_home}
+      on.click={session.pass_years()}
+    >
+      "Let {generation_years} years pass"
+    </button>
+  } else {
+    <div class="strikes">
+      <button
+        class="primary big"
+        disabled={not session.can_strike(false)}
+        on.click={session.strike(false)}
+      >
+        "Strike"
+      </button>
+      <button class="big" disabled={not session.can_strike(true)} on.click={session.strike(true)}>
+        "With buns"
+      </button>
+    </div>
+  }
+}
+
+view Paces() {
+  <div class="paces">
+    <button disabled={not session.can_go_back} on.click={session.go_back()}>
+      <Icon name={icons.chevron_left}/>"Back"
+    </button>
+    <button disabled={session.is_homeward} on.click={session.halt_or_walk_on()}>
+      if session.is_strolling {
+        <Icon name={icons.pause}/>"Halt"
+      } else {
+        <Icon name={icons.play}/>"Walk on"
+      }
+    </button>
+    <button disabled={session.is_homeward} on.click={session.go_to_next()}>
+      "Next"<Icon name={icons.chevron_right}/>
+    </button>
+  </div>
+}

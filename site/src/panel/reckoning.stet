@@ -1,0 +1,53 @@
+// The panel that tells what became of a walk's spots, its children and the holdings.
+import ../play/chronicle { fate_in_words, life_in_words, passages }
+import ../play/session
+import ../rules/landmarks { year_of }
+import ../rules/parishes { transfers }
+import ../rules/walk { Walk }
+
+pub view ReckoningPanel() {
+  past = session.history.past.last() else return
+
+  <div class="leaf" tabindex="0">
+    <h2>
+      "{year_of(past.generation + 1)}: {session.outing.border.size} of {past.strikes.size.with_noun("spot", "spots")} remembered"
+    </h2>
+    <Spots walk={past}/>
+    <h3>"The holdings"</h3>
+    <Changes walk={past}/>
+    <h3>"The children"</h3>
+    <p class="lives">
+      for child in past.children {
+        <span class.lost={not child.will_remember}>"{child.name} {life_in_words(child)}."</span>
+        " "
+      }
+    </p>
+  </div>
+  <footer>
+    <button class="primary big" autofocus on.click={session.close_reckoning()}>
+      "Gather the children"
+    </button>
+  </footer>
+}
+
+view Spots(walk: Walk) {
+  <ol class="spots">
+    for order, strike in walk.strikes {
+      <li class={walk.fate(strike).name} style.animation-delay="{order * 250}ms">
+        <b>{walk.spot(strike).landmark.name}</b>
+        " {fate_in_words(walk, strike)}"
+      </li>
+    }
+  </ol>
+}
+
+view Changes(walk: Walk) {
+  live changes = transfers(session.country.holdings, walk.border, session.outing.border)
+
+  <ul class="changes">
+    for passage in passages(session.country, @changes) {
+      <li class.returned={passage.is_return}><b>"{passage.heading}: "</b>"{passage.holdings}."</li>
+    }
+    if @changes.is_empty() { <li>"Nothing has changed parishes."</li> }
+  </ul>
+}

@@ -1,0 +1,65 @@
+import test_tabs { BrowserTab, css }
+import ../player { marker, open_yarnbury, pass_years, path_of, strike, walk_home }
+
+with test_tabs
+
+// This has a spot with each fate. player.tests has the facts.
+fn after_a_mixed_walk() -> BrowserTab {
+  tab = open_yarnbury()
+  for stop in [0, 4, 6, 8, 16, 20] { strike(tab, stop) }
+  strike(tab, 21, with_buns: true)
+  pass_years(tab)
+  tab
+}
+
+test "the reckoning says what became of each spot and each child" {
+  tab = after_a_mixed_walk()
+  expect tab.texts(css(".leaf h2")) == ["1665: 4 of 7 spots remembered"]
+  expect tab.texts(css(".spots li")) == [
+    "Weeping Thorn is remembered by Jude, Ned and Caleb.",
+    "Martlet Oak is remembered by Caleb.",
+    "Bishop's Ford was left dry when the brook shifted.",
+    "Grey Stone is remembered by Caleb.",
+    "Palmer's Stone is forgotten, as no child saw it struck.",
+    "Badger Stone is forgotten, as only Hob saw it struck.",
+    "Badger Elm is remembered by Jude, Ned and Caleb.",
+  ]
+  expect tab.texts(css(".fate.remembered")) == ["1", "2", "4", "7"]
+  expect tab.texts(css(".lives .lost"))
+    == ["Hob followed the army.", "Ellen married two valleys away."]
+}
+
+test "the next border joins just the remembered spots, and is the one that's walked next" {
+  tab = after_a_mixed_walk()
+  expect path_of(tab, ".border") == "M283,136L681,122L890,376L133,509Z"
+  tab.click("Gather the children")
+  expect path_of(tab, ".border") == "M283,136L681,122L890,376L133,509Z"
+  expect tab.is_visible("Rogation week, 1665") and tab.is_visible("8 strikes left")
+  tab.click("Set out")
+  expect tab.texts(css(".leaf h2")) == ["Weeping Thorn"]
+}
+
+test "the holdings that the new border cuts off or takes in are listed, ringed and counted" {
+  tab = after_a_mixed_walk()
+  expect tab.texts(css(".changes li")) == [
+    "Taken from Wyverwick: The Warrener's.",
+    "Taken from Cranworth: Cress Well.",
+    "Lost to Hartworth: World's End, Wren Cottage, The Wishing Well, Teasel Cottage and Cold Harbour.",
+    "Lost to Emberfield: Thatcher's Rest, Pin Well, Barley Furlong, The Glebe, Lantern Cot, Widow Pratt's and Mother Gurney's.",
+    "Lost to Wyverwick: Lark Rise and Poor's Piece.",
+  ]
+  expect tab.count(css(".holding.astray")) == 16
+  expect tab.texts(css(".timeline b")) == ["40", "24"]
+}
+
+test "at the end of a walk with too few strikes there's a warning, and a way back" {
+  tab = open_yarnbury()
+  strike(tab, 0)
+  strike(tab, 4)
+  walk_home(tab)
+  expect tab.count(css(".warning-text")) == 1
+  strike(tab, 24)
+  walk_home(tab)
+  expect tab.count(css(".warning-text")) == 0
+  expect path_of(tab, ".pencil") == "M283,136L681,122L79,355Z"
+}

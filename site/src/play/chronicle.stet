@@ -1,0 +1,60 @@
+// Puts what has happened into words.
+import ../land/land { Land }
+import ../rules/children { Child }
+import ../rules/parishes { Transfer, parish_at }
+import ../rules/walk { Strike, Walk }
+
+// Gives "a", "a and b" or "a, b and c".
+pub fn listed(words: [Text]) -> Text {
+  last = words.last() else return ""
+  if words.size == 1 { last } else { "{words[..words.size - 1].join(", ")} and {last}" }
+}
+
+fn names_of(children: [Child]) -> Text { listed(children.map(child => child.name)) }
+
+// What became of a spot. It follows the landmark's name.
+pub fn fate_in_words(walk: Walk, strike: Strike) -> Text {
+  spot = walk.spot(strike)
+  match walk.fate(strike) {
+    :remembered => "is remembered by {names_of(spot.witnesses.filter(it => it.will_remember))}."
+    :landmark_gone => "{spot.landmark.kind.ending}."
+    :forgotten if spot.witnesses.is_empty() => "is forgotten, as no child saw it struck."
+    :forgotten => "is forgotten, as only {names_of(spot.witnesses)} saw it struck."
+  }
+}
+
+// What became of a child. It follows the child's name.
+pub fn life_in_words(child: Child) -> Str {
+  if child.will_remember { child.prospect.if_kept } else { child.prospect.if_lost }
+}
+
+// Whether a holding has gone back to the parish that it began in.
+pub fn is_return(land: Land, transfer: Transfer) -> Bool {
+  transfer.to == parish_at(land.ancient_border, transfer.holding.at)
+}
+
+// A sentence for each way that holdings have gone, such as "Lost to Wyverwick: Pin Well".
+pub data Passage { key heading: Text, holdings: Text, is_return: Bool }
+
+pub fn passages(land: Land, transfers: [Transfer]) -> List<Passage> {
+  var groups = Map<(Text, Bool), List<Text>>()
+  for transfer in transfers {
+    group = (heading_for(land, transfer), is_return(land, transfer))
+    groups.get_or_insert(group, []).push(transfer.holding.name)
+  }
+
+  groups.map((group, names) => Passage {
+    heading: group.0,
+    holdings: listed(names),
+    is_return: group.1,
+  })
+}
+
+fn heading_for(land: Land, transfer: Transfer) -> Text {
+  match (transfer.to == :home, is_return(land, transfer)) {
+    (true, true) => "Won back from {land.name_of(transfer.from)}"
+    (true, false) => "Taken from {land.name_of(transfer.from)}"
+    (false, true) => "Given back to {land.name_of(transfer.to)}"
+    (false, false) => "Lost to {land.name_of(transfer.to)}"
+  }
+}

@@ -1,0 +1,27 @@
+import ../rules/parishes { Parish }
+
+test "a list has commas, and then an 'and'" {
+  expect listed([]) == ""
+  expect listed(["Tom"]) == "Tom"
+  expect listed(["Tom", "Nan"]) == "Tom and Nan"
+  expect listed(["Tom", "Nan", "Wat"]) == "Tom, Nan and Wat"
+}
+
+test "holdings are grouped by the way that they went" {
+  land = Land(6)
+  moves: List<(Int, Parish, Parish)> = [
+    (9, :home, :north_east),
+    (4, :north_west, :home),
+    (10, :home, :north_east),
+    (25, :south_west, :home),
+    (21, :home, :south_east),
+  ]
+  transfers =
+    moves.map(((number, from, to)) => Transfer { holding: land.holdings[number - 1], from, to })
+  expect passages(land, transfers).map(it => (it.heading, it.holdings, it.is_return)) == [
+    ("Lost to Cranworth", "The Malt House and Rose Cottage", false),
+    ("Taken from Wyverwick", "The Warrener's", false),
+    ("Won back from Emberfield", "Pin Well", true),
+    ("Given back to Hartworth", "Pudding Bag", true),
+  ]
+}
