@@ -62,6 +62,7 @@ main {
   touch-action: manipulation;
 }
 .map { display: block; width: 100% }
+.sheet .zoomable-buttons { inset: auto 0.5rem 8.5% auto }
 .sheet .overlay { position: absolute; inset: 0; pointer-events: none; will-change: transform }
 
 .book {
@@ -79,8 +80,8 @@ main {
 .book p { margin: 0 }
 .book > footer { display: grid; gap: 0.5rem; padding: 0.75rem 1.1rem 1rem; border-top: 1px solid var(--rule); background: inherit }
 button { touch-action: manipulation }
-button:not(.primary, .danger, .ghost, .plain) { color: var(--ink); background: #ebe0bf; box-shadow: inset 0 0 0 1px var(--rule) }
-button:not(.primary, .danger, .ghost, .plain, :disabled):hover { background: #e2d4aa }
+footer button:not(.primary) { color: var(--ink); background: #ebe0bf; box-shadow: inset 0 0 0 1px var(--rule) }
+footer button:not(.primary, :disabled):hover { background: #e2d4aa }
 .book .big { min-height: 3rem; font-size: 1.1rem }
 
 .leaf { flex: 1; display: flex; flex-direction: column; gap: 0.65rem; padding: 0.9rem 1.1rem; overflow-y: auto; line-height: 1.38 }

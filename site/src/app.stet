@@ -1,8 +1,9 @@
 import widgets/shortcuts { Command }
 import widgets/tooltips
-import ./map/sheets { ReckoningMap, WalkMap }
+import ./map/sheets { ReckoningMap, SurveyMap, WalkMap }
 import ./map/timeline { Timeline }
 import ./panel/reckoning { ReckoningPanel }
+import ./panel/apportionment { SurveyPanel }
 import ./panel/walking { WalkPanel }
 import ./play/session
 
@@ -41,6 +42,7 @@ view Page() {
       match session.stage {
         :walking => <WalkMap/>
         :reckoning => <ReckoningMap/>
+        :surveying => <SurveyMap/>
       }
       <Timeline/>
     </section>
@@ -49,6 +51,7 @@ view Page() {
       match session.stage {
         :walking => <WalkPanel/>
         :reckoning => <ReckoningPanel/>
+        :surveying => <SurveyPanel/>
       }
     </section>
     <tooltips.Tooltips/>

@@ -1,6 +1,7 @@
 // Helpers for page tests.
 import test_tabs { BrowserTab, becomes_true, css, open_tab }
 import ./land/land { Land }
+import ./rules/game { Move }
 
 // The tests' answers are worked out by hand from the first walk of parish 6, King's Yarnbury.
 //
@@ -37,11 +38,26 @@ pub fn path_of(tab: BrowserTab, selector: Str) -> Text {
 
 // Goes to the last landmark and on past it, unless the strikes have run out and it's going anyway.
 pub fn walk_home(tab: BrowserTab) {
-  while tab.is_enabled("Next") { tab.click("Next") }
+  last = tab.count(css(".stop")) - 1
+  if tab.count(css(".stop.open")) > 0 { tab.click(marker(last)) }
+  if tab.is_enabled("Next") { tab.click("Next") }
   expect becomes_true(10s, () => tab.is_enabled("Let 25 years pass"))
 }
 
 pub fn pass_years(tab: BrowserTab) {
   walk_home(tab)
   tab.click("Let 25 years pass")
+}
+
+// Makes these moves through the page's own controls, and leaves each reckoning.
+pub fn play(tab: BrowserTab, moves: [Move]) {
+  for move in moves {
+    match move {
+      :strike(stop, with_buns) => strike(tab, stop, with_buns: with_buns)
+      :pass_years => {
+        pass_years(tab)
+        tab.click(css(".book footer .primary"))
+      }
+    }
+  }
 }

@@ -1,11 +1,14 @@
 // The whole map, as it's drawn at each stage of a game.
+import extra/zoomable { Zoomable }
+import ../play/hindsight
 import ../play/session
-import ../rules/geometry { map_height, map_width }
+import ../rules/geometry { Point, map_height, map_width }
 import ../rules/landmarks { year_of }
 import ./countryside { Countryside }
 import ./fates { Fates }
 import ./features { Holdings, Scenery }
 import ./stops { Stops }
+import ./tithe { Tithe }
 import ./walkers { Walkers }
 
 const view_box = "0 0 {map_width} {map_height}"
@@ -13,7 +16,13 @@ const view_box = "0 0 {map_width} {map_height}"
 // The children draw the landmarks that are named in `featured`.
 view Map(generation: Int, featured: [Int], children: view()) {
   live country = session.country
-  live border = session.history.border_in(generation)
+
+  // The last spot or two of a lost parish aren't drawn after the generation that remembered them.
+  live border: List<Point> = if generation > session.outing.generation {
+    []
+  } else {
+    session.history.border_in(generation)
+  }
 
   <svg
     class="map"
@@ -48,5 +57,13 @@ pub view ReckoningMap() {
 
   <div class="sheet reckoning">
     <Map generation={walk.generation + 1} featured={struck}><Fates walk={walk}/></Map>
+  </div>
+}
+
+pub view SurveyMap() {
+  <div class="sheet">
+    <Zoomable label="The tithe map" most={4.0}>
+      <Map generation={hindsight.generation} featured={[]}><Tithe/></Map>
+    </Zoomable>
   </div>
 }

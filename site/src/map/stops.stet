@@ -30,7 +30,9 @@ view StopMarker(index: Int, stop: Stop) {
   live odds = session.outing.spot(Strike { stop: index }).odds()
   live is_open = can_visit(session.outing, index)
 
+  // The keyboard reaches a stop by the panel's Back and Next, so this is only for the pointer.
   <g
+    role="presentation"
     class="stop"
     class.open={@is_open}
     class.struck={@order is not none}

@@ -1,7 +1,10 @@
 .timeline { display: flex; align-items: center; gap: 0.75rem; height: var(--timeline-height); padding-top: 0.6rem; color: #cfd3bd }
 p { flex: none; width: 8.5rem; margin: 0; font-size: 0.88rem; font-style: italic; line-height: 1.25 }
 ol { flex: 1; display: grid; grid-template-columns: repeat(9, 1fr); gap: 3px; margin: 0; padding: 0; list-style: none }
-li { display: grid; margin: 0; padding: 0.35rem 0 0.25rem; border-radius: 3px; background: #ffffff0d; text-align: center; line-height: 1.2 }
+li { margin: 0; border-radius: 3px; background: #ffffff0d }
+li > * { display: grid; gap: 0; justify-content: center; width: 100%; padding: 0.35rem 0 0.25rem; color: inherit; text-align: center; line-height: 1.2 }
+li button { border-radius: 3px; box-shadow: inset 0 0 0 1px #ffffff38; cursor: pointer }
+li button:hover { background: #ffffff1f }
 li span { font-size: 0.8rem }
 li b, li i { font-size: 1.25rem }
 li b { color: var(--paper) }

@@ -1,5 +1,6 @@
 // The generations, with how many holdings each has had in their old parishes.
 import ../land/land { holding_count }
+import ../play/hindsight
 import ../play/session
 import ../rules/landmarks { last_generation, year_of }
 
@@ -8,15 +9,33 @@ pub view Timeline() {
     <p>"Of {holding_count} holdings, in their old parishes"</p>
     <ol>
       for generation in 0..=last_generation {
-        <li aria-current={if generation == session.outing.generation { "step" }}>
-          <span>{year_of(generation)}</span>
-          if generation <= session.outing.generation {
-            <b>{session.count_in_place(session.country, session.history.border_in(generation))}</b>
-          } else {
-            <i aria-hidden="true">"·"</i>
-          }
-        </li>
+        if session.stage == :surveying {
+          <li aria-current={if generation == hindsight.generation { "step" }}>
+            <button
+              class="plain"
+              aria-label="Show {year_of(generation)}"
+              on.click={hindsight.show(generation)}
+            >
+              <Tally generation={generation} is_known={true}/>
+            </button>
+          </li>
+        } else {
+          <li aria-current={if generation == session.outing.generation { "step" }}>
+            <div>
+              <Tally generation={generation} is_known={generation <= session.outing.generation}/>
+            </div>
+          </li>
+        }
       }
     </ol>
   </div>
+}
+
+view Tally(generation: Int, is_known: Bool) {
+  <span>{year_of(generation)}</span>
+  if is_known {
+    <b>{session.count_in_place(session.country, session.history.border_in(generation))}</b>
+  } else {
+    <i aria-hidden="true">"·"</i>
+  }
 }

@@ -12,6 +12,11 @@ pub view ReckoningPanel() {
     <h2>
       "{year_of(past.generation + 1)}: {session.outing.border.size} of {past.strikes.size.with_noun("spot", "spots")} remembered"
     </h2>
+    if session.history.is_lost() {
+      <p class="lost">
+        "That's too few to enclose any land, so the neighbours share out the parish."
+      </p>
+    }
     <Spots walk={past}/>
     <h3>"The holdings"</h3>
     <Changes walk={past}/>
@@ -25,7 +30,7 @@ pub view ReckoningPanel() {
   </div>
   <footer>
     <button class="primary big" autofocus on.click={session.close_reckoning()}>
-      "Gather the children"
+      if session.history.is_over() { "See the final map" } else { "Gather the children" }
     </button>
   </footer>
 }

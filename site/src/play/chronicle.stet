@@ -1,7 +1,9 @@
 // Puts what has happened into words.
 import ../land/land { Land }
 import ../rules/children { Child }
+import ../rules/landmarks { year_of }
 import ../rules/parishes { Transfer, parish_at }
+import ../rules/survey { Entry }
 import ../rules/walk { Strike, Walk }
 
 // Gives "a", "a and b" or "a, b and c".
@@ -33,7 +35,7 @@ pub fn is_return(land: Land, transfer: Transfer) -> Bool {
   transfer.to == parish_at(land.ancient_border, transfer.holding.at)
 }
 
-// A sentence for each way that holdings have gone, such as "Lost to Wyverwick: Pin Well".
+// Some holdings that have gone the same way, under a heading such as "Lost to Wyverwick".
 pub data Passage { key heading: Text, holdings: Text, is_return: Bool }
 
 pub fn passages(land: Land, transfers: [Transfer]) -> List<Passage> {
@@ -57,4 +59,27 @@ fn heading_for(land: Land, transfer: Transfer) -> Text {
     (false, true) => "Given back to {land.name_of(transfer.to)}"
     (false, false) => "Lost to {land.name_of(transfer.to)}"
   }
+}
+
+// Gives a history such as "A well of Wyverwick: left 1665, back 1740."
+pub fn wanderings(land: Land, entry: Entry) -> Text {
+  var moves = List<Text>()
+  for generation in 1..entry.parishes.size {
+    parish = entry.parishes[generation]
+    if parish == entry.parishes[generation - 1] { continue }
+    moves.push(
+      "{if parish == entry.first_parish() { "back" } else { "left" }} {year_of(generation)}"
+    )
+  }
+
+  "A {entry.holding.kind.noun} of {land.name_of(entry.first_parish())}: {moves.join(", ")}."
+}
+
+pub table verdict(is_lost: Bool, in_place: Int) -> Str {
+  true  | _       => "Swallowed by its neighbours"
+  false | 40      => "Not a stick out of place"
+  false | 36..=39 => "A faithful memory"
+  false | 31..=35 => "Frayed at the edges"
+  false | 24..=30 => "Much has been forgotten"
+  false | _       => "A stranger to itself"
 }

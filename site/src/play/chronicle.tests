@@ -25,3 +25,11 @@ test "holdings are grouped by the way that they went" {
     ("Given back to Hartworth", "Pudding Bag", true),
   ]
 }
+
+test "a holding's history has each time that it left or came back" {
+  land = Land(6)
+  (home, away) = (Parish.home, Parish.south_west)
+  parishes: List<Parish> = [home, away, away, home, home, home, home, home, away]
+  expect wanderings(land, Entry { holding: land.holdings[24], parishes })
+    == "A well of King's Yarnbury: left 1665, back 1715, left 1840."
+}

@@ -8,7 +8,13 @@ import ../rules/walk { Strike }
 import ./outlook
 import ./procession { Procession }
 
-pub type Stage = walking | reckoning
+pub type Stage = walking | reckoning | surveying
+
+table stage_for(is_reckoning: Bool, is_over: Bool) -> Stage {
+  true  | _     => :reckoning
+  false | true  => :surveying
+  false | false => :walking
+}
 
 var moves: List<Move> = []
 pub var party = Procession {}
@@ -20,7 +26,7 @@ pub live country = Land(6)
 pub live history = replay(@country, @moves)
 pub live outing = @history.walk
 
-pub live stage = if @is_reckoning { Stage.reckoning } else { Stage.walking }
+pub live stage = stage_for(@is_reckoning, @history.is_over())
 
 pub live in_hand = @party.stop_in_hand(@outing)
 pub live has_begun = @party.heading != :gathering
@@ -89,3 +95,9 @@ pub fn pass_years() {
 }
 
 pub fn close_reckoning() { @is_reckoning = false }
+
+pub fn start_again() {
+  @moves = []
+  @party = Procession {}
+  @is_reckoning = false
+}

@@ -1,0 +1,45 @@
+// What the final map adds: the land that changed hands, the borders on the way, and a number on
+// each holding that moved.
+import ../play/hindsight
+import ../play/session
+import ../rules/landmarks { year_of }
+import ./paths
+
+pub view Tithe() {
+  live shown = hindsight.generation
+  live outlines =
+    paths.ring(session.country.ancient_border) + paths.ring(session.history.border_in(@shown))
+
+  <defs>
+    <pattern
+      id="hatching"
+      width="7"
+      height="7"
+      patternUnits="userSpaceOnUse"
+      patternTransform="rotate(-45)"
+    >
+      <path class="hatch" d="M3.5 0v7"/>
+    </pattern>
+  </defs>
+
+  // The even-odd rule fills what's inside just one of the two borders.
+  <path class="changed-hands" fill="url(#hatching)" fill-rule="evenodd" d={@outlines}/>
+  for generation in 1..min(@shown, session.outing.generation) {
+    <path class="earlier" d={paths.ring(session.history.border_in(generation))}/>
+  }
+  for entry in hindsight.entries key entry.holding.number {
+    <g
+      class="tag"
+      class.returned={not entry.is_astray()}
+      transform={paths.moved_to(entry.holding.at)}
+    >
+      <rect x="6" y="-28" width="24" height="17" rx="3"/>
+      <text x="18" y="-15">{entry.holding.number}</text>
+    </g>
+  }
+  <g class="cartouche" transform="translate(500 14)">
+    <rect x="-58" width="116" height="42"/>
+    <rect x="-54" y="4" width="108" height="34"/>
+    <text y="30">{year_of(@shown)}</text>
+  </g>
+}
