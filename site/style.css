@@ -94,3 +94,7 @@ footer button:not(.primary, :disabled):hover { background: #e2d4aa }
 .party .away::before { background: none }
 .party .away b { font-weight: normal }
 .party .chance { margin-left: auto }
+
+dialog { color: var(--ink); background: var(--paper) }
+dialog > header { display: flex; align-items: center; justify-content: space-between }
+dialog h2 { margin: 0; font-size: 1.45rem; letter-spacing: 0 }

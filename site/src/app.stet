@@ -1,5 +1,8 @@
+import icons { Icon }
+import widgets/dialog
 import widgets/shortcuts { Command }
 import widgets/tooltips
+import ./dialogs/county { County }
 import ./map/sheets { ReckoningMap, SurveyMap, WalkMap }
 import ./map/timeline { Timeline }
 import ./panel/reckoning { ReckoningPanel }
@@ -29,6 +32,12 @@ fn obey(order: Order) {
 
 view Page() {
   var listener = shortcuts.Listener()
+  var is_choosing_parish = false
+
+  fn choose_parish() {
+    session.halt()
+    @is_choosing_parish = true
+  }
 
   <main
     class="light"
@@ -47,13 +56,25 @@ view Page() {
       <Timeline/>
     </section>
     <section class="book" aria-label="The parish book">
-      <header><h1>"Beating the Bounds"</h1></header>
+      <header>
+        <h1>"Beating the Bounds"</h1>
+        <button
+          class="ghost icon"
+          aria-label="Parishes"
+          data-tip="Parishes"
+          on.click={choose_parish()}
+        >
+          <Icon name={icons.map}/>
+        </button>
+      </header>
       match session.stage {
         :walking => <WalkPanel/>
         :reckoning => <ReckoningPanel/>
-        :surveying => <SurveyPanel/>
+        :surveying => <SurveyPanel on.move_on={choose_parish()}/>
       }
     </section>
+    if @is_choosing_parish { <County on.close={@is_choosing_parish = false}/> }
+    <dialog.ConfirmDialog/>
     <tooltips.Tooltips/>
   </main>
 }

@@ -24,7 +24,7 @@ fn line_for(entry: Entry) -> Line {
   }
 }
 
-pub view SurveyPanel() {
+pub view SurveyPanel(on.move_on) {
   live in_place = session.count_in_place(session.country, session.outing.border)
   live returned = hindsight.entries.count(entry => not entry.is_astray())
 
@@ -48,6 +48,7 @@ pub view SurveyPanel() {
       </button>
       <button on.click={session.start_again()}><Icon name={icons.rotate_ccw}/>"Try again"</button>
     </div>
+    <button class="primary big" on.click={on.move_on()}>"Walk another parish"</button>
   </footer>
 }
 

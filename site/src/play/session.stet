@@ -1,10 +1,13 @@
 // The game that's being played, and all that the player can do to it.
+import router
+import storage
 import ../land/land { Land }
 import ../rules/children { Child }
 import ../rules/game { Move, replay }
 import ../rules/geometry { Point }
 import ../rules/parishes { transfers }
 import ../rules/walk { Strike }
+import ./ledger { Ledger, parish_in }
 import ./outlook
 import ./procession { Procession }
 
@@ -16,20 +19,27 @@ table stage_for(is_reckoning: Bool, is_over: Bool) -> Stage {
   false | false => :walking
 }
 
-var moves: List<Move> = []
-pub var party = Procession {}
+live saved = storage.slot("bounds", Ledger {}, on.outside_change: follow_other_tab())
+live wanted_parish = parish_in(router.query("parish"))
+
+var parish = @wanted_parish
+var moves: List<Move> = @saved.value.progress(@parish).moves
 
 // After the years pass, the page dwells on what became of the last walk until the player goes on.
 var is_reckoning = false
 
-pub live country = Land(6)
+pub live country = Land(@parish)
+pub live records = @saved.value
 pub live history = replay(@country, @moves)
 pub live outing = @history.walk
+
+pub var party = Procession(@outing)
 
 pub live stage = stage_for(@is_reckoning, @history.is_over())
 
 pub live in_hand = @party.stop_in_hand(@outing)
 pub live has_begun = @party.heading != :gathering
+pub live has_moves = not @moves.is_empty()
 pub live is_strolling = @party.heading == :strolling
 pub live is_homeward = @party.heading == :homeward
 pub live is_home = @party.is_home(@outing)
@@ -51,6 +61,30 @@ pub fn is_away(child: Child) -> Bool {
 // How many holdings a border leaves in the parish that they began in.
 pub fn count_in_place(land: Land, border: [Point]) -> Int {
   land.holdings.size - transfers(land.holdings, land.ancient_border, border).size
+}
+
+task follow_address {
+  restart on @wanted_parish
+
+  if @wanted_parish != @parish { take_up(@wanted_parish) }
+}
+
+fn follow_other_tab() {
+  if @saved.value.progress(@parish).moves != @moves { take_up(@parish) }
+}
+
+// Goes on with a parish's game from wherever it was left.
+fn take_up(number: Int) {
+  @parish = number
+  @moves = @saved.value.progress(number).moves
+  @party = Procession(@outing)
+  @is_reckoning = false
+}
+
+fn save() {
+  (number, made) = (@parish, @moves)
+  score = if @history.is_over() { count_in_place(@country, @outing.border) } else { none }
+  @saved.change(it => it.record(number, made, score))
 }
 
 task keep_walking {
@@ -75,12 +109,17 @@ pub fn strike(with_buns: Bool) {
   if not can_strike(with_buns) { return }
   @moves.push(:strike(stop, with_buns))
   @party.follow_strike(@outing)
+  save()
 }
 
 // The first press on a landmark sends the procession there, and the second strikes it.
 pub fn press_stop(stop: Int) {
   if @in_hand == stop and not @is_strolling { return strike(false) }
   @party.make_for(@outing, stop)
+}
+
+pub fn halt() {
+  if @is_strolling { halt_or_walk_on() }
 }
 
 pub fn halt_or_walk_on() { @party.halt_or_walk_on() }
@@ -92,6 +131,7 @@ pub fn pass_years() {
   @moves.push(:pass_years)
   @party = Procession {}
   @is_reckoning = true
+  save()
 }
 
 pub fn close_reckoning() { @is_reckoning = false }
@@ -100,4 +140,5 @@ pub fn start_again() {
   @moves = []
   @party = Procession {}
   @is_reckoning = false
+  save()
 }

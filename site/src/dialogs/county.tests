@@ -1,0 +1,64 @@
+import test_tabs { css, role, wait }
+import ../player { open_yarnbury, play, strike }
+
+with test_tabs
+
+test "each parish keeps its own game, and Back returns to the last" {
+  tab = open_yarnbury()
+  strike(tab, 4)
+  tab.click("Parishes")
+  expect tab.texts(css(".county small"))[..2] == ["Under way, in 1640", "Not yet walked"]
+  tab.click(css("a[href='?parish=3']"))
+  expect not tab.is_visible(role(:dialog))
+  expect tab.texts(css(".name.in-home")) == ["Cold Saxelcombe"] and tab.is_visible("8 strikes left")
+  tab.back()
+  expect tab.texts(css(".leaf h2")) == ["Martlet Oak"] and tab.is_visible("7 strikes left")
+}
+
+test "the county's parishes have different names" {
+  tab = open_yarnbury()
+  tab.click("Parishes")
+  expect Set.of(tab.texts(css(".county b"))).size == 6
+}
+
+test "a parish that's found at random joins the list once it's begun" {
+  tab = open_yarnbury()
+  tab.click("Parishes")
+  tab.click("A parish at random")
+  expect tab.address().contains("?parish=")
+  strike(tab, 0)
+  tab.click("Parishes")
+  expect tab.texts(css(".county b"))[6..] == tab.texts(css(".name.in-home"))
+}
+
+test "starting again asks first" {
+  tab = open_yarnbury()
+  strike(tab, 4)
+  tab.click("Parishes")
+  tab.click("Start this one again")
+  tab.press("escape")
+  expect tab.has_text(css(".purse"), "7 strikes left")
+  tab.click("Start this one again")
+  tab.click("Start again")
+  expect not tab.is_visible(role(:dialog))
+  tab.reload()
+  expect tab.is_visible("8 strikes left")
+}
+
+test "the procession waits while the dialog is open" {
+  tab = open_yarnbury()
+  tab.click("Set out")
+  tab.click("Parishes")
+  wait(20s)
+  tab.click("Close")
+  expect tab.texts(css(".leaf h2")) == ["Weeping Thorn"]
+}
+
+test "a finished game's score is kept as the best" {
+  set_time_limit(2m)
+  tab = open_yarnbury()
+  play(tab, [:strike(0, false), :pass_years])
+  tab.click("Try again")
+  tab.click("Parishes")
+  expect tab.texts(css(".county [aria-current] small")) == ["Best: 13 of 40"]
+}

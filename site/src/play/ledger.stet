@@ -1,0 +1,35 @@
+// What the browser keeps between visits.
+import json { Json }
+import ../rules/game { Move }
+
+// `best` is the most holdings that a finished game here has left in their old parishes.
+pub data Progress { moves: List<Move> = [], best: Int? = none }
+
+pub data Ledger { parishes: Map<Int, Progress> = Map() }
+pub Ledger is Json
+
+pub fn Ledger.progress(self, parish: Int) -> Progress { @parishes.get(parish) else Progress {} }
+
+// `score` is none until the game is over.
+pub fn Ledger.record(edit self, parish: Int, take moves: List<Move>, score: Int?) {
+  claim @progress(parish).moves == moves
+  claim if old @progress(parish).best is some(best) {
+    @progress(parish).best is some(now) and now >= best
+  }
+
+  claim every other: Int { other == parish or @progress(other) == old @progress(other) }
+
+  var best = @progress(parish).best
+  if score is some(latest) { best = max(latest, best else latest) }
+  @parishes[parish] = Progress { moves, best }
+}
+
+// The parishes that everyone is offered. A visitor starts in the first.
+pub const county = [6, 12, 3, 11, 16, 2]
+pub const highest_parish = 999_999
+
+// Reads the parish from an address. Anything but a parish's number gives the first of the county.
+pub fn parish_in(query: Str?) -> Int {
+  number = query?.to_int() else return county[0]
+  if 1 <= number <= highest_parish { number } else { county[0] }
+}

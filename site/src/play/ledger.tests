@@ -1,0 +1,15 @@
+test "the best score outlasts a worse game, and an unfinished one" {
+  var ledger = Ledger {}
+  ledger.record(6, [:pass_years], 30)
+  ledger.record(6, [:pass_years], 20)
+  ledger.record(6, [], none)
+  expect ledger.progress(6) == Progress { best: 30 }
+  ledger.record(6, [], 31)
+  expect ledger.progress(6).best == 31 and ledger.progress(3).best is none
+}
+
+test "an address that names no parish gives the first" {
+  expect parish_in("77") == 77
+  expect parish_in(none) == 6
+  expect parish_in(each("", "oak", "0", "-3", "1000000", "99999999999999999999")) == 6
+}
