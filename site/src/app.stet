@@ -9,6 +9,7 @@ import ./panel/reckoning { ReckoningPanel }
 import ./panel/apportionment { SurveyPanel }
 import ./panel/walking { WalkPanel }
 import ./play/session
+import ./play/sounds
 
 type Order = strike | strike_with_buns | halt_or_walk_on | next | back
 
@@ -58,14 +59,13 @@ view Page() {
     <section class="book" aria-label="The parish book">
       <header>
         <h1>"Beating the Bounds"</h1>
-        <button
-          class="ghost icon"
-          aria-label="Parishes"
-          data-tip="Parishes"
-          on.click={choose_parish()}
+        <Tool label="Parishes" on.press={choose_parish()}><Icon name={icons.map}/></Tool>
+        <Tool
+          label={if sounds.is_muted { "Turn sound on" } else { "Turn sound off" }}
+          on.press={sounds.toggle()}
         >
-          <Icon name={icons.map}/>
-        </button>
+          <Icon name={if sounds.is_muted { icons.volume_x } else { icons.volume_2 }}/>
+        </Tool>
       </header>
       match session.stage {
         :walking => <WalkPanel/>
@@ -77,4 +77,10 @@ view Page() {
     <dialog.ConfirmDialog/>
     <tooltips.Tooltips/>
   </main>
+}
+
+view Tool(label: Str, children: view(), on.press) {
+  <button class="ghost icon" aria-label={label} data-tip={label} on.click={on.press()}>
+    children()
+  </button>
 }

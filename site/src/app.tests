@@ -1,4 +1,4 @@
-import test_tabs { becomes_true, css, wait }
+import test_tabs { becomes_true, css, open_tab, wait }
 import ./map/paths
 import ./player { marker, open_yarnbury, path_of, strike, yarnbury }
 
@@ -32,7 +32,7 @@ test "a landmark's card says who is watching, and how its odds come about" {
   expect tab.texts(css(".leaf h2")) == ["Martlet Elm"]
   expect tab.texts(css(".party li:not(.away) b")) == ["Hob", "Caleb"]
   expect tab.texts(css(".party .chance")) == ["away", "80%", "away", "away", "40%"]
-  expect tab.count(css(".follower.away")) == 3
+  expect tab.count(css(".follower.away")) == 3 and tab.count(css(".onlooker.strayed")) == 3
 
   // Both forget with a chance of 0.2 × 0.6.
   expect tab.texts(css(".sum dd")) == ["78%", "88%", "69%"]
@@ -46,7 +46,7 @@ test "buns bring every child back, and there are only two" {
   expect tab.texts(css(".sum dd")) == ["100%", "0%", "0%"]
   tab.press("b")
   expect tab.texts(css(".sum dd")) == ["100%", "99%", "99%"]
-  expect tab.count(css(".away")) == 0
+  expect tab.count(css(".away, .strayed")) == 0 and tab.count(css(".scene .bun")) == 5
   tab.click("Next")
   expect tab.is_disabled("With buns") and tab.is_enabled("Strike")
   tab.press("b")
@@ -56,12 +56,12 @@ test "buns bring every child back, and there are only two" {
 test "a second press on a landmark strikes it, and a third does nothing" {
   tab = open_yarnbury()
   tab.click(marker(4))
-  expect tab.is_visible("8 strikes left")
+  expect tab.is_visible("8 strikes left") and tab.count(css(".thwack")) == 0
   tab.click(marker(4))
   tab.click(marker(4))
   tab.press("space")
   expect tab.is_visible("7 strikes left")
-  expect tab.texts(css(".struck .order")) == ["1"]
+  expect tab.texts(css(".struck .order")) == ["1"] and tab.count(css(".thwack")) == 1
 }
 
 test "the procession can double back, but not past a strike" {
@@ -87,4 +87,14 @@ test "the pencil joins the strikes to the landmark in hand, and marks what it wo
   for place in ["628 189", "695 188"] {
     expect tab.count(css(".stake:not(.returning)[transform='translate({place})']")) == 1
   }
+}
+
+test "sound is on at first, and stays off after a reload" {
+  set_time_limit(2m)
+  tab = open_tab("/")
+  strike(tab, 0)
+  expect tab.is_visible("7 strikes left")
+  tab.click("Turn sound off")
+  tab.reload()
+  expect tab.is_visible("Turn sound on")
 }

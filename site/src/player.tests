@@ -19,8 +19,10 @@ import ./rules/game { Move }
 // Jude, Ned and Caleb will remember the walk, and Hob and Ellen won't.
 pub fn yarnbury() -> Land { Land(6) }
 
+// The sound is off, which lets most tests run in the simulated browser.
 pub fn open_yarnbury() -> BrowserTab {
   tab = open_tab("/")
+  tab.store(:local, "bounds-muted", "true")
   tab.set_frame_rate(10)
   tab
 }

@@ -6,5 +6,6 @@
 .sum div:last-child dd { font-weight: bold }
 .sum dt { font-size: 0.82rem; font-weight: normal; color: var(--faded-ink) }
 
+.hint { font-size: 0.92rem; font-style: italic; color: var(--faded-ink) }
 .outlook { font-size: 0.95rem }
 .warning-text { color: var(--madder) }

@@ -6,13 +6,15 @@ import ../rules/geometry { fewest_corners }
 import ../rules/landmarks { last_generation, year_of }
 import ../rules/walk { Spot, most_strikes }
 import ./controls { Controls }
+import ./scene { Scene }
 
 pub view WalkPanel() {
   <div class="leaf">
+    <Scene/>
     if session.spot_in_hand is some(spot) {
       <Odds spot={spot}/>
       <Party/>
-      <Outlook/>
+      if session.outing.strikes.is_empty() { <Hint/> } else { <Outlook/> }
     } else if session.is_homeward {
       <Homecoming/>
     } else {
@@ -47,12 +49,18 @@ view Homecoming() {
   <h2>"The walk is done"</h2>
   <p>"You struck {@struck.with_noun("spot", "spots")}."</p>
   if @struck < fewest_corners {
-    <p class="poor warning-text">
+    <p class="warning-text">
       "A border needs {fewest_corners} at least. Go back and strike more, or the neighbours will share out the parish."
     </p>
   } else {
     <Outlook/>
   }
+}
+
+view Hint() {
+  <p class="hint">
+    "The number under each landmark is its chance of surviving. Press one to hurry there, and press it again to strike."
+  </p>
 }
 
 view Outlook() {

@@ -10,6 +10,7 @@ import ../rules/walk { Strike }
 import ./ledger { Ledger, parish_in }
 import ./outlook
 import ./procession { Procession }
+import ./sounds
 
 pub type Stage = walking | reckoning | surveying
 
@@ -110,6 +111,7 @@ pub fn strike(with_buns: Bool) {
   @moves.push(:strike(stop, with_buns))
   @party.follow_strike(@outing)
   save()
+  sounds.thwack()
 }
 
 // The first press on a landmark sends the procession there, and the second strikes it.
@@ -132,6 +134,7 @@ pub fn pass_years() {
   @party = Procession {}
   @is_reckoning = true
   save()
+  sounds.toll()
 }
 
 pub fn close_reckoning() { @is_reckoning = false }
