@@ -37,6 +37,7 @@ test "a landmark's card says who is watching, and how its odds come about" {
   // Both forget with a chance of 0.2 × 0.6.
   expect tab.texts(css(".sum dd")) == ["78%", "88%", "69%"]
   expect tab.texts(css(".in-hand .odds")) == ["69"]
+  expect tab.texts(css(".offer")) == ["69%", "78%"]
 }
 
 test "buns bring every child back, and there are only two" {
@@ -83,7 +84,7 @@ test "the pencil joins the strikes to the landmark in hand, and marks what it wo
   expect path_of(tab, ".pencil") == "M283,136L854,261"
 
   // The Malt House and Rose Cottage are north of that line. Goose Leys, at 563,198, is just south.
-  expect tab.count(css(".stake")) == 2
+  expect tab.count(css(".stake")) == 2 and tab.texts(css(".outlook b")) == ["38 of 40"]
   for place in ["628 189", "695 188"] {
     expect tab.count(css(".stake:not(.returning)[transform='translate({place})']")) == 1
   }
@@ -97,4 +98,22 @@ test "sound is on at first, and stays off after a reload" {
   tab.click("Turn sound off")
   tab.reload()
   expect tab.is_visible("Turn sound on")
+}
+
+test "there's a warning before a first strike near the end of the walk" {
+  tab = open_yarnbury()
+  tab.click(marker(2))
+  expect tab.count(css(".warning-text")) == 0
+  tab.click(marker(29))
+  expect tab.has_text(css(".warning-text"), "gives up the 29 landmarks before it")
+}
+
+test "the help gives each landmark's odds, and takes no strikes while it's open" {
+  tab = open_yarnbury()
+  tab.click("Set out")
+  tab.click("How to play")
+  expect tab.texts(css(".help .lifespans b")) == ["100%", "88%", "78%", "68%", "60%"]
+  tab.press("b")
+  tab.press("escape")
+  expect tab.is_visible("8 strikes left") and tab.is_visible("Walk on")
 }

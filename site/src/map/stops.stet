@@ -4,16 +4,41 @@ import ../play/outlook
 import ../play/procession { can_visit }
 import ../play/session
 import ../rules/parishes { transfers }
+import ../rules/route
 import ../rules/walk { Stop, Strike }
 import ./paths
 import ./symbols { LandmarkSymbol }
 
+const arrow_spacing = 170.0
+
 pub view Stops() {
+  <Waymarks/>
   <Pencil/>
   for index, stop in session.outing.stops key stop.landmark.id {
     <StopMarker index={index} stop={stop}/>
   }
   <Stakes/>
+}
+
+// Arrows show which way the walk goes, and a flag shows where it begins.
+view Waymarks() {
+  live border = session.outing.border
+  live arrow_count = (route.length(@border) / arrow_spacing).to_int_clamped(0, 100)
+  live start = route.position(@border, -20.0)
+  live pole = @start + (route.position(@border, 0.0) - @start).leftward() * 30.0
+
+  for index in 0..@arrow_count {
+    along = (F64(index) + 0.5) * arrow_spacing
+    at = route.position(@border, along)
+    step = route.position(@border, along + 5.0) - route.position(@border, along - 5.0)
+    <path
+      class="arrow"
+      d="M-5-6 6 0-5 6Z"
+      transform="translate({paths.pair(at)}) rotate({step.y.atan2(step.x).to_degrees()})"
+    />
+  }
+  <path class="starting-line" d="M{paths.pair(@start)}L{paths.pair(@pole)}"/>
+  <path class="pennant" d="M0 0v-30l20 7-20 7" transform="translate({paths.pair(@pole)})"/>
 }
 
 view Pencil() {

@@ -6,3 +6,10 @@
 
 .strikes { display: grid; grid-template-columns: 1fr 1fr; gap: 0.5rem }
 .paces { display: grid; grid-template-columns: 1fr 1.2fr 1fr; gap: 0.5rem }
+.strikes button { flex-direction: column; gap: 0; padding-block: 0.2rem; line-height: 1.15 }
+.offer { font-weight: normal }
+.strikes small { color: inherit; font-size: 0.72rem; font-weight: normal; opacity: 0.85 }
+
+@media (hover: none) {
+  .strikes small { display: none }
+}

@@ -2,7 +2,7 @@
 import icons { Icon }
 import ../play/session
 import ../rules/landmarks { generation_years }
-import ../rules/walk { most_buns, most_strikes }
+import ../rules/walk { Strike, most_buns, most_strikes }
 
 pub view Controls() {
   <Purse/>
@@ -41,18 +41,30 @@ view Strikes() {
     </button>
   } else {
     <div class="strikes">
-      <button
-        class="primary big"
-        disabled={not session.can_strike(false)}
-        on.click={session.strike(false)}
-      >
-        "Strike"
-      </button>
-      <button class="big" disabled={not session.can_strike(true)} on.click={session.strike(true)}>
-        "With buns"
-      </button>
+      <StrikeButton label="Strike" key_name="Space" with_buns={false}/>
+      <StrikeButton label="With buns" key_name="B" with_buns={true}/>
     </div>
   }
+}
+
+view StrikeButton(label: Str, key_name: Str, with_buns: Bool) {
+  live is_allowed = session.can_strike(with_buns)
+
+  <button
+    class="big"
+    class.primary={not with_buns}
+    aria-label={label}
+    disabled={not @is_allowed}
+    on.click={session.strike(with_buns)}
+  >
+    <span>
+      {label}
+      if @is_allowed and session.in_hand is some(stop) {
+        <span class="offer">" {session.outing.spot(Strike { stop, with_buns }).odds()}%"</span>
+      }
+    </span>
+    <small>{key_name}</small>
+  </button>
 }
 
 view Paces() {

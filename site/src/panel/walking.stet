@@ -6,6 +6,7 @@ import ../rules/geometry { fewest_corners }
 import ../rules/landmarks { last_generation, year_of }
 import ../rules/walk { Spot, most_strikes }
 import ./controls { Controls }
+import ./lifespans { Lifespans }
 import ./scene { Scene }
 
 pub view WalkPanel() {
@@ -35,6 +36,7 @@ view Gathering() {
       " as you pass. The next generation will draw the border straight between those that it remembers."
     </p>
     <p>"Keep every cottage, well and field in its own parish until {year_of(last_generation)}."</p>
+    <Lifespans/>
   } else {
     <p>
       "These children know nothing of the old spots. Whatever isn't struck again will be forgotten."
@@ -57,10 +59,19 @@ view Homecoming() {
   }
 }
 
+// The last landmarks of a walk lie just behind its start, and are easily mistaken for the first.
 view Hint() {
-  <p class="hint">
-    "The number under each landmark is its chance of surviving. Press one to hurry there, and press it again to strike."
-  </p>
+  live passed = session.in_hand else 0
+
+  if @passed > session.outing.stops.size / 2 {
+    <p class="warning-text">
+      "A first strike here gives up the {@passed} landmarks before it. The walk begins at the flag."
+    </p>
+  } else {
+    <p class="hint">
+      "The number under each landmark is its chance of surviving. Press one to hurry there, and press it again to strike."
+    </p>
+  }
 }
 
 view Outlook() {

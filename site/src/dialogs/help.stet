@@ -1,0 +1,41 @@
+// The dialog that explains the game.
+import icons { Icon }
+import widgets/dialog
+import widgets/shortcuts
+import ../panel/lifespans { Lifespans }
+import ../play/keys
+import ../rules/geometry { fewest_corners }
+import ../rules/landmarks { generation_years }
+import ../rules/walk { most_buns, most_strikes }
+
+pub view Help(on.close) {
+  <dialog.Dialog class="help" aria-label="How to play" on.close={on.close()}>
+    <header>
+      <h2>"How to beat the bounds"</h2>
+      <button class="ghost icon" aria-label="Close" on.click={on.close()}>
+        <Icon name={icons.x}/>
+      </button>
+    </header>
+    <p>
+      "English villagers once taught their children the parish boundary by walking it, and beating its markers with willow wands. "
+      "You lead that walk every {generation_years} years, with {most_strikes} strikes to spend."
+    </p>
+    <p>
+      <b>"A spot survives"</b>
+      " if its landmark lasts, and a child who saw it struck grows up to remember it. "
+      "The children keep wandering off, but {most_buns} times in a walk you can bring them all back with buns."
+    </p>
+    <Lifespans/>
+    <p>
+      <b>"The next border"</b>
+      " goes straight from one surviving spot to the next. With fewer than {fewest_corners}, the parish is lost. "
+      "Two strikes near a corner are safer than one, and a landmark a little way off the line can win ground back."
+    </p>
+    <p>
+      <b>"On the map,"</b>
+      " the dots are the ancient border, and a ringed holding is out of its old parish. Taking a neighbour's counts against you too. "
+      "You can double back, but not past a spot that you've struck."
+    </p>
+    <shortcuts.Sheet commands={keys.commands}/>
+  </dialog.Dialog>
+}
