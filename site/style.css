@@ -85,7 +85,7 @@ footer button:not(.primary, :disabled):hover { background: #e2d4aa }
 .book .big { min-height: 3rem; font-size: 1.1rem }
 
 .leaf { flex: 1; display: flex; flex-direction: column; gap: 0.65rem; padding: 0.9rem 1.1rem; overflow-y: auto; line-height: 1.38 }
-.leaf > * { flex: none }
+:where(.leaf > *) { flex: none }
 
 .party { margin: 0; padding: 0; list-style: none; font-size: 0.95rem }
 .party li { display: flex; align-items: baseline; gap: 0.45rem; margin: 0; padding: 0.16rem 0; border-top: 1px dotted var(--rule) }
@@ -98,3 +98,39 @@ footer button:not(.primary, :disabled):hover { background: #e2d4aa }
 dialog { color: var(--ink); background: var(--paper) }
 dialog > header { display: flex; align-items: center; justify-content: space-between }
 dialog h2 { margin: 0; font-size: 1.45rem; letter-spacing: 0 }
+
+/* On a phone or an upright tablet, the map goes between the book's header and its page. */
+@media (orientation: portrait), (max-width: 40rem) {
+  main {
+    --timeline-height: auto;
+    display: flex;
+    flex-direction: column;
+    justify-content: start;
+    gap: 0;
+    height: auto;
+    min-height: 100dvh;
+    padding: 0;
+    background: var(--paper);
+  }
+
+  .book { display: contents }
+  .book > header { order: -1; padding-block: 0.15rem; border: none }
+  .book > footer { position: sticky; bottom: 0; z-index: 2; padding-block: 0.5rem 0.7rem }
+  .desk { align-self: stretch; background: var(--desk) }
+  .sheet { border: none; border-radius: 0; outline: none; box-shadow: none }
+  .leaf { overflow: visible }
+}
+
+@media (max-width: 40rem), (max-height: 32rem) {
+  .sheet { --marker-scale: 1.45 }
+}
+
+@media (max-height: 32rem) {
+  .book > header { padding-block: 0.1rem }
+  .book > footer { padding-block: 0.3rem 0.5rem }
+  .book .big { min-height: 2.4rem }
+}
+
+@media (prefers-reduced-motion: reduce) {
+  main * { animation: none !important; transition: none !important }
+}

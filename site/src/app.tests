@@ -117,3 +117,20 @@ test "the help gives each landmark's odds, and takes no strikes while it's open"
   tab.press("escape")
   expect tab.is_visible("8 strikes left") and tab.is_visible("Walk on")
 }
+
+test "on a phone, the map and the buttons are on the screen together, and a tap strikes" {
+  set_time_limit(2m)
+  tab = open_yarnbury()
+  tab.resize(390, 700)
+  tab.tap(marker(9))
+  tab.tap(marker(9))
+  expect tab.is_visible("7 strikes left")
+  (sheet, buttons) = (tab.bounding_box(css(".sheet")), tab.bounding_box(css(".book footer")))
+  expect not sheet.overlaps(buttons) and buttons.y + buttons.height <= 700.5
+  expect not tab.overflows_horizontally(css("html"))
+}
+
+test "no run of random presses breaks the page" {
+  set_time_limit(12m)
+  open_yarnbury().run_random_steps(60)
+}

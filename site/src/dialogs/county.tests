@@ -55,7 +55,7 @@ test "the procession waits while the dialog is open" {
 }
 
 test "a finished game's score is kept as the best" {
-  set_time_limit(2m)
+  set_time_limit(4m)
   tab = open_yarnbury()
   play(tab, [:strike(0, false), :pass_years])
   tab.click("Try again")

@@ -23,7 +23,7 @@ pub view Help(on.close) {
     <p>
       <b>"A spot survives"</b>
       " if its landmark lasts, and a child who saw it struck grows up to remember it. "
-      "The children keep wandering off, but {most_buns} times in a walk you can bring them all back with buns."
+      "The children keep wandering off, but each walk has {most_buns} lots of buns that will bring them all back for a strike."
     </p>
     <Lifespans/>
     <p>

@@ -24,7 +24,7 @@ pub view Holdings(land: Land, border: [Point]) {
     <g
       class="holding in-{parish.name}"
       class.astray={parish != old_parish}
-      data-tip="{holding.name}, a {holding.kind.noun} in {land.name_of(parish)}"
+      data-tip="{holding.name}, a {holding.kind.name} in {land.name_of(parish)}"
     >
       if holding.kind == :field {
         <path class="tilth" d={field_shape(land, holding)}/>

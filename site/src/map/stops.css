@@ -1,7 +1,6 @@
 text { text-anchor: middle; font-family: system-ui, sans-serif; font-weight: 700 }
 
 .arrow { fill: var(--madder) }
-.starting-line { stroke: var(--ink); stroke-width: 2; stroke-linecap: round }
 .pennant { fill: #f2c53d; stroke: var(--ink); stroke-width: 2; stroke-linejoin: round }
 
 .pencil { fill: none; stroke: var(--ink); stroke-width: 2.4; stroke-dasharray: 7 6; stroke-linecap: round }

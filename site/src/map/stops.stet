@@ -24,8 +24,6 @@ pub view Stops() {
 view Waymarks() {
   live border = session.outing.border
   live arrow_count = (route.length(@border) / arrow_spacing).to_int_clamped(0, 100)
-  live start = route.position(@border, -20.0)
-  live pole = @start + (route.position(@border, 0.0) - @start).leftward() * 30.0
 
   for index in 0..@arrow_count {
     along = (F64(index) + 0.5) * arrow_spacing
@@ -37,8 +35,11 @@ view Waymarks() {
       transform="translate({paths.pair(at)}) rotate({step.y.atan2(step.x).to_degrees()})"
     />
   }
-  <path class="starting-line" d="M{paths.pair(@start)}L{paths.pair(@pole)}"/>
-  <path class="pennant" d="M0 0v-30l20 7-20 7" transform="translate({paths.pair(@pole)})"/>
+  <path
+    class="pennant"
+    d="M0 0v-52l22 8-22 8"
+    transform="translate({paths.pair(route.position(@border, -16.0))})"
+  />
 }
 
 view Pencil() {

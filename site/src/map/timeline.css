@@ -10,3 +10,11 @@ li b, li i { font-size: 1.25rem }
 li b { color: var(--paper) }
 li[aria-current] { background: var(--paper) }
 li[aria-current] * { color: var(--ink) }
+
+@media (orientation: portrait), (max-width: 62rem), (max-height: 32rem) {
+  .timeline { flex-direction: column-reverse; align-items: stretch; gap: 0.15rem; padding: 0.3rem 0.3rem 0.2rem }
+  p { width: auto; font-size: 0.75rem; text-align: center }
+  li > * { padding-block: 0.15rem }
+  li span { font-size: 0.7rem }
+  li b, li i { font-size: 1rem }
+}

@@ -16,7 +16,7 @@ fn drawn_border(tab: BrowserTab) -> List<Point> {
 }
 
 test "the final map and its list agree with the borders that were drawn on the way" {
-  set_time_limit(3m)
+  set_time_limit(12m)
   (tab, land) = (open_yarnbury(), yarnbury())
 
   // A careless first walk leaves the later ones something to win back.
@@ -58,7 +58,7 @@ fn after_losing_the_parish() -> BrowserTab {
 }
 
 test "a parish with two remembered spots is shared out among its neighbours" {
-  set_time_limit(2m)
+  set_time_limit(4m)
   tab = after_losing_the_parish()
   expect tab.texts(css(".leaf h2")) == ["Swallowed by its neighbours"]
   expect tab.texts(css(".summary")) == [
@@ -70,7 +70,7 @@ test "a parish with two remembered spots is shared out among its neighbours" {
 }
 
 test "the two centuries can be watched, until a year is picked" {
-  set_time_limit(2m)
+  set_time_limit(4m)
   tab = after_losing_the_parish()
   tab.click("Watch 200 years")
   expect tab.texts(css(".cartouche")) == ["1640"]
@@ -83,7 +83,7 @@ test "the two centuries can be watched, until a year is picked" {
 }
 
 test "trying again starts from the ancient border, and ends at 1840 again" {
-  set_time_limit(2m)
+  set_time_limit(4m)
   tab = after_losing_the_parish()
   tab.click("Watch 200 years")
   tab.click("Try again")

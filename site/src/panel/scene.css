@@ -1,4 +1,5 @@
-.scene { width: 100%; border: 1px solid var(--rule); border-radius: 3px }
+/* In a short window, the sky is cropped to make room. */
+.scene { flex: 0 1 auto; min-height: 5.5rem; width: 100%; border: 1px solid var(--rule); border-radius: 3px }
 
 .sky { fill: #dce9e2 }
 .cloud { fill: #fbf8ec }
@@ -26,6 +27,7 @@
   50% { translate: 0 -2.5px }
 }
 
-@media (max-height: 700px) {
-  .scene { display: none }
+/* Where there's little room, the words come first. */
+@media (orientation: portrait), (max-width: 40rem), (max-height: 36rem) {
+  .scene { order: 1; max-width: 26rem; align-self: center }
 }

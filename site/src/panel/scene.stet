@@ -6,7 +6,13 @@ import ../play/session
 pub view Scene() {
   live is_struck = session.strike_in_hand is some(strike) and session.outing.strikes.has(strike)
 
-  <svg class="scene" class.beaten={@is_struck} viewBox="0 0 330 130" aria-hidden="true">
+  <svg
+    class="scene"
+    class.beaten={@is_struck}
+    viewBox="0 0 330 130"
+    preserveAspectRatio="xMidYMax slice"
+    aria-hidden="true"
+  >
     <Backdrop/>
     if session.spot_in_hand is some(spot) {
       <g key={spot.landmark.id} transform="translate(262 114) scale(3)">

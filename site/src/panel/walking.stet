@@ -14,6 +14,7 @@ pub view WalkPanel() {
     <Scene/>
     if session.spot_in_hand is some(spot) {
       <Odds spot={spot}/>
+      <LateStart/>
       <Party/>
       if session.outing.strikes.is_empty() { <Hint/> } else { <Outlook/> }
     } else if session.is_homeward {
@@ -60,18 +61,20 @@ view Homecoming() {
 }
 
 // The last landmarks of a walk lie just behind its start, and are easily mistaken for the first.
-view Hint() {
+view LateStart() {
   live passed = session.in_hand else 0
 
-  if @passed > session.outing.stops.size / 2 {
+  if session.outing.strikes.is_empty() and @passed > session.outing.stops.size / 2 {
     <p class="warning-text">
       "A first strike here gives up the {@passed} landmarks before it. The walk begins at the flag."
     </p>
-  } else {
-    <p class="hint">
-      "The number under each landmark is its chance of surviving. Press one to hurry there, and press it again to strike."
-    </p>
   }
+}
+
+view Hint() {
+  <p class="hint">
+    "The number under each landmark is its chance of surviving. Press one to hurry there, and press it again to strike."
+  </p>
 }
 
 view Outlook() {

@@ -72,7 +72,7 @@ pub fn wanderings(land: Land, entry: Entry) -> Text {
     )
   }
 
-  "A {entry.holding.kind.noun} of {land.name_of(entry.first_parish())}: {moves.join(", ")}."
+  "A {entry.holding.kind.name} of {land.name_of(entry.first_parish())}: {moves.join(", ")}."
 }
 
 pub table verdict(is_lost: Bool, in_place: Int) -> Str {

@@ -4,11 +4,7 @@ import ./geometry { Point, encloses, map_height, map_width }
 // The player's parish, and the four neighbours that share whatever lies outside it.
 pub type Parish = home | north_west | north_east | south_east | south_west
 
-pub table HoldingKind | noun: Str | plural: Str {
-  cottage             | "cottage" | "cottages"
-  well                | "well"    | "wells"
-  field               | "field"   | "fields"
-}
+pub type HoldingKind = cottage | well | field
 
 // A holding is never split. A field that the border crosses goes with its middle, which is `at`.
 pub data Holding { key number: Int, kind: HoldingKind, name: Text, at: Point }
