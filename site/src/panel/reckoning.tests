@@ -57,9 +57,33 @@ test "at the end of a walk with too few strikes there's a warning, and a way bac
   strike(tab, 0)
   strike(tab, 4)
   walk_home(tab)
-  expect tab.count(css(".warning-text")) == 1
+  expect tab.has_text(css(".warning-text"), "You can still go back")
   strike(tab, 24)
   walk_home(tab)
   expect tab.count(css(".warning-text")) == 0
   expect path_of(tab, ".pencil") == "M283,136L681,122L79,355Z"
+}
+
+test "the warning offers no way back once the last landmark is struck" {
+  tab = open_yarnbury()
+  strike(tab, 29)
+  walk_home(tab)
+  expect tab.texts(css(".warning-text"))
+    == ["With fewer than 3, the neighbours will share out the parish."]
+  tab.click("Let 25 years pass")
+  expect tab.is_visible("See the final map")
+}
+
+test "a line that would win holdings back marks them so" {
+  tab = after_a_mixed_walk()
+  tab.click("Gather the children")
+  strike(tab, 0)
+  tab.click(css(".stop[data-tip=\"Drover's Ford\"]"))
+
+  // The Warrener's and Cress Well would go back to the neighbours that they were taken from.
+  for place in ["443 143", "506 140"] {
+    expect tab.count(css(".stake.returning[transform='translate({place})']")) == 1
+  }
+
+  expect tab.count(css(".stake.returning")) == 2
 }

@@ -53,7 +53,8 @@ view Homecoming() {
   <p>"You struck {@struck.with_noun("spot", "spots")}."</p>
   if @struck < fewest_corners {
     <p class="warning-text">
-      "A border needs {fewest_corners} at least. Go back and strike more, or the neighbours will share out the parish."
+      "With fewer than {fewest_corners}, the neighbours will share out the parish."
+      if session.can_go_back { " You can still go back and strike more." }
     </p>
   } else {
     <Outlook/>

@@ -26,6 +26,19 @@ test "holdings are grouped by the way that they went" {
   ]
 }
 
+test "the verdict gets worse as more goes astray" {
+  expect [40, 39, 36, 35, 31, 30, 24, 23].map(count => verdict(false, count)) == [
+    "Not a stick out of place",
+    "A faithful memory",
+    "A faithful memory",
+    "Frayed at the edges",
+    "Frayed at the edges",
+    "Much has been forgotten",
+    "Much has been forgotten",
+    "A stranger to itself",
+  ]
+}
+
 test "a holding's history has each time that it left or came back" {
   land = Land(6)
   (home, away) = (Parish.home, Parish.south_west)

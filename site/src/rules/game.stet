@@ -48,6 +48,10 @@ pub fn Game.play(edit self, land: Land, move: Move) -> Bool {
     result and @past == old @past + [old @walk]
   }
 
+  claim if move is :strike(stop, with_buns) and result {
+    @walk.strikes == old @walk.strikes + [Strike { stop, with_buns }]
+  }
+
   claim if move != :pass_years { @past == old @past and @walk.border == old @walk.border }
 
   if @is_over() { return false }

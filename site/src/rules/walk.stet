@@ -83,6 +83,13 @@ pub fn Walk.first_open_stop(self) -> Int {
 }
 
 pub fn Walk.allows(self, strike: Strike) -> Bool {
+  // A plain strike is never refused while there's one to spend, and its stop still lies ahead.
+  claim if not strike.with_buns
+      and @strikes.size < most_strikes
+      and 0 <= strike.stop < @stops.size {
+    result or (any earlier in @strikes { earlier.stop >= strike.stop })
+  }
+
   @strikes_left() > 0
     and @first_open_stop() <= strike.stop < @stops.size
     and (@buns_left() > 0 or not strike.with_buns)
