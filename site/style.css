@@ -73,23 +73,75 @@ main {
   background: var(--paper);
   box-shadow: 0 6px 24px #0008;
 }
-.book > header { display: flex; align-items: center; padding: 0.6rem 0.6rem 0.6rem 1.1rem; border-bottom: 3px double var(--rule) }
-.book h1 { flex: 1; margin: 0; font-size: 1.3rem; font-style: italic; font-weight: 600; letter-spacing: 0; white-space: nowrap }
+.book > header {
+  display: flex;
+  align-items: center;
+  padding: 0.6rem 0.6rem 0.6rem 1.1rem;
+  border-bottom: 3px double var(--rule);
+}
+.book h1 {
+  flex: 1;
+  margin: 0;
+  font-size: 1.3rem;
+  font-style: italic;
+  font-weight: 600;
+  letter-spacing: 0;
+  white-space: nowrap;
+}
 .book h2 { margin: 0; font-size: 1.45rem; line-height: 1.15; letter-spacing: 0 }
-.book h3 { margin: 0.3rem 0 0; font-size: 0.78rem; letter-spacing: 0.1em; text-transform: uppercase; color: var(--faded-ink) }
+.book h3 {
+  margin: 0.3rem 0 0;
+  font-size: 0.78rem;
+  letter-spacing: 0.1em;
+  text-transform: uppercase;
+  color: var(--faded-ink);
+}
 .book p { margin: 0 }
-.book > footer { display: grid; gap: 0.5rem; padding: 0.75rem 1.1rem 1rem; border-top: 1px solid var(--rule); background: inherit }
+.book > footer {
+  display: grid;
+  gap: 0.5rem;
+  padding: 0.75rem 1.1rem 1rem;
+  border-top: 1px solid var(--rule);
+  background: inherit;
+}
 button { touch-action: manipulation }
-footer button:not(.primary) { color: var(--ink); background: #ebe0bf; box-shadow: inset 0 0 0 1px var(--rule) }
+footer button:not(.primary) {
+  color: var(--ink);
+  background: #ebe0bf;
+  box-shadow: inset 0 0 0 1px var(--rule);
+}
 footer button:not(.primary, :disabled):hover { background: #e2d4aa }
 .book .big { min-height: 3rem; font-size: 1.1rem }
 
-.leaf { flex: 1; display: flex; flex-direction: column; gap: 0.65rem; padding: 0.9rem 1.1rem; overflow-y: auto; line-height: 1.38 }
+.leaf {
+  flex: 1;
+  display: flex;
+  flex-direction: column;
+  gap: 0.65rem;
+  padding: 0.9rem 1.1rem;
+  overflow-y: auto;
+  line-height: 1.38;
+}
 :where(.leaf > *) { flex: none }
 
 .party { margin: 0; padding: 0; list-style: none; font-size: 0.95rem }
-.party li { display: flex; align-items: baseline; gap: 0.45rem; margin: 0; padding: 0.16rem 0; border-top: 1px dotted var(--rule) }
-.party li::before { content: ""; flex: none; width: 0.7rem; height: 0.7rem; border: 2px solid var(--smock); border-radius: 50%; background: var(--smock) }
+.party li {
+  display: flex;
+  align-items: baseline;
+  gap: 0.45rem;
+  margin: 0;
+  padding: 0.16rem 0;
+  border-top: 1px dotted var(--rule);
+}
+.party li::before {
+  content: "";
+  flex: none;
+  width: 0.7rem;
+  height: 0.7rem;
+  border: 2px solid var(--smock);
+  border-radius: 50%;
+  background: var(--smock);
+}
 .party .away { color: var(--faded-ink); font-style: italic }
 .party .away::before { background: none }
 .party .away b { font-weight: normal }

@@ -1,4 +1,10 @@
-.hoped-for { fill: none; stroke: var(--ink); stroke-width: 1.4; stroke-dasharray: 7 6; opacity: 0.45 }
+.hoped-for {
+  fill: none;
+  stroke: var(--ink);
+  stroke-width: 1.4;
+  stroke-dasharray: 7 6;
+  opacity: 0.45;
+}
 
 .enlarged { scale: var(--marker-scale, 1); animation: appear 0.4s ease-out backwards }
 circle { fill: var(--paper); stroke: var(--madder); stroke-width: 2 }

@@ -1,4 +1,10 @@
 .furrow { stroke: var(--ink); stroke-width: 0.8; opacity: 0.3 }
-.tilth { fill: var(--tint); fill-opacity: 0.2; stroke: var(--tint); stroke-opacity: 0.5; stroke-linejoin: round }
+.tilth {
+  fill: var(--tint);
+  fill-opacity: 0.2;
+  stroke: var(--tint);
+  stroke-opacity: 0.5;
+  stroke-linejoin: round;
+}
 .ring { fill: var(--paper); fill-opacity: 0.85; stroke: var(--tint); stroke-width: 2.5 }
 .scenery { opacity: 0.42; pointer-events: none }

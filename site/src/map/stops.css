@@ -3,7 +3,13 @@ text { text-anchor: middle; font-family: system-ui, sans-serif; font-weight: 700
 .arrow { fill: var(--madder) }
 .pennant { fill: #f2c53d; stroke: var(--ink); stroke-width: 2; stroke-linejoin: round }
 
-.pencil { fill: none; stroke: var(--ink); stroke-width: 2.4; stroke-dasharray: 7 6; stroke-linecap: round }
+.pencil {
+  fill: none;
+  stroke: var(--ink);
+  stroke-width: 2.4;
+  stroke-dasharray: 7 6;
+  stroke-linecap: round;
+}
 
 .stop { opacity: 0.45; transition: opacity 0.3s }
 .stop.open { opacity: 1; cursor: pointer }
@@ -19,7 +25,14 @@ text { text-anchor: middle; font-family: system-ui, sans-serif; font-weight: 700
 
 .seal { fill: var(--ink); stroke: #e9c25a; stroke-width: 2 }
 .order { fill: #fff; font-size: 12px }
-.ripple { fill: none; stroke: var(--ink); stroke-width: 3; opacity: 0; pointer-events: none; animation: ripple 0.7s ease-out }
+.ripple {
+  fill: none;
+  stroke: var(--ink);
+  stroke-width: 3;
+  opacity: 0;
+  pointer-events: none;
+  animation: ripple 0.7s ease-out;
+}
 
 @keyframes ripple {
   from { opacity: 0.9; scale: 0.5 }

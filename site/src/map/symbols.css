@@ -1,4 +1,9 @@
-.symbol { stroke: var(--ink); stroke-width: var(--pen, 1.1); stroke-linejoin: round; stroke-linecap: round }
+.symbol {
+  stroke: var(--ink);
+  stroke-width: var(--pen, 1.1);
+  stroke-linejoin: round;
+  stroke-linecap: round;
+}
 .shadow, .shade { fill: var(--ink); opacity: 0.16; stroke: none }
 .detail { fill: none; stroke-width: var(--pen, 0.9) }
 .rock { fill: #b9b8b0 }

@@ -1,4 +1,9 @@
-.figure { stroke: var(--ink); stroke-width: var(--pen, 0.8); stroke-linejoin: round; stroke-linecap: round }
+.figure {
+  stroke: var(--ink);
+  stroke-width: var(--pen, 0.8);
+  stroke-linejoin: round;
+  stroke-linecap: round;
+}
 .limbs { stroke-width: 1.5 }
 .smock { fill: var(--smock) }
 .face { fill: #f3cfa6 }

@@ -1,7 +1,26 @@
-.purse { display: flex; justify-content: space-between; margin: 0; font-size: 0.9rem; color: var(--faded-ink) }
+.purse {
+  display: flex;
+  justify-content: space-between;
+  margin: 0;
+  font-size: 0.9rem;
+  color: var(--faded-ink);
+}
 .purse > span { display: flex; align-items: center }
-.wand { width: 3px; height: 20px; margin-right: 6px; border-radius: 2px; background: #7a5a1e; rotate: 14deg }
-.bun { width: 17px; height: 12px; margin-right: 5px; border-radius: 9px 9px 4px 4px; background: #c9852f }
+.wand {
+  width: 3px;
+  height: 20px;
+  margin-right: 6px;
+  border-radius: 2px;
+  background: #7a5a1e;
+  rotate: 14deg;
+}
+.bun {
+  width: 17px;
+  height: 12px;
+  margin-right: 5px;
+  border-radius: 9px 9px 4px 4px;
+  background: #c9852f;
+}
 .spent { opacity: 0.18 }
 
 .strikes { display: grid; grid-template-columns: 1fr 1fr; gap: 0.5rem }

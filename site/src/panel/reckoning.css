@@ -1,7 +1,12 @@
 ol, ul { margin: 0; padding: 0; list-style: none }
 li, .lives { margin: 0; font-size: 0.92rem; line-height: 1.3 }
 
-.spots li { position: relative; padding: 0.18rem 0 0.18rem 1.75rem; counter-increment: spot; animation: fade-in 0.4s backwards }
+.spots li {
+  position: relative;
+  padding: 0.18rem 0 0.18rem 1.75rem;
+  counter-increment: spot;
+  animation: fade-in 0.4s backwards;
+}
 .spots li::before {
   content: counter(spot);
   position: absolute;

@@ -1,5 +1,11 @@
 /* In a short window, the sky is cropped to make room. */
-.scene { flex: 0 1 auto; min-height: 5.5rem; width: 100%; border: 1px solid var(--rule); border-radius: 3px }
+.scene {
+  flex: 0 1 auto;
+  min-height: 5.5rem;
+  width: 100%;
+  border: 1px solid var(--rule);
+  border-radius: 3px;
+}
 
 .sky { fill: #dce9e2 }
 .cloud { fill: #fbf8ec }
@@ -17,7 +23,13 @@
 
 .beaten { --wand-animation: swing 0.22s 3 }
 .beaten .onlooker:not(.strayed) .hop { animation: hop 0.3s 2 }
-.thwack { fill: var(--madder); font-size: 22px; font-style: italic; font-weight: bold; text-anchor: middle }
+.thwack {
+  fill: var(--madder);
+  font-size: 22px;
+  font-style: italic;
+  font-weight: bold;
+  text-anchor: middle;
+}
 
 @keyframes come-into-view {
   from { opacity: 0; translate: 10px 0 }

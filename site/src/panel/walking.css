@@ -1,6 +1,18 @@
-.sum { display: grid; grid-template-columns: repeat(3, 1fr); gap: 1.2rem; margin: 0; text-align: center }
+.sum {
+  display: grid;
+  grid-template-columns: repeat(3, 1fr);
+  gap: 1.2rem;
+  margin: 0;
+  text-align: center;
+}
 .sum div { position: relative; display: flex; flex-direction: column-reverse }
-.sum div + div::before { content: "×"; position: absolute; left: -0.9rem; top: 0.3rem; color: var(--faded-ink) }
+.sum div + div::before {
+  content: "×";
+  position: absolute;
+  left: -0.9rem;
+  top: 0.3rem;
+  color: var(--faded-ink);
+}
 .sum div:last-child::before { content: "=" }
 .sum dd { margin: 0; font-size: 1.45rem; line-height: 1.2; color: var(--rating, var(--ink)) }
 .sum div:last-child dd { font-weight: bold }
