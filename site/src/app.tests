@@ -134,3 +134,15 @@ test "no run of random presses breaks the page" {
   set_time_limit(12m)
   open_yarnbury().run_random_steps(60)
 }
+
+test "each neighbour's colour is washed over its own corner of the map" {
+  tab = open_yarnbury()
+  (parish, half, edge) = each(
+    ("north_west", "north", 0),
+    ("north_east", "north", 1000),
+    ("south_east", "south", 1000),
+    ("south_west", "south", 0),
+  )
+  expect tab.attribute(css(".wash.in-{parish}"), "clip-path") == "url(#{half})"
+  expect path_of(tab, ".wash.in-{parish}").ends_with("H{edge}V0Z")
+}

@@ -36,6 +36,7 @@ test "the final map and its list agree with the borders that were drawn on the w
       .filter(it => encloses(border, it.at) != encloses(land.ancient_border, it.at))
       .map(it => it.number)
     expect tab.count(css(".holding.astray")) == astray.size
+    expect path_of(tab, ".changed-hands") == paths.ring(land.ancient_border) + paths.ring(border)
     tallies.push("{40 - astray.size}")
     for number in astray { moved.add(number) }
   }

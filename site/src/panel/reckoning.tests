@@ -87,3 +87,18 @@ test "a line that would win holdings back marks them so" {
 
   expect tab.count(css(".stake.returning")) == 2
 }
+
+test "the brook is drawn where it has shifted to, beside its old bed" {
+  tab = after_a_mixed_walk()
+  expect path_of(tab, ".old-bed").contains("854.0,261.0")  // This was Bishop's Ford.
+  expect not path_of(tab, ".water").contains("854.0,261.0")
+}
+
+test "a second reckoning lists only what has changed since the first" {
+  tab = after_a_mixed_walk()
+  tab.click("Gather the children")
+  pass_years(tab)
+  changes = tab.texts(css(".changes li"))
+  expect changes.has("Given back to Wyverwick: The Warrener's.")
+  expect changes.has("Lost to Emberfield: Cobbler's End and Pease Close.")
+}
