@@ -29,3 +29,8 @@ test "the brook shifts, but always runs from one edge of the map to another" {
 
   expect land.brook(0) != land.brook(8)
 }
+
+test "any parish that an address can name has room for forty holdings" (number: u32) {
+  set_time_limit(2m)
+  expect Land(1 + number % 999_999).holdings.size == holding_count
+}
