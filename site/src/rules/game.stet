@@ -6,7 +6,7 @@ import ./children { draw_children }
 import ./geometry { Point, fewest_corners }
 import ./landmarks { last_generation }
 import ./route
-import ./walk { Strike, Walk, surviving_spots }
+import ./walk { Strike, Walk, may_strike, surviving_spots }
 
 // All that a player can do. A game is saved as a list of these.
 pub type Move = strike(stop: Int, with_buns: Bool) | pass_years
@@ -20,9 +20,12 @@ pub type Game { pub readonly past: List<Walk>, pub readonly walk: Walk }
   // Each generation walks the outline that the previous one remembered.
   claim every i in 1..@past.size { @past[i].border == surviving_spots(@past[i - 1]) }
   claim if @past.last() is some(previous) { @walk.border == surviving_spots(previous) }
+  // A parish that has been shared out is never walked again.
+  claim every earlier in @past { earlier.border.size >= 3 }
 
 pub fn Game.new(land: Land) -> Game {
   claim result.past.is_empty() and result.walk.border == land.ancient_border
+  claim result.walk.strikes.is_empty()
 
   Game { past: [], walk: set_out(land, 0, land.ancient_border) }
 }
@@ -38,18 +41,32 @@ fn set_out(land: Land, generation: Int, take border: List<Point>) -> Walk {
 // With too few corners there's no border to walk, and the neighbours share out the parish.
 pub fn Game.is_lost(self) -> Bool { @walk.border.size < fewest_corners }
 
-pub fn Game.is_over(self) -> Bool { @walk.generation == last_generation or @is_lost() }
+pub fn Game.is_over(self) -> Bool {
+  claim result == (@past.size == 8 or @walk.border.size < 3)
+
+  @walk.generation == last_generation or @is_lost()
+}
 
 // Returns false if the move isn't allowed.
 pub fn Game.play(edit self, land: Land, move: Move) -> Bool {
   claim if not result { identical(self, old self) }
   claim if old @is_over() { not result }
   claim if move == :pass_years and not old @is_over() {
-    result and @past == old @past + [old @walk]
+    result and @past == old @past + [old @walk] and @walk.strikes.is_empty()
+  }
+
+  // A strike is accepted whenever the walk allows it, and changes neither its stops nor its
+  // children.
+  claim if move is :strike(stop, with_buns) and not old @is_over() {
+    result == may_strike(old @walk, Strike { stop, with_buns })
   }
 
   claim if move is :strike(stop, with_buns) and result {
     @walk.strikes == old @walk.strikes + [Strike { stop, with_buns }]
+  }
+
+  claim if move != :pass_years {
+    @walk.stops == old @walk.stops and @walk.children == old @walk.children
   }
 
   claim if move != :pass_years { @past == old @past and @walk.border == old @walk.border }
@@ -67,6 +84,8 @@ pub fn Game.play(edit self, land: Land, move: Move) -> Bool {
 
 // Saved moves may have been edited, so any that isn't allowed is passed over.
 pub fn replay(land: Land, moves: [Move]) -> Game {
+  claim result.border_in(0) == land.ancient_border
+
   var game = Game(land)
   for move in moves { _ = game.play(land, move) }
   game
@@ -74,5 +93,9 @@ pub fn replay(land: Land, moves: [Move]) -> Game {
 
 // The border in a generation. That's the present one for any generation that hasn't been reached.
 pub fn Game.border_in(self, generation: Int) -> [Point] {
+  claim if generation == 0 { result == (@past.first() else @walk).border }
+  claim if 1 <= generation <= @past.size { result == surviving_spots(@past[generation - 1]) }
+  claim if generation >= @past.size { result == @walk.border }
+
   if 0 <= generation < @past.size { @past[generation].border } else { @walk.border }
 }

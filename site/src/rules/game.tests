@@ -44,3 +44,20 @@ test "care does far better than striking blindly, or than trusting only in stone
   expect careful + 10 < astray_in_the_end(land, walk => careless_strikes(walk))
   expect careful < astray_in_the_end(land, walk => stony_strikes(walk))
 }
+
+test "a saved move that isn't allowed is passed over, and those after it still count" {
+  land = Land(6)
+  game = replay(land, [
+    :strike(4, true),
+    :strike(2, false),
+    :strike(8, true),
+    :strike(9, true),
+    :strike(9, false),
+    :strike(500, false),
+    :pass_years,
+    :strike(1, true),
+  ])
+  expect game.past[0].strikes.map(it => (it.stop, it.with_buns))
+    == [(4, true), (8, true), (9, false)]
+  expect game.walk.strikes == [Strike { stop: 1, with_buns: true }]
+}

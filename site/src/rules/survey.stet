@@ -47,6 +47,13 @@ pub fn survey(game: Game, holdings: [Holding]) -> List<Entry> {
     }
   }
 
+  // A holding is called astray just when the last border leaves it out of its first parish.
+  claim every entry in result {
+    entry.first_parish() == parish_at(game.border_in(0), entry.holding.at)
+      and entry.last_parish() == parish_at(game.walk.border, entry.holding.at)
+      and entry.is_astray() == (entry.first_parish() != entry.last_parish())
+  }
+
   var entries = List<Entry>()
   for holding in holdings {
     if has_moved(game, holding) { entries.push(entry_for(game, holding)) }

@@ -82,7 +82,18 @@ pub fn Walk.first_open_stop(self) -> Int {
   if @strikes.last() is some(last) { last.stop + 1 } else { 0 }
 }
 
+// The rule: a walk has eight strikes, two of which can have buns, and can't double back past one.
+// The numbers are written out, so that a slip in the constants can't change the rule too.
+pub spec fn may_strike(walk: Walk, strike: Strike) -> Bool {
+  0 <= strike.stop < walk.stops.size
+    and (every earlier in walk.strikes { earlier.stop < strike.stop })
+    and walk.strikes.size < 8
+    and (not strike.with_buns or walk.strikes.count(earlier => earlier.with_buns) < 2)
+}
+
 pub fn Walk.allows(self, strike: Strike) -> Bool {
+  claim result == may_strike(self, strike)
+
   // A plain strike is never refused while there's one to spend, and its stop still lies ahead.
   claim if not strike.with_buns
       and @strikes.size < most_strikes
@@ -97,7 +108,7 @@ pub fn Walk.allows(self, strike: Strike) -> Bool {
 
 // Returns false if the strike isn't allowed.
 pub fn Walk.strike(edit self, strike: Strike) -> Bool {
-  claim result == old @allows(strike)
+  claim result == may_strike(old self, strike)
   claim if result {
     identical(self, Walk { ..old self, strikes: old @strikes + [strike] })
   }
@@ -110,6 +121,14 @@ pub fn Walk.strike(edit self, strike: Strike) -> Bool {
 }
 
 pub fn Walk.spot(self, strike: Strike) -> Spot {
+  require 0 <= strike.stop < @stops.size
+  claim result.landmark == @stops[strike.stop].landmark
+  claim if strike.with_buns {
+    result.witnesses == @children
+  } else {
+    result.witnesses == @children.filter(child => child.is_watching(@stops[strike.stop].along))
+  }
+
   stop = @stops[strike.stop]
   witnesses = @children.filter(child => strike.with_buns or child.is_watching(stop.along))
   Spot { landmark: stop.landmark, witnesses }
@@ -138,6 +157,9 @@ pub spec fn survives(walk: Walk, strike: Strike) -> Bool {
 pub fn Walk.fate(self, strike: Strike) -> Fate {
   require 0 <= strike.stop < @stops.size
   claim (result == :remembered) == survives(self, strike)
+
+  // The children are never blamed for a landmark that has gone.
+  claim (result == :landmark_gone) == not @stops[strike.stop].landmark.stands_in(@generation + 1)
 
   spot = @spot(strike)
   if not spot.landmark.stands_in(@generation + 1) { return :landmark_gone }
