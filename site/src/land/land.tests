@@ -34,3 +34,9 @@ test "any parish that an address can name has room for forty holdings" (number: 
   set_time_limit(2m)
   expect Land(1 + number % 999_999).holdings.size == holding_count
 }
+
+// This order settles which of two landmarks at one corner comes first on a walk.
+test "landmarks are listed with the longer-lasting kinds first" {
+  kinds = Land(each(1..=10)).landmarks.map(landmark => landmark.kind)
+  expect kinds == kinds.sorted_by(kind => -kind.odds)
+}

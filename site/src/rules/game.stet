@@ -6,7 +6,7 @@ import ./children { draw_children }
 import ./geometry { Point, fewest_corners }
 import ./landmarks { last_generation }
 import ./route
-import ./walk { Strike, Walk, may_strike, surviving_spots }
+import ./walk { Strike, Walk, has_right_stops, may_strike, surviving_spots }
 
 // All that a player can do. A game is saved as a list of these.
 pub type Move = strike(stop: Int, with_buns: Bool) | pass_years
@@ -25,13 +25,14 @@ pub type Game { pub readonly past: List<Walk>, pub readonly walk: Walk }
 
 pub fn Game.new(land: Land) -> Game {
   claim result.past.is_empty() and result.walk.border == land.ancient_border
-  claim result.walk.strikes.is_empty()
+  claim result.walk.strikes.is_empty() and has_right_stops(result.walk, land.landmarks)
 
   Game { past: [], walk: set_out(land, 0, land.ancient_border) }
 }
 
 fn set_out(land: Land, generation: Int, take border: List<Point>) -> Walk {
   claim result.generation == generation and result.border == border and result.strikes.is_empty()
+  claim has_right_stops(result, land.landmarks)
 
   var rng = random.stream(land.number, generation + 1)
   party = draw_children(edit rng, route.length(border).to_int_clamped(0, 100_000))
@@ -52,7 +53,10 @@ pub fn Game.play(edit self, land: Land, move: Move) -> Bool {
   claim if not result { identical(self, old self) }
   claim if old @is_over() { not result }
   claim if move == :pass_years and not old @is_over() {
-    result and @past == old @past + [old @walk] and @walk.strikes.is_empty()
+    result
+      and @past == old @past + [old @walk]
+      and @walk.strikes.is_empty()
+      and has_right_stops(@walk, land.landmarks)
   }
 
   // A strike is accepted whenever the walk allows it, and changes neither its stops nor its
@@ -85,6 +89,8 @@ pub fn Game.play(edit self, land: Land, move: Move) -> Bool {
 // Saved moves may have been edited, so any that isn't allowed is passed over.
 pub fn replay(land: Land, moves: [Move]) -> Game {
   claim result.border_in(0) == land.ancient_border
+  claim has_right_stops(result.walk, land.landmarks)
+  claim every walk in result.past { has_right_stops(walk, land.landmarks) }
 
   var game = Game(land)
   for move in moves { _ = game.play(land, move) }

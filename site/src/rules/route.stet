@@ -1,6 +1,8 @@
 // Measuring a border as a path to walk. It starts at the first corner, and ends there too.
 import ./geometry { Point }
 
+part proofs/route
+
 pub data Vector { x: F64 = 0.0, y: F64 = 0.0 }
 pub Vector is vector
 
@@ -59,18 +61,63 @@ pub fn corners_between(border: [Point], from: F64, to: F64) -> List<Point> {
 // How far along the border a walker comes closest to something, and how close that is.
 pub data Approach { along: F64, gap: F64 }
 
+// How close one leg comes to a place, and how far round the border that is.
+spec fn approach_on(border: [Point], index: Int, to: Point) -> Approach {
+  (start, step) = leg(border, index)
+  share = closest_share(step, Vector.of(to) - start)
+  Approach {
+    along: length_before(border, index) + share * step.length(),
+    gap: (start + step * share - Vector.of(to)).length(),
+  }
+}
+
+spec fn length_before(border: [Point], index: Int) -> F64 {
+  require index <= border.size
+
+  if index <= 0 {
+    0.0
+  } else {
+    length_before(border, index - 1) + leg(border, index - 1).1.length()
+  }
+}
+
+spec fn is_first_closest(border: [Point], index: Int, to: Point, approach: Approach) -> Bool {
+  identical(approach, approach_on(border, index, to))
+    and every earlier in 0..index { not (approach_on(border, earlier, to).gap <= approach.gap) }
+}
+
 pub fn closest_approach(border: [Point], to: Point) -> Approach {
+  // No leg comes closer, and of legs that come as close, it's on the first.
+  claim every index in 0..border.size { not (approach_on(border, index, to).gap < result.gap) }
+  claim result.gap == F64.infinity()
+    or any index in 0..border.size { is_first_closest(border, index, to, result) }
+
+  // A corner is always found to be on the border.
+  claim if border.has(to) { result.gap == 0.0 }
+
   target = Vector.of(to)
   var best = Approach { along: 0.0, gap: F64.infinity() }, walked = 0.0
+  spec var best_leg = 0
   for index in 0..border.size {
+    invariant identical(walked, length_before(border, index))
+    invariant best.gap >= 0.0
+    invariant every earlier in 0..index { not (approach_on(border, earlier, to).gap < best.gap) }
+    invariant best.gap == F64.infinity()
+      or (0 <= best_leg < index and is_first_closest(border, best_leg, to, best))
+
     (start, step) = leg(border, index)
     share = closest_share(step, target - start)
     gap = (start + step * share - target).length()
     if gap < best.gap {
       best = Approach { along: walked + share * step.length(), gap }
+      spec best_leg = index
     }
 
     walked += step.length()
+  }
+
+  prove every index, corner in border { approach_on(border, index, corner).gap == 0.0 } by {
+    leg_touches_its_start(border, index)
   }
 
   best

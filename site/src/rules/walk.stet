@@ -38,6 +38,42 @@ pub type Walk {
   claim every i in 1..@stops.size { @stops[i - 1].along < @stops[i].along }
   claim every i in 1..@strikes.size { @strikes[i - 1].stop < @strikes[i].stop }
 
+// How far round a border comes closest to a landmark, to the nearest whole unit.
+spec fn passed_at(border: [Point], landmark: Landmark) -> Int {
+  route.closest_approach(border, landmark.at).along.round().to_int_clamped()
+}
+
+spec fn is_near(border: [Point], landmark: Landmark) -> Bool {
+  route.closest_approach(border, landmark.at).gap <= 42.0
+}
+
+// Two that are passed at the same place, as at a corner, come in the order that they're listed. A
+// save names stops by their positions, so any other order would change what old saves mean.
+spec fn comes_before(border: [Point], landmarks: [Landmark], a: Landmark, b: Landmark) -> Bool {
+  passed_at(border, a) < passed_at(border, b)
+    or (passed_at(border, a) == passed_at(border, b) and appears_before(landmarks, a, b))
+}
+
+// The rule: a walk stops at exactly the standing landmarks within reach, each once, in the order
+// that the border passes them. A stop is where it's passed, unless that's too soon after the last.
+pub spec fn has_right_stops(walk: Walk, landmarks: [Landmark]) -> Bool {
+  (border, stops) = (walk.border, walk.stops)
+  wanted = landmarks.filter(it => it.stands_in(walk.generation) and is_near(border, it))
+  is_permutation(stops.map(stop => stop.landmark), wanted)
+    and (every j in 0..stops.size {
+      every i in 0..j {
+        comes_before(border, landmarks, stops[i].landmark, stops[j].landmark)
+      }
+    })
+    and (every i, stop in stops {
+      stop.along == max(passed_at(border, stop.landmark), earliest_for(stops, i))
+    })
+}
+
+spec fn earliest_for(stops: [Stop], index: Int) -> Int {
+  if index == 0 { 0 } else { stops[index - 1].along + 24 }
+}
+
 pub fn Walk.new(
   generation: Int,
   take border: List<Point>,
@@ -45,14 +81,41 @@ pub fn Walk.new(
   take children: List<Child>,
 ) -> Walk {
   claim result.generation == generation and result.border == border and result.strikes.is_empty()
+  claim result.children == children
+  claim has_right_stops(result, landmarks)
+
+  // A remembered spot can always be struck again, for as long as its landmark stands.
+  claim every landmark in landmarks {
+    if landmark.stands_in(generation) and border.has(landmark.at) {
+      any stop in result.stops { stop.landmark == landmark }
+    }
+  }
 
   stops = spaced_out(within_reach(border, landmarks.filter(it => it.stands_in(generation))))
   Walk { generation, border, stops, children }
 }
 
 fn within_reach(border: [Point], landmarks: [Landmark]) -> List<Stop> {
+  claim is_permutation(
+    result.map(stop => stop.landmark),
+    landmarks.filter(it => is_near(border, it)),
+  )
+  claim every stop in result { stop.along == passed_at(border, stop.landmark) }
+  claim every j in 0..result.size {
+    every i in 0..j {
+      comes_before(border, landmarks, result[i].landmark, result[j].landmark)
+    }
+  }
+
   var stops = List<Stop>()
-  for landmark in landmarks {
+  for index, landmark in landmarks {
+    invariant every stop in stops { landmarks[..index].has(stop.landmark) }
+    invariant every j in 0..stops.size {
+      every i in 0..j {
+        appears_before(landmarks, stops[i].landmark, stops[j].landmark)
+      }
+    }
+
     approach = route.closest_approach(border, landmark.at)
     if approach.gap <= reach {
       stops.push(Stop { landmark, along: approach.along.round().to_int_clamped() })
@@ -64,6 +127,8 @@ fn within_reach(border: [Point], landmarks: [Landmark]) -> List<Stop> {
 
 fn spaced_out(stops: [Stop]) -> List<Stop> {
   claim every i in 1..result.size { result[i - 1].along < result[i].along }
+  claim result.map(stop => stop.landmark) == stops.map(stop => stop.landmark)
+  claim every i, stop in result { stop.along == max(stops[i].along, earliest_for(result, i)) }
 
   var spaced = List<Stop>()
   for stop in stops {

@@ -40,6 +40,28 @@ test "the stops are the landmarks that stand within reach, in walking order" {
     == ["first 200", "corner 800", "same corner 824", "last 1500"]
 }
 
+fn stops_on(border: [Point], landmarks: [Landmark]) -> List<Text> {
+  Walk(0, border, landmarks, []).stops.map(stop => "{stop.landmark.name} {stop.along}")
+}
+
+test "landmarks at one corner come in the order that they're listed, whichever is nearer" {
+  (near, far) = (landmark("near", 400, 0), landmark("far", 430, -5))
+  beyond = landmark("beyond", 400, 30)
+  expect stops_on(square, [beyond, near, far]) == ["near 400", "far 424", "beyond 448"]
+  expect stops_on(square, [beyond, far, near]) == ["far 400", "near 424", "beyond 448"]
+}
+
+test "a landmark at the first corner begins the walk, and doesn't end it too" {
+  expect stops_on(square, [landmark("last", 0, 1), landmark("first", -20, -20)])
+    == ["first 0", "last 1599"]
+}
+
+test "a landmark that's passed twice is one stop, where it's nearer, or else the first time" {
+  bow_tie: List<Point> = [square[0], square[2], square[1], square[3]]
+  expect stops_on(bow_tie, [landmark("by the second", 220, 190), landmark("knot", 200, 200)])
+    == ["knot 283", "by the second 1227"]
+}
+
 test "a spot needs both its landmark and a witness who remembers" {
   var walk = sample_walk()
   for stop in 0..5 { expect walk.strike(Strike { stop }) }
