@@ -37,3 +37,12 @@ test "a border encloses the points that it winds round" (corners: List<(i8, i8)>
   turns = turns_round(border, F64(x) + 0.001, F64(y) + 0.000001)
   expect encloses(border, Point { x, y }) == (turns % 2 != 0)
 }
+
+test "a border that crosses itself has both of its loops, but not what it goes round twice" {
+  bow_tie = points([(0, 0), (40, 40), (40, 0), (0, 40)])
+  expect points([(5, 20), (35, 20), (20, 5), (20, 35)]).map(it => encloses(bow_tie, it))
+    == [true, true, false, false]
+
+  star = points([(50, 0), (80, 90), (0, 35), (100, 35), (20, 90)])
+  expect encloses(star, Point { x: 50, y: 20 }) and not encloses(star, Point { x: 50, y: 50 })
+}

@@ -1,5 +1,5 @@
 // Which parish a well, a field or a cottage is in.
-import ./geometry { Point, encloses, map_height, map_width }
+import ./geometry { Point, encloses, is_inside, map_height, map_width }
 
 // The player's parish, and the four neighbours that share whatever lies outside it.
 pub type Parish = home | north_west | north_east | south_east | south_west
@@ -16,6 +16,8 @@ pub const bend_spacing = 50
 const bends = [0, 14, 6, -16, -24, -6, 18, 26, 8, -10, -4]
 
 fn sway(distance: Int) -> Int {
+  claim result.abs() <= 30
+
   bend = distance.floor_div(bend_spacing)
   (before, after) = (bends[bend.floor_mod(bends.size)], bends[(bend + 1).floor_mod(bends.size)])
   before + (after - before) * distance.floor_mod(bend_spacing) / bend_spacing
@@ -29,9 +31,9 @@ pub fn south_begins(x: Int) -> Int { map_height / 2 + sway(x) }
 
 // Each parish's land, described without regard to the others.
 spec fn has_land_at(parish: Parish, border: [Point], at: Point) -> Bool {
-  is_outside = not encloses(border, at)
+  is_outside = not is_inside(border, at)
   match parish {
-    :home => encloses(border, at)
+    :home => is_inside(border, at)
     :north_west => is_outside and at.y < south_begins(at.x) and at.x < east_begins(at.y)
     :north_east => is_outside and at.y < south_begins(at.x) and at.x >= east_begins(at.y)
     :south_east => is_outside and at.y >= south_begins(at.x) and at.x >= east_begins(at.y)
@@ -42,6 +44,12 @@ spec fn has_land_at(parish: Parish, border: [Point], at: Point) -> Bool {
 pub fn parish_at(border: [Point], at: Point) -> Parish {
   // Whatever the border, this parish has the place and no other does.
   claim every parish: Parish { has_land_at(parish, border, at) == (parish == result) }
+
+  // No neighbour gets land that's well over on another's side of the map.
+  claim if result is :north_west | :south_west { at.x < 530 }
+  claim if result is :north_east | :south_east { at.x >= 470 }
+  claim if result is :north_west | :north_east { at.y < 430 }
+  claim if result is :south_west | :south_east { at.y >= 370 }
 
   if encloses(border, at) { return :home }
   match (at.y >= south_begins(at.x), at.x >= east_begins(at.y)) {
