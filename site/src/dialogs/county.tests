@@ -54,6 +54,13 @@ test "the procession waits while the dialog is open" {
   expect tab.texts(css(".leaf h2")) == ["Weeping Thorn"]
 }
 
+test "a game that's under way has no score yet" {
+  tab = open_yarnbury()
+  play(tab, [:strike(0, false), :strike(4, false), :strike(24, false), :pass_years])
+  tab.click("Parishes")
+  expect tab.texts(css(".county [aria-current] small")) == ["Under way, in 1665"]
+}
+
 test "a finished game's score is kept as the best" {
   set_time_limit(4m)
   tab = open_yarnbury()

@@ -3,6 +3,7 @@ import ../land/land { holding_count }
 import ../play/hindsight
 import ../play/session
 import ../rules/landmarks { last_generation, year_of }
+import ../rules/survey { count_in_place }
 
 pub view Timeline() {
   <div class="timeline">
@@ -34,7 +35,7 @@ pub view Timeline() {
 view Tally(generation: Int, is_known: Bool) {
   <span>{year_of(generation)}</span>
   if is_known {
-    <b>{session.count_in_place(session.country, session.history.border_in(generation))}</b>
+    <b>{count_in_place(session.country, session.history.border_in(generation))}</b>
   } else {
     <i aria-hidden="true">"·"</i>
   }

@@ -8,7 +8,7 @@ import ../play/hindsight
 import ../play/session
 import ../rules/landmarks { last_generation, year_of }
 import ../rules/parishes { Parish }
-import ../rules/survey { Entry }
+import ../rules/survey { Entry, count_in_place }
 
 data Line { number: Int, name: Text, now_in: Text, parish: Parish, story: Text, is_astray: Bool }
 Line is fields.Fields
@@ -25,7 +25,7 @@ fn line_for(entry: Entry) -> Line {
 }
 
 pub view SurveyPanel(on.move_on) {
-  live in_place = session.count_in_place(session.country, session.outing.border)
+  live in_place = count_in_place(session.country, session.outing.border)
   live returned = hindsight.entries.count(entry => not entry.is_astray())
 
   <div class="leaf" tabindex="0">

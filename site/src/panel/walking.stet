@@ -4,6 +4,7 @@ import ../map/stops { rating }
 import ../play/session
 import ../rules/geometry { fewest_corners }
 import ../rules/landmarks { last_generation, year_of }
+import ../rules/survey { count_in_place }
 import ../rules/walk { Spot, most_strikes }
 import ./controls { Controls }
 import ./lifespans { Lifespans }
@@ -79,7 +80,7 @@ view Hint() {
 }
 
 view Outlook() {
-  live count = session.count_in_place(session.country, session.hoped_for_border)
+  live count = count_in_place(session.country, session.hoped_for_border)
 
   <p class="outlook">
     "If the pencilled line holds, "

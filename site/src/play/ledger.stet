@@ -8,7 +8,12 @@ pub data Progress { moves: List<Move> = [], best: Int? = none }
 pub data Ledger { parishes: Map<Int, Progress> = Map() }
 pub Ledger is Json
 
-pub fn Ledger.progress(self, parish: Int) -> Progress { @parishes.get(parish) else Progress {} }
+pub fn Ledger.progress(self, parish: Int) -> Progress {
+  claim if @parishes.has(parish) { @parishes.get(parish) == result }
+  claim if not @parishes.has(parish) { result.moves.is_empty() and result.best is none }
+
+  @parishes.get(parish) else Progress {}
+}
 
 // `score` is none until the game is over.
 pub fn Ledger.record(edit self, parish: Int, take moves: List<Move>, score: Int?) {
@@ -16,6 +21,10 @@ pub fn Ledger.record(edit self, parish: Int, take moves: List<Move>, score: Int?
   claim if old @progress(parish).best is some(best) {
     @progress(parish).best is some(now) and now >= best
   }
+
+  // A finished game's score is never lost, and the best is never a score that nobody earned.
+  claim if score is some(earned) { @progress(parish).best is some(now) and now >= earned }
+  claim @progress(parish).best == old @progress(parish).best or @progress(parish).best == score
 
   claim every other: Int { other == parish or @progress(other) == old @progress(other) }
 
@@ -30,6 +39,9 @@ pub const highest_parish = 999_999
 
 // Reads the parish from an address. Anything but a parish's number gives the first of the county.
 pub fn parish_in(query: Str?) -> Int {
+  claim 1 <= result <= 999_999
+  claim if query?.to_int() is some(named) and 1 <= named <= 999_999 { result == named }
+
   number = query?.to_int() else return county[0]
   if 1 <= number <= highest_parish { number } else { county[0] }
 }

@@ -9,7 +9,7 @@ import sha256 { sha256 }
 import test_tabs { BrowserTab, css, open_tab }
 import ../land/land { Land }
 import ../map/paths
-import ../player { path_of }
+import ../player { pass_years, path_of }
 import ../rules/game { Game, replay }
 import ../rules/survey { survey }
 import ./ledger { Ledger }
@@ -91,7 +91,9 @@ pub const emberton = OldGame {
 
 pub fn open_saved(saved: OldGame) -> BrowserTab {
   tab = open_tab("/?parish={saved.parish}")
+  tab.store(:local, "bounds-muted", "true")
   tab.store(:local, "bounds", saved.save)
+  tab.set_frame_rate(10)
   tab.reload()
   tab
 }
@@ -120,6 +122,16 @@ test "the page opens an old save of eight walks at the same 1840" with test_tabs
     tab.click("Show {1665 + 25 * index}")
     expect path_of(tab, ".border") == border
   }
+}
+
+test "finishing an old game saves it as the first release did, with the score that it earned"
+    with test_tabs {
+  set_time_limit(4m)
+  unfinished = pudton.save.replace(`,"pass_years"],"best":20`, "]")
+  tab = open_saved(OldGame { ..pudton, save: unfinished })
+  expect tab.texts(css(".timeline b")).size == 8
+  pass_years(tab)
+  expect tab.stored(:local, "bounds") == pudton.save.trim()
 }
 
 // Sums up all that a parish's number settles before the first strike: the land, each landmark's

@@ -4,8 +4,7 @@ import storage
 import ../land/land { Land }
 import ../rules/children { Child }
 import ../rules/game { Move, replay }
-import ../rules/geometry { Point }
-import ../rules/parishes { transfers }
+import ../rules/survey { final_score }
 import ../rules/walk { Strike }
 import ./ledger { Ledger, parish_in }
 import ./outlook
@@ -59,11 +58,6 @@ pub fn is_away(child: Child) -> Bool {
   not spot.witnesses.any(witness => witness.name == child.name)
 }
 
-// How many holdings a border leaves in the parish that they began in.
-pub fn count_in_place(land: Land, border: [Point]) -> Int {
-  land.holdings.size - transfers(land.holdings, land.ancient_border, border).size
-}
-
 task follow_address {
   restart on @wanted_parish
 
@@ -83,8 +77,7 @@ fn take_up(number: Int) {
 }
 
 fn save() {
-  (number, made) = (@parish, @moves)
-  score = if @history.is_over() { count_in_place(@country, @outing.border) } else { none }
+  (number, made, score) = (@parish, @moves, final_score(@country, @history))
   @saved.change(it => it.record(number, made, score))
 }
 

@@ -1,7 +1,9 @@
 // The final survey: which holdings changed parishes in two centuries, and when.
+import ../land/land { Land }
 import ./game { Game }
+import ./geometry { Point, is_inside }
 import ./landmarks { last_generation }
-import ./parishes { Holding, Parish, parish_at }
+import ./parishes { Holding, Parish, parish_at, transfers }
 
 // A holding, and the one parish that it was in for each generation.
 pub data Entry { holding: Holding, parishes: List<Parish> }
@@ -60,4 +62,23 @@ pub fn survey(game: Game, holdings: [Holding]) -> List<Entry> {
   }
 
   entries
+}
+
+// How many holdings a border leaves in the parish that they began in.
+pub fn count_in_place(land: Land, border: [Point]) -> Int {
+  // Taking a neighbour's holding counts against you, just as losing your own does.
+  claim result
+    == land.holdings.count(it => is_inside(border, it.at) == is_inside(land.ancient_border, it.at))
+
+  land.holdings.size - transfers(land.holdings, land.ancient_border, border).size
+}
+
+// Only a finished game has a score, or every parish's best would be the 40 that it starts with.
+pub fn final_score(land: Land, game: Game) -> Int? {
+  claim (result is none) == not game.is_over()
+  claim if result is some(score) {
+    score == count_in_place(land, game.border_in(last_generation))
+  }
+
+  if game.is_over() { count_in_place(land, game.walk.border) } else { none }
 }
