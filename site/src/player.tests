@@ -38,6 +38,11 @@ pub fn path_of(tab: BrowserTab, selector: Str) -> Text {
   tab.attribute(css(selector), "d") else panic("{selector} has no path")
 }
 
+// Selects what has been moved to a place on the map.
+pub fn at(x: Int, y: Int) -> Text { "[transform='translate({x} {y})']" }
+
+pub fn has_one(tab: BrowserTab, selector: Str) -> Bool { tab.count(css(selector)) == 1 }
+
 // Goes to the last landmark and on past it, unless the strikes have run out and it's going anyway.
 pub fn walk_home(tab: BrowserTab) {
   last = tab.count(css(".stop")) - 1
@@ -62,4 +67,13 @@ pub fn play(tab: BrowserTab, moves: [Move]) {
       }
     }
   }
+}
+
+// This has a spot with each fate.
+pub fn after_a_mixed_walk() -> BrowserTab {
+  tab = open_yarnbury()
+  for stop in [0, 4, 6, 8, 16, 20] { strike(tab, stop) }
+  strike(tab, 21, with_buns: true)
+  pass_years(tab)
+  tab
 }

@@ -1,16 +1,7 @@
-import test_tabs { BrowserTab, css }
-import ../player { marker, open_yarnbury, pass_years, path_of, strike, walk_home }
+import test_tabs { css }
+import ../player { after_a_mixed_walk, open_yarnbury, pass_years, path_of, strike, walk_home }
 
 with test_tabs
-
-// This has a spot with each fate. player.tests has the facts.
-fn after_a_mixed_walk() -> BrowserTab {
-  tab = open_yarnbury()
-  for stop in [0, 4, 6, 8, 16, 20] { strike(tab, stop) }
-  strike(tab, 21, with_buns: true)
-  pass_years(tab)
-  tab
-}
 
 test "the reckoning says what became of each spot and each child" {
   tab = after_a_mixed_walk()

@@ -1,0 +1,69 @@
+import test_tabs { css }
+import ../player { after_a_mixed_walk, at, has_one, marker, open_yarnbury, path_of, strike }
+
+with test_tabs
+
+test "each stop is drawn at its landmark, with its name, its kind and its odds" {
+  tab = open_yarnbury()
+  expect tab.count(css(".stop")) == 30
+
+  // player.tests says who is watching. Hob's odds are 80, and Caleb's are 40.
+  stops = [
+    (0, at(283, 136), "Weeping Thorn", "thorn", "68", "fair"),
+    (4, at(681, 122), "Martlet Oak", "oak", "35", "poor"),
+    (6, at(854, 261), "Bishop's Ford", "ford", "60", "fair"),
+    (8, at(890, 376), "Grey Stone", "stone", "88", "good"),
+    (21, at(133, 509), "Badger Elm", "elm", "0", "poor"),
+  ]
+  for (index, place, name, kind, odds, colour) in stops {
+    drawn = ".stop[data-stop='{index}']{place}[data-tip=\"{name}\"]"
+    expect has_one(tab, "{drawn} .symbol.{kind}")
+    expect tab.texts(css("{drawn} .odds.{colour}")) == [odds]
+  }
+}
+
+test rating {
+  49 => "poor"
+  50 => "fair"
+  74 => "fair"
+  75 => "good"
+}
+
+test "strikes are numbered in their order, and only the stops beyond the last show odds" {
+  tab = open_yarnbury()
+  strike(tab, 4)
+  strike(tab, 9)
+  tab.click(marker(20))
+  expect tab.texts(css(".struck[data-stop='4'] .order")) == ["1"]
+  expect tab.texts(css(".struck[data-stop='9'] .order")) == ["2"]
+  expect tab.count(css(".struck")) == 2
+  expect tab.count(css(".stop.open")) == 20 and tab.count(css(".stop .odds")) == 20
+  expect tab.attribute(css(".stop.in-hand"), "data-stop") == "20"
+}
+
+test "the arrows point the way that the walk goes, and the flag is just before its start" {
+  tab = after_a_mixed_walk()
+  tab.click("Gather the children")
+
+  // The legs are 398, 329, 769 and 402 long. The first goes from 283,136 to 681,122, which is two
+  // degrees north of east, and the third from 890,376 to 133,509, which is ten south of west.
+  expect tab.count(css(".arrow")) == 11
+  expect has_one(tab, ".arrow[transform^='translate(367.9,133.0) rotate(-2.0']")
+  expect has_one(tab, ".arrow[transform^='translate(685.3,412.0) rotate(170.0']")
+  expect tab.attribute(css(".pennant"), "transform") == "translate(277.0,150.8)"
+}
+
+test "a holding that would go astray has a warning mark" {
+  tab = open_yarnbury()
+  strike(tab, 0)
+  tab.click(marker(6))
+  expect path_of(tab, ".stake{at(628, 189)} .mark") == "M15-19.5v5M15-11v.1"
+}
+
+test "a holding that would come back has a tick" {
+  tab = after_a_mixed_walk()
+  tab.click("Gather the children")
+  strike(tab, 0)
+  tab.click(css(".stop[data-tip=\"Drover's Ford\"]"))
+  expect path_of(tab, ".stake{at(443, 143)} .mark") == "M11-15l3 3 5-6"
+}
