@@ -1,5 +1,6 @@
 import test_tabs { css, role, wait }
-import ../player { open_yarnbury, play, strike }
+import ../play/old_saves { open_saved, pudton }
+import ../player { has_one, open_yarnbury, path_of, play, strike }
 
 with test_tabs
 
@@ -68,4 +69,27 @@ test "a finished game's score is kept as the best" {
   tab.click("Try again")
   tab.click("Parishes")
   expect tab.texts(css(".county [aria-current] small")) == ["Best: 13 of 40"]
+}
+
+test "a parish's card has its own name, its first and present borders, and its best score" {
+  set_time_limit(4m)
+  tab = open_saved(pudton)
+  tab.click("Parishes")
+  card = "a[href='?parish=60'][aria-current]"
+  expect tab.texts(css("{card} b, {card} small")) == ["Nether Pudton", "Best: 20 of 40"]
+  expect path_of(tab, "{card} .present-shape") == pudton.borders[7]
+  expect path_of(tab, "{card} .ancient-shape") == path_of(tab, ".ancient")
+  expect tab.texts(css("a[href='?parish=6'] b")) == ["King's Yarnbury"]
+}
+
+test "after the county come the six other parishes that were most lately begun" {
+  set_time_limit(4m)
+  tab = open_yarnbury()
+  begun = [21, 27, 3, 23, 24, 25, 26, 22].map(number => "[{number},\{\"moves\":[]}]")
+  tab.store(:local, "bounds", "\{\"parishes\":[{begun.join(",")}]}")
+  tab.click("Parishes")
+  expect tab.count(css(".county li")) == 12 and tab.is_disabled("Start this one again")
+  for place, number in [6, 12, 3, 11, 16, 2, 22, 26, 25, 24, 23, 27] {
+    expect has_one(tab, ".county li:nth-child({place + 1}) [href='?parish={number}']")
+  }
 }

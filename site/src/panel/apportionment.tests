@@ -1,5 +1,6 @@
 import test_tabs { BrowserTab, css, wait }
 import ../map/paths
+import ../play/old_saves { open_saved, pudton }
 import ../player { open_yarnbury, path_of, play, yarnbury }
 import ../rules/game { replay }
 import ../rules/geometry { Point, encloses }
@@ -50,6 +51,43 @@ test "the final map and its list agree with the borders that were drawn on the w
     expect tab.count(css("{place} .tag")) == moved.size
     expect tab.texts(css("{place} .tag:not(.returned)")) == astray.map(number => "{number}")
   }
+}
+
+test "each line of the list has the holding, its story, and the parish that it ended in" {
+  set_time_limit(4m)
+  tab = open_saved(pudton)
+  expect tab.texts(css(".leaf h3, .leaf h2")) == ["The tithe map of 1840", "A stranger to itself"]
+  lines = [
+    (0, "1", "Pudding Bag", "A field of Nether Pudton: left 1765.", "Cranwick", "north_west"),
+    (
+      11,
+      "21",
+      "Pease Close",
+      "A field of Hollinstow: left 1665, back 1740, left 1765, back 1790, left 1815.",
+      "Nether Pudton",
+      "home",
+    ),
+    (
+      15,
+      "28",
+      "St Anne's Well",
+      "A well of Nether Pudton: left 1765, back 1815.",
+      "Nether Pudton",
+      "home",
+    ),
+    (18, "35", "The Hayward's", "A cottage of Nether Pudton: left 1790.", "Marley", "south_west"),
+  ]
+
+  // The list is of 1840, whichever year the map shows.
+  tab.click("Show 1690")
+  for (row, number, name, story, now_in, parish) in lines {
+    expect tab.texts(css("table .tag"))[row] == number and tab.texts(css("table b"))[row] == name
+    expect tab.texts(css("table small"))[row] == story
+    expect tab.texts(css("table .now-in"))[row] == now_in
+    expect tab.texts(css("table .in-{parish}")).has(now_in)
+  }
+
+  expect tab.texts(css(".summary b")) == ["20 of 40"]
 }
 
 fn after_losing_the_parish() -> BrowserTab {

@@ -1,4 +1,5 @@
 import test_tabs { css }
+import ../play/old_saves { open_before_year, yarnbury }
 import ../player { after_a_mixed_walk, open_yarnbury, pass_years, path_of, strike, walk_home }
 
 with test_tabs
@@ -18,6 +19,10 @@ test "the reckoning says what became of each spot and each child" {
   expect tab.texts(css(".fate.remembered")) == ["1", "2", "4", "7"]
   expect tab.texts(css(".lives .lost"))
     == ["Hob followed the army.", "Ellen married two valleys away."]
+  expect tab.texts(css(".lives span:not(.lost)"))
+    == ["Jude took over the farm.", "Ned remembers it like a song.", "Caleb never did leave."]
+  expect tab.texts(css(".spots .forgotten b")) == ["Palmer's Stone", "Badger Stone"]
+  expect tab.count(css("p.lost")) == 0
 }
 
 test "the next border joins just the remembered spots, and is the one that's walked next" {
@@ -62,7 +67,7 @@ test "the warning offers no way back once the last landmark is struck" {
   expect tab.texts(css(".warning-text"))
     == ["With fewer than 3, the neighbours will share out the parish."]
   tab.click("Let 25 years pass")
-  expect tab.is_visible("See the final map")
+  expect tab.is_visible("See the final map") and tab.has_text(css("p.lost"), "too few")
 }
 
 test "a line that would win holdings back marks them so" {
@@ -92,4 +97,21 @@ test "a second reckoning lists only what has changed since the first" {
   changes = tab.texts(css(".changes li"))
   expect changes.has("Given back to Wyverwick: The Warrener's.")
   expect changes.has("Lost to Emberfield: Cobbler's End and Pease Close.")
+  expect tab.texts(css(".changes .returned b"))
+    == ["Given back to Wyverwick:", "Given back to Cranworth:"]
+}
+
+// The old save's borders of 1790 and 1815 are the same.
+test "a reckoning says so when nothing has changed, and the eighth leads to the final map" {
+  set_time_limit(4m)
+  tab = open_before_year(yarnbury, 1815)
+  pass_years(tab)
+  expect tab.texts(css(".changes li")) == ["Nothing has changed parishes."]
+  expect tab.is_visible("Gather the children")
+  tab.close()
+
+  last = open_before_year(yarnbury, 1840)
+  pass_years(last)
+  expect last.texts(css(".leaf h2")) == ["1840: 7 of 8 spots remembered"]
+  expect last.is_visible("See the final map") and last.count(css("p.lost")) == 0
 }

@@ -18,7 +18,7 @@ import ./ledger { Ledger }
 // the numbers of the holdings that moved, and that didn't or did come back.
 pub data OldGame {
   parish: Int,
-  save: Str,
+  save: Text,
   borders: List<Text>,
   in_place: List<Int>,
   astray: List<Int>,
@@ -98,6 +98,12 @@ pub fn open_saved(saved: OldGame) -> BrowserTab {
   tab
 }
 
+// Opens a game as it was just before the years passed to this one, with no best score yet.
+pub fn open_before_year(saved: OldGame, year: Int) -> BrowserTab {
+  walks = saved.save.split_text(`,"pass_years"`).list()[..(year - 1640) / 25]
+  open_saved(OldGame { ..saved, save: walks.join(`,"pass_years"`) + "]}]]}" })
+}
+
 test "an old save of eight walks gives the same borders, and the same survey" {
   saved = each(yarnbury, pudton, emberton)
   land = Land(saved.parish)
@@ -127,8 +133,7 @@ test "the page opens an old save of eight walks at the same 1840" with test_tabs
 test "finishing an old game saves it as the first release did, with the score that it earned"
     with test_tabs {
   set_time_limit(4m)
-  unfinished = pudton.save.replace(`,"pass_years"],"best":20`, "]")
-  tab = open_saved(OldGame { ..pudton, save: unfinished })
+  tab = open_before_year(pudton, 1840)
   expect tab.texts(css(".timeline b")).size == 8
   pass_years(tab)
   expect tab.stored(:local, "bounds") == pudton.save.trim()
