@@ -1,5 +1,5 @@
-import test_tabs { css, open_tab }
-import ../player { marker, open_yarnbury, pass_years, path_of, strike }
+import test_tabs { BrowserTab, css, open_tab, role }
+import ../player { marker, open_yarnbury, pass_years, path_of, strike, walk_home }
 
 with test_tabs
 
@@ -44,6 +44,30 @@ test "the game goes on when nothing can be saved" {
   expect tab.is_visible("6 strikes left")
 }
 
+fn after_a_failed_save() -> BrowserTab {
+  tab = open_yarnbury()
+  tab.set_storage_full(true)
+  strike(tab, 0)
+  tab.set_storage_full(false)
+  tab
+}
+
+test "a move that couldn't be saved is saved with the next" {
+  tab = after_a_failed_save()
+  strike(tab, 4)
+  tab.reload()
+  expect tab.is_visible("6 strikes left")
+}
+
+// A slot that has an unsaved change won't write over what another tab has saved since.
+test "if another tab saves first, that save is left alone, and this game goes on with a warning" {
+  (tab, other) = (after_a_failed_save(), `{"parishes":[[3,{"moves":[]}]]}`)
+  tab.store(:local, "bounds", other, is_heard: each(true, false))
+  strike(tab, 4)
+  expect tab.is_visible("6 strikes left") and tab.has_text(role(:alert), "couldn't be saved")
+  expect tab.stored(:local, "bounds") == other
+}
+
 test "a save that's damaged, or has impossible moves, gives a fresh walk" {
   tab = open_yarnbury()
   impossible = `{"parishes":[[6,{"moves":[{"strike":[500,false]},{"strike":[-1,true]}]}]]}`
@@ -52,4 +76,51 @@ test "a save that's damaged, or has impossible moves, gives a fresh walk" {
   expect tab.is_visible("8 strikes left")
   strike(tab, 0)
   expect tab.is_visible("7 strikes left")
+}
+
+test "a save keeps what another tab has only just saved, and its better score" {
+  tab = open_yarnbury()
+  others = `{"parishes":[[3,{"moves":["pass_years"],"best":9}],[6,{"moves":[],"best":35}]]}`
+  tab.store(:local, "bounds", others, is_heard: false)
+  strike(tab, 29)
+  pass_years(tab)
+  expect tab.stored(:local, "bounds")
+    == others.replace(`"moves":[]`, `"moves":[{"strike":[29,false]},"pass_years"]`)
+}
+
+test "a tab that's at a reckoning follows another that starts the parish again" {
+  tab = open_yarnbury()
+  for stop in [0, 4, 24] { strike(tab, stop) }
+  pass_years(tab)
+  tab.store(:local, "bounds", `{"parishes":[[6,{"moves":[]}]]}`)
+  expect tab.is_visible("Rogation week, 1640")
+}
+
+// A tab that's frozen, or that Back has brought from the cache, misses what the others save.
+test "a strike isn't undone by finding that another parish was saved meanwhile" {
+  tab = open_yarnbury()
+  tab.store(:local, "bounds", `{"parishes":[[3,{"moves":["pass_years"]}]]}`, is_heard: false)
+  strike(tab, 4)
+  expect tab.is_visible("7 strikes left")
+}
+
+test "a move in a tab that has fallen behind catches it up, and erases none of the newer game" {
+  (tab, is_strike) = (open_yarnbury(), each(true, false))
+  if is_strike { tab.click(marker(4)) } else { walk_home(tab) }
+  newer = `{"parishes":[[6,{"moves":[{"strike":[0,false]},{"strike":[1,true]}]}]]}`
+  tab.store(:local, "bounds", newer, is_heard: false)
+  tab.click(if is_strike { "Strike" } else { "Let 25 years pass" })
+  expect tab.stored(:local, "bounds") == newer
+  expect tab.is_visible("6 strikes left") and tab.texts(css(".leaf h2")) == ["Weeping Elm"]
+}
+
+test "starting again isn't undone by finding that another parish was saved meanwhile" {
+  tab = open_yarnbury()
+  strike(tab, 4)
+  others = `{"parishes":[[6,{"moves":[{"strike":[4,false]}]}],[3,{"moves":[]}]]}`
+  tab.store(:local, "bounds", others, is_heard: false)
+  tab.click("Parishes")
+  tab.click("Start this one again")
+  tab.click("Start again")
+  expect tab.is_visible("8 strikes left")
 }

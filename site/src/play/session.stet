@@ -25,6 +25,9 @@ live wanted_parish = parish_in(router.query("parish"))
 var parish = @wanted_parish
 var moves: List<Move> = @saved.value.progress(@parish).moves
 
+// The game on the screen is the one that a reload would bring back.
+tested claim @saved.has_failed or @saved.value.progress(@parish).moves == @moves
+
 // After the years pass, the page dwells on what became of the last walk until the player goes on.
 var is_reckoning = false
 
@@ -68,6 +71,14 @@ fn follow_other_tab() {
   if @saved.value.progress(@parish).moves != @moves { take_up(@parish) }
 }
 
+// A frozen tab misses what the others save, so this comes before each change to the moves. Returns
+// true if this game had gone on elsewhere, and so wasn't what the player was looking at.
+fn catch_up() -> Bool {
+  shown = @moves
+  @saved.read_again()
+  @moves != shown
+}
+
 // Goes on with a parish's game from wherever it was left.
 fn take_up(number: Int) {
   @parish = number
@@ -100,7 +111,7 @@ pub fn can_strike(with_buns: Bool) -> Bool {
 
 pub fn strike(with_buns: Bool) {
   stop = @in_hand else return
-  if not can_strike(with_buns) { return }
+  if not can_strike(with_buns) or catch_up() { return }
   @moves.push(:strike(stop, with_buns))
   @party.follow_strike(@outing)
   save()
@@ -122,7 +133,7 @@ pub fn go_to_next() { @party.make_for_next(@outing) }
 pub fn go_back() { @party.make_for(@outing, @party.previous_stop(@outing)) }
 
 pub fn pass_years() {
-  if not @is_home { return }
+  if not @is_home or catch_up() { return }
   @moves.push(:pass_years)
   @party = Procession {}
   @is_reckoning = true
@@ -133,6 +144,7 @@ pub fn pass_years() {
 pub fn close_reckoning() { @is_reckoning = false }
 
 pub fn start_again() {
+  _ = catch_up()
   @moves = []
   @party = Procession {}
   @is_reckoning = false
