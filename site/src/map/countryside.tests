@@ -17,6 +17,14 @@ test "each neighbour's name is in its own corner, and the parish's is by its chu
   }
 
   expect tab.texts(css("{at(500, 362)} .name.in-home")) == ["King's Yarnbury"]
+  expect has_one(tab, ".map {at(500, 362)} .slate")
+}
+
+test "a plot is drawn with its own crop, and no other" {
+  tab = open_yarnbury()
+  pease_close = "M142,466L205,451L216,530L138,520Z"
+  expect Crop.all.filter(crop => path_of(tab, ".plots.{crop.name}").contains(pease_close))
+    == [:corn]
 }
 
 test "the parish's name goes once its church is outside the border" {

@@ -39,15 +39,19 @@ test "a later walk begins by showing its own children, with nobody away" {
   tab = after_a_mixed_walk()
   tab.click("Gather the children")
   expect tab.texts(css(".party b")) == ["Hob", "Wat", "Grace", "Noll", "Perkin"]
+  expect tab.count(css(".away, .strayed")) == 0 and tab.count(css(".onlooker .figure")) == 5
   expect tab.texts(css(".party .chance")) == ["90%", "80%", "70%", "50%", "40%"]
 }
 
-test "the card is coloured for the spot's odds, and not for the landmark's" {
+test "the card is coloured for the spot's odds, and not for the landmark's or the children's" {
   tab = open_yarnbury()
   tab.click(marker(4))
   expect tab.texts(css(".sum dt")) == ["still there", "recalled", "survives"]
   expect tab.texts(css(".sum dd")) == ["88%", "40%", "35%"]
   expect tab.texts(css(".sum .poor dd")) == ["35%"]
+  tab.click(marker(6))
+  expect tab.texts(css(".sum dd")) == ["60%", "99%", "60%"]
+  expect tab.texts(css(".sum .fair dd")) == ["60%"]
 }
 
 test "the close view has the landmark in hand, and buns only for a strike that had them" {

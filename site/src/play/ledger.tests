@@ -9,7 +9,7 @@ test "the best score outlasts a worse game, and an unfinished one" {
 }
 
 test "an address that names no parish gives the first" {
-  expect parish_in("77") == 77
+  expect ["1", "77", "999999"].map(query => parish_in(query)) == [1, 77, 999_999]
   expect parish_in(none) == 6
   expect parish_in(each("", "oak", "0", "-3", "1000000", "99999999999999999999")) == 6
 }

@@ -70,3 +70,33 @@ test "after the last strike they go home, and can't be called back" {
   procession.advance(walk, 60.0)
   expect procession.is_home(walk)
 }
+
+test "Next goes home after the last stop, and Back returns to it" {
+  walk = first_walk()
+  var procession = Procession {}
+  for stop in 0..walk.stops.size {
+    procession.make_for_next(walk)
+    expect procession.stop_in_hand(walk) == stop and procession.previous_stop(walk) == stop - 1
+  }
+
+  procession.make_for_next(walk)
+  expect procession.is_moving(walk) and not procession.is_home(walk)
+  procession.advance(walk, 60.0)
+  expect procession.is_home(walk) and not procession.is_moving(walk)
+  expect procession.previous_stop(walk) == walk.stops.size - 1
+}
+
+test "a stop that the walk doesn't have is never in hand" {
+  walk = first_walk()
+  procession = Procession { heading: :bound_for(walk.stops.size) }
+  expect procession.stop_in_hand(walk) is none and not procession.is_moving(walk)
+}
+
+test "the last strike sends them home, and the last buns don't" {
+  var walk = first_walk(), procession = Procession { heading: :halted }
+  for stop in 0..8 {
+    expect walk.strike(Strike { stop, with_buns: stop < 2 })
+    procession.follow_strike(walk)
+    expect (procession.heading == :homeward) == (stop == 7)
+  }
+}
