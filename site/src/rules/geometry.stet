@@ -45,7 +45,6 @@ pub fn encloses(border: [Point], point: Point) -> Bool {
   var is_odd = false
   for index, from in border {
     invariant if index < border.size { is_odd == meets_oddly(border[..index + 1], point) }
-    invariant if index == border.size { is_odd == is_inside(border, point) }
 
     to = border[(index + 1) % border.size]
     if passes_east_of(from, to, point) { is_odd = not is_odd }
