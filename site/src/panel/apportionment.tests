@@ -1,4 +1,4 @@
-import test_tabs { BrowserTab, css, wait }
+import test_tabs { BrowserTab, css, role, wait }
 import ../map/paths
 import ../play/old_saves { open_saved, pudton }
 import ../player { open_yarnbury, path_of, play, yarnbury }
@@ -129,4 +129,14 @@ test "trying again starts from the ancient border, and ends at 1840 again" {
   expect tab.is_visible("Rogation week, 1640") and tab.texts(css(".timeline b")) == ["40"]
   play(tab, [:strike(0, false), :pass_years])
   expect tab.texts(css(".cartouche")) == ["1840"]
+}
+
+test "trying again asks first, and a no keeps the finished game" {
+  set_time_limit(4m)
+  tab = open_saved(pudton)
+  tab.click("Try again")
+  expect tab.stored(:local, "bounds") == pudton.save
+  expect tab.has_text(role(:dialog), "Start Nether Pudton again?")
+  tab.click("Cancel")
+  expect tab.stored(:local, "bounds") == pudton.save and tab.texts(css(".cartouche")) == ["1840"]
 }
