@@ -9,8 +9,12 @@ import ./panel/apportionment { SurveyPanel }
 import ./panel/reckoning { ReckoningPanel }
 import ./panel/walking { WalkPanel }
 import ./play/keys
+import ./play/ledger { Ledger }
 import ./play/session
 import ./play/sounds
+
+// No control wipes a game's moves unless the player has said yes.
+claim before Ledger.record(_, _, moves, _) { not moves.is_empty() or dialog.confirm returned true }
 
 type Topic = parishes | help
 

@@ -14,10 +14,14 @@ pub const commands = [
 
 var listener = shortcuts.Listener()
 
+// This is apart from `press` so that the proofs of the page's claims needn't look inside the
+// widget.
+fn order_for(event: KeyEvent) -> Order? { @listener.press(event, commands) }
+
 pub fn press(event: KeyEvent) {
   // While there's nothing to strike with, Space is left to press the button that has the focus.
   if not session.has_begun or session.outing.strikes_left() == 0 { return }
-  order = @listener.press(event, commands) else return
+  order = order_for(event) else return
   match order {
     // A key that's held down would otherwise spend a strike on every landmark that went by.
     :strike | :strike_with_buns if event.repeat => {}
