@@ -22,12 +22,7 @@ pub view County(on.close) {
   }
 
   fn start_again() {
-    question = "Start {session.country.name_of(:home)} again?"
-    detail = "This game's walks will be forgotten."
-    if await dialog.confirm(question, detail: detail, accept: "Start again", is_destructive: true) {
-      session.start_again()
-      await on.close()
-    }
+    if await session.start_again() { await on.close() }
   }
 
   <dialog.Dialog class="county" aria-label="Parishes" on.close={on.close()}>

@@ -67,6 +67,7 @@ test "a finished game's score is kept as the best" {
   tab = open_yarnbury()
   play(tab, [:strike(0, false), :pass_years])
   tab.click("Try again")
+  tab.click("Start again")
   tab.click("Parishes")
   expect tab.texts(css(".county [aria-current] small")) == ["Best: 13 of 40"]
 }

@@ -46,7 +46,9 @@ pub view SurveyPanel(on.move_on) {
       <button autofocus on.click={hindsight.run_through()}>
         <Icon name={icons.play}/>"Watch 200 years"
       </button>
-      <button on.click={session.start_again()}><Icon name={icons.rotate_ccw}/>"Try again"</button>
+      <button on.click={await session.start_again()}>
+        <Icon name={icons.rotate_ccw}/>"Try again"
+      </button>
     </div>
     <button class="primary big" on.click={on.move_on()}>"Walk another parish"</button>
   </footer>

@@ -126,6 +126,7 @@ test "trying again starts from the ancient border, and ends at 1840 again" {
   tab = after_losing_the_parish()
   tab.click("Watch 200 years")
   tab.click("Try again")
+  tab.click("Start again")
   expect tab.is_visible("Rogation week, 1640") and tab.texts(css(".timeline b")) == ["40"]
   play(tab, [:strike(0, false), :pass_years])
   expect tab.texts(css(".cartouche")) == ["1840"]

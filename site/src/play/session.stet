@@ -1,6 +1,7 @@
 // The game that's being played, and all that the player can do to it.
 import router
 import storage
+import widgets/dialog
 import ../land/land { Land }
 import ../rules/children { Child }
 import ../rules/game { Move, replay }
@@ -143,10 +144,17 @@ pub fn pass_years() {
 
 pub fn close_reckoning() { @is_reckoning = false }
 
-pub fn start_again() {
+// Returns false if the player thought better of it.
+pub fn start_again() -> ignorable Bool {
+  question = "Start {@country.name_of(:home)} again?"
+  detail = "This game's walks will be forgotten."
+  is_sure =
+    await dialog.confirm(question, detail: detail, accept: "Start again", is_destructive: true)
+  if not is_sure { return false }
   _ = catch_up()
   @moves = []
   @party = Procession {}
   @is_reckoning = false
   save()
+  true
 }
