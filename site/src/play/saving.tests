@@ -1,5 +1,5 @@
 import test_tabs { BrowserTab, css, open_tab, role }
-import ../player { marker, open_yarnbury, pass_years, path_of, strike, walk_home }
+import ../player { marker, open_yarnbury, pass_years, path_of, play, strike, walk_home }
 
 with test_tabs
 
@@ -123,4 +123,22 @@ test "starting again isn't undone by finding that another parish was saved meanw
   tab.click("Start this one again")
   tab.click("Start again")
   expect tab.is_visible("8 strikes left")
+}
+
+test "starting again erases no game but the one that the player was asked about" {
+  set_time_limit(4m)
+  tab = open_yarnbury()
+  play(tab, [:strike(0, false), :pass_years])
+  if each(true, false) {
+    tab.click("Try again")
+  } else {
+    tab.click("Parishes")
+    tab.click("Start this one again")
+  }
+
+  newer = `{"parishes":[[6,{"moves":[{"strike":[0,false]},{"strike":[1,true]}],"best":13}]]}`
+  tab.store(:local, "bounds", newer, is_heard: each(false, true))
+  if tab.is_visible("Start again") { tab.click("Start again") }
+  expect tab.stored(:local, "bounds") == newer
+  expect tab.has_text(css(".purse"), "6 strikes left")
 }
