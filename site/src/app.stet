@@ -14,7 +14,9 @@ import ./play/session
 import ./play/sounds
 
 // No control wipes a game's moves unless the player has said yes.
-claim before Ledger.record(_, _, moves, _) { not moves.is_empty() or dialog.confirm returned true }
+claim before Ledger.record(_, _, _, moves, _) {
+  not moves.is_empty() or dialog.confirm returned true
+}
 
 type Topic = parishes | help
 

@@ -15,15 +15,28 @@ pub fn Ledger.progress(self, parish: Int) -> Progress {
   @parishes.get(parish) else Progress {}
 }
 
-// `score` is none until the game is over.
-pub fn Ledger.record(edit self, parish: Int, take moves: List<Move>, score: Int?) {
-  claim @progress(parish).moves == moves
+// Puts `moves` in the place of `seen`, which is the game that the player was looking at. Returns
+// false if the parish's game is no longer that one. `score` is none until the game is over.
+pub fn Ledger.record(
+  edit self,
+  parish: Int,
+  seen: [Move],
+  take moves: List<Move>,
+  score: Int?,
+) -> Bool {
+  // A game that the player hasn't seen is never written over.
+  claim result == (old @progress(parish).moves == seen)
+  claim if result { @progress(parish).moves == moves } else { identical(self, old self) }
+
   claim if old @progress(parish).best is some(best) {
     @progress(parish).best is some(now) and now >= best
   }
 
   // A finished game's score is never lost, and the best is never a score that nobody earned.
-  claim if score is some(earned) { @progress(parish).best is some(now) and now >= earned }
+  claim if result and score is some(earned) {
+    @progress(parish).best is some(now) and now >= earned
+  }
+
   claim @progress(parish).best == old @progress(parish).best or @progress(parish).best == score
 
   claim every other: Int { other == parish or @progress(other) == old @progress(other) }
@@ -31,6 +44,7 @@ pub fn Ledger.record(edit self, parish: Int, take moves: List<Move>, score: Int?
   var best = @progress(parish).best
   if score is some(latest) { best = max(latest, best else latest) }
   @parishes[parish] = Progress { moves, best }
+  true
 }
 
 // The parishes that everyone is offered. A visitor starts in the first.

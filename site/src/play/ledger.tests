@@ -1,10 +1,10 @@
 test "the best score outlasts a worse game, and an unfinished one" {
   var ledger = Ledger {}
-  ledger.record(6, [:pass_years], 30)
-  ledger.record(6, [:pass_years], 20)
-  ledger.record(6, [], none)
+  expect ledger.record(6, [], [:pass_years], 30)
+  expect ledger.record(6, [:pass_years], [:pass_years], 20)
+  expect ledger.record(6, [:pass_years], [], none)
   expect ledger.progress(6) == Progress { best: 30 }
-  ledger.record(6, [], 31)
+  expect ledger.record(6, [], [], 31)
   expect ledger.progress(6).best == 31 and ledger.progress(3).best is none
 }
 

@@ -88,9 +88,9 @@ fn take_up(number: Int) {
   @is_reckoning = false
 }
 
-fn save() {
+fn save(seen: [Move]) {
   (number, made, score) = (@parish, @moves, final_score(@country, @history))
-  @saved.change(it => it.record(number, made, score))
+  _ = @saved.change(it => it.record(number, seen, made, score))
 }
 
 task keep_walking {
@@ -113,9 +113,10 @@ pub fn can_strike(with_buns: Bool) -> Bool {
 pub fn strike(with_buns: Bool) {
   stop = @in_hand else return
   if not can_strike(with_buns) or catch_up() { return }
+  seen = @moves
   @moves.push(:strike(stop, with_buns))
   @party.follow_strike(@outing)
-  save()
+  save(seen)
   sounds.thwack()
 }
 
@@ -135,10 +136,11 @@ pub fn go_back() { @party.make_for(@outing, @party.previous_stop(@outing)) }
 
 pub fn pass_years() {
   if not @is_home or catch_up() { return }
+  seen = @moves
   @moves.push(:pass_years)
   @party = Procession {}
   @is_reckoning = true
-  save()
+  save(seen)
   sounds.toll()
 }
 
@@ -146,6 +148,7 @@ pub fn close_reckoning() { @is_reckoning = false }
 
 // Returns false if the player thought better of it.
 pub fn start_again() -> ignorable Bool {
+  seen = @moves
   question = "Start {@country.name_of(:home)} again?"
   detail = "This game's walks will be forgotten."
   is_sure =
@@ -155,6 +158,6 @@ pub fn start_again() -> ignorable Bool {
   @moves = []
   @party = Procession {}
   @is_reckoning = false
-  save()
+  save(seen)
   true
 }
