@@ -41,6 +41,7 @@ pub fn Ledger.record(
 
   claim every other: Int { other == parish or @progress(other) == old @progress(other) }
 
+  if @progress(parish).moves != seen { return false }
   var best = @progress(parish).best
   if score is some(latest) { best = max(latest, best else latest) }
   @parishes[parish] = Progress { moves, best }

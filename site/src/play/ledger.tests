@@ -13,3 +13,10 @@ test "an address that names no parish gives the first" {
   expect parish_in(none) == 6
   expect parish_in(each("", "oak", "0", "-3", "1000000", "99999999999999999999")) == 6
 }
+
+test "a game that has gone on elsewhere keeps its moves and its score" {
+  var ledger = Ledger {}
+  expect ledger.record(6, [], [:strike(0, false)], none)
+  expect not ledger.record(6, [], [:pass_years], 13)
+  expect ledger.progress(6) == Progress { moves: [:strike(0, false)] }
+}

@@ -104,6 +104,14 @@ test "a strike isn't undone by finding that another parish was saved meanwhile" 
   expect tab.is_visible("7 strikes left")
 }
 
+test "a reckoning isn't skipped by finding that another parish was saved meanwhile" {
+  tab = open_yarnbury()
+  walk_home(tab)
+  tab.store(:local, "bounds", `{"parishes":[[3,{"moves":["pass_years"]}]]}`, is_heard: false)
+  tab.click("Let 25 years pass")
+  expect tab.is_visible("1665: 0 of 0 spots remembered")
+}
+
 test "a move in a tab that has fallen behind catches it up, and erases none of the newer game" {
   (tab, is_strike) = (open_yarnbury(), each(true, false))
   if is_strike { tab.click(marker(4)) } else { walk_home(tab) }

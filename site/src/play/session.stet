@@ -26,7 +26,7 @@ live wanted_parish = parish_in(router.query("parish"))
 var parish = @wanted_parish
 var moves: List<Move> = @saved.value.progress(@parish).moves
 
-// The game on the screen is the one that a reload would bring back.
+// The game on the screen is the saved one, as far as this tab has heard.
 tested claim @saved.has_failed or @saved.value.progress(@parish).moves == @moves
 
 // After the years pass, the page dwells on what became of the last walk until the player goes on.
@@ -72,14 +72,6 @@ fn follow_other_tab() {
   if @saved.value.progress(@parish).moves != @moves { take_up(@parish) }
 }
 
-// A frozen tab misses what the others save, so this comes before each change to the moves. Returns
-// true if this game had gone on elsewhere, and so wasn't what the player was looking at.
-fn catch_up() -> Bool {
-  shown = @moves
-  @saved.read_again()
-  @moves != shown
-}
-
 // Goes on with a parish's game from wherever it was left.
 fn take_up(number: Int) {
   @parish = number
@@ -88,10 +80,16 @@ fn take_up(number: Int) {
   @is_reckoning = false
 }
 
-fn save(seen: [Move]) {
-  (number, made, score) = (@parish, @moves, final_score(@country, @history))
-  _ = @saved.change(it => it.record(number, seen, made, score))
+// Makes `made` the game's moves. A frozen tab misses what the others save, so if the game has gone
+// on from `seen` elsewhere, this only catches up with it, and returns false.
+fn save(seen: [Move], made: [Move]) -> Bool {
+  (number, score) = (@parish, final_score(@country, replay(@country, made)))
+  is_accepted = @saved.change(it => it.record(number, seen, made, score))
+  if is_accepted { @moves = made } else { take_up(number) }
+  is_accepted
 }
+
+fn make(move: Move) -> Bool { save(@moves, @moves + [move]) }
 
 task keep_walking {
   run while @party.is_moving(@outing)
@@ -112,11 +110,8 @@ pub fn can_strike(with_buns: Bool) -> Bool {
 
 pub fn strike(with_buns: Bool) {
   stop = @in_hand else return
-  if not can_strike(with_buns) or catch_up() { return }
-  seen = @moves
-  @moves.push(:strike(stop, with_buns))
+  if not can_strike(with_buns) or not make(:strike(stop, with_buns)) { return }
   @party.follow_strike(@outing)
-  save(seen)
   sounds.thwack()
 }
 
@@ -135,29 +130,23 @@ pub fn go_to_next() { @party.make_for_next(@outing) }
 pub fn go_back() { @party.make_for(@outing, @party.previous_stop(@outing)) }
 
 pub fn pass_years() {
-  if not @is_home or catch_up() { return }
-  seen = @moves
-  @moves.push(:pass_years)
+  if not @is_home or not make(:pass_years) { return }
   @party = Procession {}
   @is_reckoning = true
-  save(seen)
   sounds.toll()
 }
 
 pub fn close_reckoning() { @is_reckoning = false }
 
-// Returns false if the player thought better of it.
+// Returns false if the player thought better of it, or the game has since gone on in another tab.
 pub fn start_again() -> ignorable Bool {
   seen = @moves
   question = "Start {@country.name_of(:home)} again?"
   detail = "This game's walks will be forgotten."
   is_sure =
     await dialog.confirm(question, detail: detail, accept: "Start again", is_destructive: true)
-  if not is_sure { return false }
-  _ = catch_up()
-  @moves = []
+  if not is_sure or not save(seen, []) { return false }
   @party = Procession {}
   @is_reckoning = false
-  save(seen)
   true
 }
