@@ -1,5 +1,5 @@
 import test_tabs { becomes_true, css, wait }
-import ../player { marker, open_yarnbury, strike }
+import ../player { open_yarnbury, strike, walk_home }
 
 with test_tabs
 
@@ -39,4 +39,30 @@ test "a double click near the top of Set out doesn't strike" {
   }
 
   expect tab.is_visible("8 strikes left")
+}
+
+test "while a strike could still be made, no key lets the years pass until the player tabs there" {
+  set_time_limit(2m)
+  tab = open_yarnbury()
+  strike(tab, 27)
+  tab.focus("Walk on")
+  for key in each("enter", "h", "right right right", "right right h").split(' ') { tab.press(key) }
+  expect becomes_true(20s, () => tab.is_enabled("Let 25 years pass"))
+  tab.press(each("enter", "space", "b", "h", "right"))
+  expect tab.is_visible("The walk is done")
+  tab.press_in("Let 25 years pass", "enter")
+  expect tab.is_visible("1665: 1 of 1 spot remembered")
+}
+
+test "in any window, a double click on a big button can't strike, or skip a reckoning" {
+  set_time_limit(2m)
+  (tab, (width, height)) = (open_yarnbury(), each((1280, 800), (390, 700), (844, 390), (800, 1200)))
+  tab.resize(width, height)
+  set_out = tab.bounding_box("Set out")
+  tab.click("Set out")
+  expect tab.bounding_boxes(css(".strikes button")).all(it => not it.overlaps(set_out))
+  walk_home(tab)
+  years = tab.bounding_box("Let 25 years pass")
+  tab.click("Let 25 years pass")
+  expect not tab.bounding_box("See the final map").overlaps(years)
 }

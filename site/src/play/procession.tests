@@ -52,6 +52,29 @@ test "whatever the orders, the stop in hand is open or has just been struck" (or
   }
 }
 
+test "whatever the orders, they aren't home until a second after a stop was last in hand" (
+  orders: List<Order>,
+) {
+  walk = first_walk()
+  var procession = Procession { along: end_of(walk) - 20.0, heading: :halted }, idle_tenths = 0
+  for order in orders {
+    match order {
+      :next => procession.make_for_next(walk)
+      :back => procession.make_for(walk, procession.previous_stop(walk))
+      :visit(stop) => procession.make_for(walk, stop)
+      :halt_or_walk_on => procession.halt_or_walk_on()
+      :strike => continue
+      :wait(_) => {}
+    }
+
+    for _ in 0..(if order is :wait(tenths) { Int(tenths) } else { 1 }) {
+      idle_tenths = if procession.stop_in_hand(walk) is none { idle_tenths + 1 } else { 0 }
+      procession.advance(walk, 0.1)
+      if procession.is_home(walk) { expect idle_tenths >= 10 }
+    }
+  }
+}
+
 test "a strike on a stop that they're hurrying to counts as arriving there" {
   var walk = first_walk(), procession = Procession {}
   procession.make_for(walk, 20)
