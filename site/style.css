@@ -15,6 +15,7 @@
   --font-heading: var(--font-sans);
   --font-size: 16px;
   --radius: 5px;
+  --big-height: 3rem;
 }
 
 /* Each parish has its own colour, on the map and in the text. */
@@ -111,7 +112,7 @@ footer button:not(.primary) {
   box-shadow: inset 0 0 0 1px var(--rule);
 }
 footer button:not(.primary, :disabled):hover { background: #e2d4aa }
-.book .big { min-height: 3rem; font-size: 1.1rem }
+.book .big { min-height: var(--big-height); font-size: 1.1rem }
 
 .leaf {
   flex: 1;
@@ -178,9 +179,9 @@ dialog h2 { margin: 0; font-size: 1.45rem; letter-spacing: 0 }
 }
 
 @media (max-height: 32rem) {
+  :root { --big-height: 2.4rem }
   .book > header { padding-block: 0.1rem }
   .book > footer { padding-block: 0.3rem 0.5rem }
-  .book .big { min-height: 2.4rem }
 }
 
 @media (prefers-reduced-motion: reduce) {

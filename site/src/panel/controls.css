@@ -24,7 +24,13 @@
 .spent { opacity: 0.18 }
 
 .strikes { display: grid; grid-template-columns: 1fr 1fr; gap: 0.5rem }
-.paces { display: grid; grid-template-columns: 1fr 1.2fr 1fr; gap: 0.5rem }
+/* With its gap, this row covers the big button that it replaces, so a double click makes no move. */
+.paces {
+  display: grid;
+  grid-template-columns: 1fr 1.2fr 1fr;
+  gap: 0.5rem;
+  min-height: calc(var(--big-height) - 0.5rem);
+}
 .strikes button { flex-direction: column; gap: 0; padding-block: 0.2rem; line-height: 1.15 }
 .offer { font-weight: normal }
 .strikes small { color: inherit; font-size: 0.72rem; font-weight: normal; opacity: 0.85 }

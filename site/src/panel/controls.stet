@@ -31,9 +31,11 @@ view Purse() {
 
 view Strikes() {
   if session.is_homeward {
+    // While a strike could still be made, a key that was meant for another button mustn't press
+    // this.
     <button
       class="primary big"
-      autofocus={session.is_home}
+      autofocus={session.is_home and not session.can_go_back}
       disabled={not session.is_home}
       on.click={session.pass_years()}
     >

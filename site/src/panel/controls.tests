@@ -51,7 +51,7 @@ test "while a strike could still be made, no key lets the years pass until the p
   tab.press(each("enter", "space", "b", "h", "right"))
   expect tab.is_visible("The walk is done")
   tab.press_in("Let 25 years pass", "enter")
-  expect tab.is_visible("1665: 1 of 1 spot remembered")
+  expect tab.is_visible("1665: 0 of 1 spot remembered")
 }
 
 test "in any window, a double click on a big button can't strike, or skip a reckoning" {

@@ -13,9 +13,17 @@ const hurrying_pace = 520.0
 // A press often comes a moment late, so a landmark stays in hand for a little longer than is fair.
 const grace = 5.0
 
+// For the same reason, going home takes at least this many seconds. Until then the years can't
+// pass.
+const shortest_way_home = 1.0
+
 pub type Heading = gathering | halted | strolling | bound_for(stop: Int) | homeward
 
-pub data Procession { along: F64 = -lead_in, heading: Heading = :gathering }
+pub data Procession {
+  along: F64 = -lead_in,
+  heading: Heading = :gathering,
+  seconds_homeward: F64 = 0.0,
+}
 
 // Where a walk is taken up, which is at the last strike if it has any.
 pub fn Procession.new(walk: Walk) -> Procession {
@@ -34,7 +42,7 @@ fn nearest_stop(walk: Walk, along: F64) -> Int? {
 }
 
 pub fn Procession.is_home(self, walk: Walk) -> Bool {
-  @heading == :homeward and @along >= end_of(walk)
+  @heading == :homeward and @along >= end_of(walk) and @seconds_homeward >= shortest_way_home
 }
 
 pub fn Procession.is_moving(self, walk: Walk) -> Bool {
@@ -42,7 +50,7 @@ pub fn Procession.is_moving(self, walk: Walk) -> Bool {
     :gathering | :halted => false
     :strolling => true
     :bound_for(stop) => stop < walk.stops.size and @along != along_of(walk, stop)
-    :homeward => @along < end_of(walk)
+    :homeward => not @is_home(walk)
   }
 }
 
@@ -59,7 +67,10 @@ pub fn Procession.advance(edit self, walk: Walk, seconds: F64) {
   if not @is_moving(walk) { return }
   match @heading {
     :bound_for(stop) => @move_toward(along_of(walk, stop), hurrying_pace * seconds)
-    :homeward => @move_toward(end_of(walk), hurrying_pace * seconds)
+    :homeward => {
+      @move_toward(end_of(walk), hurrying_pace * seconds)
+      @seconds_homeward += seconds
+    }
     else => {
       @move_toward(end_of(walk), strolling_pace(walk, @along) * seconds)
       if @along >= end_of(walk) { @heading = :homeward }
@@ -83,7 +94,9 @@ pub fn can_visit(walk: Walk, stop: Int) -> Bool {
 }
 
 pub fn Procession.make_for(edit self, walk: Walk, stop: Int) {
-  if can_visit(walk, stop) { @heading = :bound_for(stop) }
+  if can_visit(walk, stop) {
+    self = Procession { along: @along, heading: :bound_for(stop) }
+  }
 }
 
 pub fn Procession.previous_stop(self, walk: Walk) -> Int {

@@ -14,6 +14,7 @@ test "a stroll has every stop in hand in turn, for long enough to strike it" {
     procession.advance(walk, 0.02)
   }
 
+  procession.advance(walk, 1.0)
   expect procession.is_home(walk)
   expect frames.keys() == List.filled_by(walk.stops.size, stop => stop)
   expect frames.values().all(count => count >= 30)
