@@ -1,5 +1,5 @@
-import test_tabs { becomes_true, css, wait }
-import ../player { open_yarnbury, strike, walk_home }
+import test_tabs { BrowserTab, becomes_true, css, wait }
+import ../player { marker, open_yarnbury, strike, walk_home }
 
 with test_tabs
 
@@ -44,4 +44,22 @@ test "a late press of Space doesn't throw away the strikes that are left" {
   walk_home(tab)
   tab.press("space")
   expect tab.is_visible("The walk is done")
+}
+
+fn tab_to(tab: BrowserTab, label: Str) {
+  for _ in 0..20 {
+    tab.press("tab")
+    if tab.is_focused(label) { return }
+  }
+
+  panic("Tab never reached {label}")
+}
+
+test "Space on With buns strikes with buns" {
+  set_time_limit(2m)
+  tab = open_yarnbury()
+  tab.click(marker(16))
+  tab_to(tab, "With buns")
+  tab.press("space")
+  expect tab.is_visible("7 strikes left") and tab.has_text(css(".purse"), "1 bun")
 }
