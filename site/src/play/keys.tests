@@ -1,4 +1,4 @@
-import test_tabs { BrowserTab, becomes_true, css, wait }
+import test_tabs { BrowserTab, becomes_true, css, open_tab, wait }
 import ../player { marker, open_yarnbury, strike, walk_home }
 
 with test_tabs
@@ -62,4 +62,28 @@ test "Space on With buns strikes with buns" {
   tab_to(tab, "With buns")
   tab.press("space")
   expect tab.is_visible("7 strikes left") and tab.has_text(css(".purse"), "1 bun")
+}
+
+// Tabs to the page's nth button and presses a key, in a browser of its own. Gives what then shows.
+fn after_pressing(key: Str, nth: Int, is_home: Bool) -> Text {
+  tab = open_tab("/", browser: key)
+  tab.store(:local, "bounds-muted", "true")
+  tab.set_frame_rate(4)
+  tab.click(marker(16))
+  if is_home { walk_home(tab) }
+  var passed = 0
+  while passed < nth {
+    tab.press("tab")
+    passed += tab.count(css("button:focus"))
+  }
+
+  tab.press(key)
+  tab.screen()
+}
+
+test "on every button that Tab reaches during a walk, Space does what Enter does" {
+  set_time_limit(4m)
+  is_home = each(false, true)
+  nth = each(1..=(if is_home { 5 } else { 8 }))
+  expect after_pressing("space", nth, is_home) == after_pressing("enter", nth, is_home)
 }
