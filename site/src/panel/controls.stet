@@ -35,7 +35,7 @@ view Strikes() {
     // this.
     <button
       class="primary big"
-      autofocus={session.is_home and not session.can_go_back}
+      autofocus={session.is_home and session.is_past_striking}
       disabled={not session.is_home}
       on.click={session.pass_years()}
     >

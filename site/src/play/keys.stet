@@ -14,14 +14,27 @@ pub const commands = [
 
 var listener = shortcuts.Listener()
 
+// Whether the player has used Tab since they last used the pointer or one of the keys above.
+var is_tabbing = false
+
+pub fn release(event: KeyEvent) {
+  if event.key == "Tab" { @is_tabbing = true }
+}
+
+pub fn stop_tabbing() { @is_tabbing = false }
+
 // This is apart from `press` so that the proofs of the page's claims needn't look inside the
 // widget.
 fn order_for(event: KeyEvent) -> Order? { @listener.press(event, commands) }
 
 pub fn press(event: KeyEvent) {
   // While there's nothing to strike with, Space is left to press the button that has the focus.
-  if not session.has_begun or session.outing.strikes_left() == 0 { return }
+  if not session.has_begun or session.is_past_striking { return }
+
+  // So it is for a button that the player has tabbed to, but not one that a click left focused.
+  if event.key == " " and @is_tabbing and not event.target_is_self { return }
   order = order_for(event) else return
+  stop_tabbing()
   match order {
     // A key that's held down would otherwise spend a strike on every landmark that went by.
     :strike | :strike_with_buns if event.repeat => {}

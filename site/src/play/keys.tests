@@ -1,4 +1,4 @@
-import test_tabs { BrowserTab, becomes_true, css, open_tab, wait }
+import test_tabs { BrowserTab, becomes_true, css, open_tab, role, wait }
 import ../player { marker, open_yarnbury, strike, walk_home }
 
 with test_tabs
@@ -49,7 +49,7 @@ test "a late press of Space doesn't throw away the strikes that are left" {
 fn tab_to(tab: BrowserTab, label: Str) {
   for _ in 0..20 {
     tab.press("tab")
-    if tab.is_focused(label) { return }
+    if tab.is_focused(role(:button, label)) { return }
   }
 
   panic("Tab never reached {label}")
@@ -68,9 +68,16 @@ test "Space on With buns strikes with buns" {
 fn after_pressing(key: Str, nth: Int, is_home: Bool) -> Text {
   tab = open_tab("/", browser: key)
   tab.store(:local, "bounds-muted", "true")
-  tab.set_frame_rate(4)
-  tab.click(marker(16))
-  if is_home { walk_home(tab) }
+  tab.set_frame_rate(10)
+
+  // A saved strike near the end saves a long walk.
+  tab.store(:local, "bounds", `{"parishes":[[6,{"moves":[{"strike":[27,false]}]}]]}`)
+  tab.click(marker(29))
+  if is_home {
+    tab.click("Next")
+    wait(2s)
+  }
+
   var passed = 0
   while passed < nth {
     tab.press("tab")
@@ -86,4 +93,26 @@ test "on every button that Tab reaches during a walk, Space does what Enter does
   is_home = each(false, true)
   nth = each(1..=(if is_home { 5 } else { 8 }))
   expect after_pressing("space", nth, is_home) == after_pressing("enter", nth, is_home)
+}
+
+test "after Tab, Space strikes again once its button has gone, or after a click or a game's key" {
+  set_time_limit(2m)
+  tab = open_yarnbury()
+  tab_to(tab, "Set out")
+  tab.press("space")
+  if each(false, true) {
+    tab_to(tab, "How to play")
+    if each(false, true) { tab.click("Next") } else { tab.press("right") }
+  }
+
+  tab.press("space")
+  expect tab.is_visible("7 strikes left") and tab.count(css("dialog[open]")) == 0
+}
+
+test "Space lets the years pass once the last landmark is struck, even with strikes to spare" {
+  tab = open_yarnbury()
+  strike(tab, 29)
+  walk_home(tab)
+  tab.press("space")
+  expect tab.is_visible("See the final map")
 }

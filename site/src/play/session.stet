@@ -48,6 +48,7 @@ pub live is_strolling = @party.heading == :strolling
 pub live is_homeward = @party.heading == :homeward
 pub live is_home = @party.is_home(@outing)
 pub live can_go_back = procession.can_visit(@outing, @party.previous_stop(@outing))
+pub live is_past_striking = @is_homeward and not @can_go_back
 pub live hoped_for_border = outlook.hoped_for_border(@outing, @in_hand, @is_homeward)
 
 // The strike that was made at the stop in hand, or else a plain one that might be.
