@@ -1,4 +1,4 @@
-import test_tabs { css }
+import test_tabs { BrowserTab, css }
 import ../player { after_a_mixed_walk, at, has_one, marker, open_yarnbury, path_of, strike }
 
 with test_tabs
@@ -66,4 +66,21 @@ test "a holding that would come back has a tick" {
   strike(tab, 0)
   tab.click(css(".stop[data-tip=\"Drover's Ford\"]"))
   expect path_of(tab, ".stake{at(443, 143)} .mark") == "M11-15l3 3 5-6"
+}
+
+// Presses the middle of part of a stop's drawing, whatever may lie over it.
+fn press_on(tab: BrowserTab, stop: Int, part: Str) {
+  box = tab.bounding_box(css(".stop[data-stop='{stop}'] {part}"))
+  tab.point_at(css("main"), box.x + box.width / 2.0, box.y + box.height / 2.0)
+  tab.pointer_down()
+  tab.pointer_up()
+}
+
+test "on a phone, a press on one landmark's number doesn't strike the landmark below it" {
+  set_time_limit(2m)
+  tab = open_yarnbury()
+  tab.resize(390, 700)
+  tab.click(marker(7))
+  press_on(tab, 6, ".odds")
+  expect tab.is_visible("8 strikes left") and tab.texts(css(".leaf h2")) == ["Bishop's Ford"]
 }
