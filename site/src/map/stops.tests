@@ -1,4 +1,5 @@
 import test_tabs { BrowserTab, css }
+import ../play/old_saves { OldGame, open_saved, pudton }
 import ../player { after_a_mixed_walk, at, has_one, marker, open_yarnbury, path_of, strike }
 
 with test_tabs
@@ -83,4 +84,20 @@ test "on a phone, a press on one landmark's number doesn't strike the landmark b
   tab.click(marker(7))
   press_on(tab, 6, ".odds")
   expect tab.is_visible("8 strikes left") and tab.texts(css(".leaf h2")) == ["Bishop's Ford"]
+}
+
+// Some of this walk's trees and fords have shifted toward each other.
+fn open_in_pudton_of_1740() -> BrowserTab {
+  walks = pudton.save.split_text(`"pass_years"`).list()[..4]
+  open_saved(OldGame { ..pudton, save: walks.join(`"pass_years"`) + `"pass_years"]}]]}` })
+}
+
+test "a press on any landmark's number goes to that landmark, on a phone or a desktop" {
+  set_time_limit(4m)
+  tab = if each(true, false) { open_yarnbury() } else { open_in_pudton_of_1740() }
+  tab.resize(each(390, 1280), 700)
+  for stop in 0..tab.count(css(".stop")) {
+    press_on(tab, stop, ".odds")
+    expect tab.attribute(css(".stop.in-hand"), "data-stop") == "{stop}"
+  }
 }
