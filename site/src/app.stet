@@ -28,7 +28,12 @@ fn ask_about(topic: Topic) {
 }
 
 view Page() {
-  <main class="light" on.keydown={keys.press(event)} on.keyup={keys.release(event)} on.pointerdown={keys.stop_tabbing()}>
+  <main
+    class="light"
+    on.keydown={keys.press(event)}
+    on.keyup={keys.release(event)}
+    on.pointerdown={keys.stop_tabbing()}
+  >
     <section class="desk" aria-label="The map">
       match session.stage {
         :walking => <WalkMap/>

@@ -17,8 +17,9 @@ text { text-anchor: middle; font-family: system-ui, sans-serif; font-weight: 700
 .enlarged { scale: var(--marker-scale, 1) }
 
 .halo { fill: #fffbe9; stroke: #c9971c; stroke-width: 3; opacity: 0; transition: opacity 0.15s }
-.open:hover .halo { opacity: 0.55 }
-.stop.in-hand .halo { opacity: 0.95 }
+.halo.open { cursor: pointer }
+.halo.open:where(:hover, .hovered) { opacity: 0.55 }
+.halo.in-hand { opacity: 0.95 }
 
 .odds rect { fill: var(--rating); stroke: var(--paper); stroke-width: 1 }
 .odds text { fill: #fff; font-size: 11px }

@@ -11,11 +11,28 @@ import ./symbols { LandmarkSymbol }
 
 const arrow_spacing = 170.0
 
+// The keyboard reaches a stop by the panel's Back and Next, so these are only for the pointer.
 pub view Stops() {
+  var hovered: Int? = none
+  live stops = session.outing.stops
+  live south_to_north =
+    List.filled_by(@stops.size, index => index).sorted_by(index => -@stops[index].landmark.at.y)
+
   <Waymarks/>
   <Pencil/>
-  for index, stop in session.outing.stops key stop.landmark.id {
-    <StopMarker index={index} stop={stop}/>
+
+  // A press goes to whatever is on top. So all the halos lie under all the landmarks, and each
+  // landmark's number lies over its neighbour to the south.
+  for index, stop in @stops key stop.landmark.id {
+    <Halo index={index} stop={stop} is_hovered={@hovered == index}/>
+  }
+  for index in @south_to_north key @stops[index].landmark.id {
+    <StopMarker
+      index={index}
+      stop={@stops[index]}
+      on.pointerenter={@hovered = index}
+      on.pointerleave={@hovered = none}
+    />
   }
   <Stakes/>
 }
@@ -51,12 +68,30 @@ view Pencil() {
   />
 }
 
-view StopMarker(index: Int, stop: Stop) {
+// The ground round a landmark, which is easier to press than the landmark is.
+view Halo(index: Int, stop: Stop, is_hovered: Bool) {
+  <g
+    role="presentation"
+    transform={paths.moved_to(stop.landmark.at)}
+    data-tip={stop.landmark.name}
+    on.click={session.press_stop(index)}
+  >
+    <circle
+      class="halo enlarged"
+      class.open={can_visit(session.outing, index)}
+      class.hovered={is_hovered}
+      class.in-hand={session.in_hand == index}
+      cy="-7"
+      r="23"
+    />
+  </g>
+}
+
+view StopMarker(index: Int, stop: Stop, ...g) {
   live order = session.outing.strikes.find_where(strike => strike.stop == index)
   live odds = session.outing.spot(Strike { stop: index }).odds()
   live is_open = can_visit(session.outing, index)
 
-  // The keyboard reaches a stop by the panel's Back and Next, so this is only for the pointer.
   <g
     role="presentation"
     class="stop"
@@ -67,9 +102,9 @@ view StopMarker(index: Int, stop: Stop) {
     data-stop={index}
     data-tip={stop.landmark.name}
     on.click={session.press_stop(index)}
+    ...
   >
     <g class="enlarged">
-      <circle class="halo" cy="-7" r="23"/>
       <LandmarkSymbol kind={stop.landmark.kind}/>
       if @order is some(order) {
         <circle class="ripple" cy="-7" r="23"/>

@@ -101,3 +101,15 @@ test "a press on any landmark's number goes to that landmark, on a phone or a de
     expect tab.attribute(css(".stop.in-hand"), "data-stop") == "{stop}"
   }
 }
+
+test "a landmark's halo lights up under the pointer and while it's in hand, and can be pressed" {
+  set_time_limit(2m)
+  tab = open_yarnbury()
+  tab.hover(marker(4))
+  expect has_one(tab, ".hovered") and has_one(tab, "{at(681, 122)} .halo.open.hovered")
+  tab.point_at(css(".map:not(.overlay)"), 700.0, 115.0)
+  tab.pointer_down()
+  tab.pointer_up()
+  expect has_one(tab, ".halo.in-hand") and has_one(tab, "{at(681, 122)} .halo.in-hand")
+  expect tab.texts(css(".leaf h2")) == ["Martlet Oak"]
+}

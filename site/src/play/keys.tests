@@ -12,7 +12,10 @@ test "a walk can be played with the keys alone" {
     tab.press("right")
   }
 
-  expect tab.texts(css(".struck .order")) == ["1", "2", "3", "4", "5", "6", "7", "8"]
+  for stop in 0..8 {
+    expect tab.texts(css(".struck[data-stop='{stop}'] .order")) == ["{stop + 1}"]
+  }
+
   expect becomes_true(10s, () => tab.is_focused("Let 25 years pass"))
   tab.press("space")
   tab.press("space")
