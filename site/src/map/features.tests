@@ -1,4 +1,4 @@
-import test_tabs { css }
+import test_tabs { BrowserTab, css, role, wait }
 import ../player { after_a_mixed_walk, at, has_one, open_yarnbury, path_of, yarnbury }
 
 with test_tabs
@@ -55,4 +55,21 @@ test "the scenery is what stands in that year, and a stump for each tree that ha
   }
 
   expect tab.count(css(".scenery .symbol")) == drawn
+}
+
+fn tab_to_the_holdings(tab: BrowserTab) {
+  for _ in 0..30 {
+    tab.press("tab")
+    if has_one(tab, ".holding:focus") { return }
+  }
+
+  panic("Tab never reached a holding")
+}
+
+test "the keyboard can find out a holding's name and parish, as the pointer can" {
+  set_time_limit(2m)
+  tab = open_yarnbury()
+  tab_to_the_holdings(tab)
+  wait(1s)
+  expect tab.texts(role(:tooltip)) == [tab.attribute(css(".holding:focus"), "data-tip") else ""]
 }
