@@ -1,4 +1,6 @@
 import test_tabs { BrowserTab, css, role, wait }
+import ../land/land { Land }
+import ../play/old_saves { open_saved, pudton }
 import ../player { after_a_mixed_walk, at, has_one, open_yarnbury, path_of, yarnbury }
 
 with test_tabs
@@ -72,4 +74,25 @@ test "the keyboard can find out a holding's name and parish, as the pointer can"
   tab_to_the_holdings(tab)
   wait(1s)
   expect tab.texts(role(:tooltip)) == [tab.attribute(css(".holding:focus"), "data-tip") else ""]
+}
+
+test "on each of the three maps, the keyboard reaches every holding, and Tab then goes past them" {
+  set_time_limit(4m)
+  (tab, land) = match each("walk", "reckoning", "tithe map") {
+    "walk" => (open_yarnbury(), yarnbury())
+    "reckoning" => (after_a_mixed_walk(), yarnbury())
+    else => (open_saved(pudton), Land(pudton.parish))
+  }
+
+  tab_to_the_holdings(tab)
+  for holding in land.holdings {
+    expect has_one(tab, ".holding:focus[data-tip^=\"{holding.name}, a \"]")
+    tab.press("down")
+  }
+
+  expect has_one(tab, ".holding:focus[data-tip^=\"{land.holdings[0].name}, a \"]")
+  tab.press("up")
+  expect has_one(tab, ".holding:focus[data-tip^=\"{land.holdings[39].name}, a \"]")
+  tab.press("shift+tab")
+  expect not has_one(tab, ".holding:focus")
 }
