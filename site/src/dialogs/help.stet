@@ -34,6 +34,7 @@ pub view Help(on.close) {
     <p>
       <b>"On the map,"</b>
       " the dots are the ancient border, and a ringed holding is out of its old parish. Taking a neighbour's counts against you too. "
+      "For a holding's name, point at it, or tab to the map and press the up and down arrows. "
       "You can double back, but not past a spot that you've struck."
     </p>
     <shortcuts.Sheet commands={keys.commands}/>

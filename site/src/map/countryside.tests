@@ -59,7 +59,7 @@ test "the ancient border is dotted in once it's no longer the border" {
   expect open_yarnbury().count(css(".ancient")) == 0
   tab = after_a_mixed_walk()
   expect path_of(tab, ".ancient") == paths.ring(yarnbury().ancient_border)
-  expect tab.attribute(css("svg.map[role='img']"), "aria-label") == "King's Yarnbury in 1665"
+  expect tab.attribute(css("svg.map[role='group']"), "aria-label") == "King's Yarnbury in 1665"
 }
 
 test "the brook runs through every ford that stands, between its banks" {

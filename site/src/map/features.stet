@@ -6,7 +6,24 @@ import ./paths
 import ./symbols { HoldingSymbol, LandmarkSymbol, RemainsSymbol }
 
 // Each holding is coloured for the parish that it's in, and is ringed if that isn't its old one.
+// They're one stop for Tab, and the up and down arrows then go round them.
 pub view Holdings(land: Land, border: [Point]) {
+  var current = 1
+
+  fn go_round(event: KeyEvent) {
+    step = match event.key {
+      "ArrowDown" => 1
+      "ArrowUp" => -1
+      else => return
+    }
+
+    // Otherwise the page would scroll, or the final map would pan.
+    event.prevent_default()
+    event.stop_propagation()
+    @current = (@current - 1 + step).floor_mod(land.holdings.size) + 1
+    Window.focus("holding-{@current}")
+  }
+
   <defs>
     <pattern
       id="furrows"
@@ -21,10 +38,16 @@ pub view Holdings(land: Land, border: [Point]) {
   for holding in land.holdings {
     parish = parish_at(border, holding.at)
     old_parish = parish_at(land.ancient_border, holding.at)
+    label = "{holding.name}, a {holding.kind.name} in {land.name_of(parish)}"
     <g
+      id="holding-{holding.number}"
+      role="img"
+      aria-label={label}
+      tabindex={if holding.number == @current { 0 } else { none }}
+      on.keydown={go_round(event)}
       class="holding in-{parish.name}"
       class.astray={parish != old_parish}
-      data-tip="{holding.name}, a {holding.kind.name} in {land.name_of(parish)}"
+      data-tip={label}
     >
       if holding.kind == :field {
         <path class="tilth" d={field_shape(land, holding)}/>

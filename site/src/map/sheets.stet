@@ -27,13 +27,15 @@ view Map(generation: Int, featured: [Int], children: view()) {
   <svg
     class="map"
     viewBox={view_box}
-    role="img"
+    role="group"
     aria-label="{@country.name_of(:home)} in {year_of(generation)}"
   >
-    <Countryside land={@country} generation={generation} border={@border}/>
-    <Scenery land={@country} generation={generation} except={featured}/>
+    <g aria-hidden="true">
+      <Countryside land={@country} generation={generation} border={@border}/>
+      <Scenery land={@country} generation={generation} except={featured}/>
+    </g>
     <Holdings land={@country} border={@border}/>
-    children()
+    <g aria-hidden="true">children()</g>
   </svg>
 }
 
