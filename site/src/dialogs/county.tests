@@ -1,4 +1,4 @@
-import test_tabs { css, role, wait }
+import test_tabs { BrowserTab, css, role, wait }
 import ../play/old_saves { open_saved, pudton }
 import ../player { has_one, open_yarnbury, path_of, play, strike }
 
@@ -93,4 +93,21 @@ test "after the county come the six other parishes that were most lately begun" 
   for place, number in [6, 12, 3, 11, 16, 2, 22, 26, 25, 24, 23, 27] {
     expect has_one(tab, ".county li:nth-child({place + 1}) [href='?parish={number}']")
   }
+}
+
+// Opens the whole list, with a game under way in each of the parishes from 21 on.
+fn list_after_beginning(count: Int) -> BrowserTab {
+  tab = open_yarnbury()
+  begun = List.filled_by(count, index => "[{21 + index}," + `{"moves":[{"strike":[4,false]}]}]`)
+  tab.store(:local, "bounds", `{"parishes":[` + begun.join(",") + "]}")
+  tab.click("Parishes")
+  while tab.is_visible("Older parishes") { tab.click("Older parishes") }
+  tab
+}
+
+test "a game can still be taken up after six more have been begun at random" {
+  set_time_limit(4m)
+  tab = list_after_beginning(7)
+  tab.click(css("a[href='?parish=21']"))
+  expect tab.is_visible("7 strikes left")
 }
