@@ -111,3 +111,11 @@ test "a game can still be taken up after six more have been begun at random" {
   tab.click(css("a[href='?parish=21']"))
   expect tab.is_visible("7 strikes left")
 }
+
+test "however many parishes have been begun, the list leads to each of them once" {
+  set_time_limit(4m)
+  count = each(0, 6, 12, 13)
+  tab = list_after_beginning(count)
+  expect tab.count(css(".county li")) == 6 + count
+  for number in 21..21 + count { expect has_one(tab, "a[href='?parish={number}']") }
+}
