@@ -10,10 +10,12 @@ import ../rules/game { replay }
 import ../rules/geometry { map_height, map_width }
 import ../rules/landmarks { year_of }
 
-// Besides the county's, the list has this many of the other parishes that were most lately begun.
-const most_others = 6
+// After the county's come the other parishes that have been begun, latest first. Each card has to
+// make its land and replay its game, so they're shown this many at a time.
+const others_at_a_time = 6
 
 pub view County(on.close) {
+  var most_others = others_at_a_time
   live others = session.records.parishes.keys().filter(number => not county.has(number)).reversed()
 
   fn visit_at_random() {
@@ -33,11 +35,14 @@ pub view County(on.close) {
       </button>
     </header>
     <ul>
-      for number in county + @others[..min(@others.size, most_others)] {
+      for number in county + @others[..min(@others.size, @most_others)] {
         <li><ParishCard number={number} on.choose={on.close()}/></li>
       }
     </ul>
     <footer>
+      if @others.size > @most_others {
+        <button on.click={@most_others += others_at_a_time}>"Older parishes"</button>
+      }
       <button disabled={not session.has_moves} on.click={await start_again()}>
         <Icon name={icons.rotate_ccw}/>"Start this one again"
       </button>
