@@ -9,14 +9,16 @@ import ./panel/apportionment { SurveyPanel }
 import ./panel/reckoning { ReckoningPanel }
 import ./panel/walking { WalkPanel }
 import ./play/keys
-import ./play/ledger { Ledger }
+import ./play/ledger { Ledger, goes_on_from }
 import ./play/session
 import ./play/sounds
 
-// No control wipes a game's moves unless the player has said yes.
-claim before Ledger.record(_, _, _, moves, _) {
-  not moves.is_empty() or dialog.confirm returned true
+// No control takes a move out of a saved game unless the player has said yes.
+claim before Ledger.record(_, _, seen, moves, _) {
+  goes_on_from(moves, seen) or dialog.confirm returned true
 }
+
+claim never uses Storage.set except [session.save, sounds.toggle]
 
 type Topic = parishes | help
 

@@ -15,6 +15,11 @@ pub fn Ledger.progress(self, parish: Int) -> Progress {
   @parishes.get(parish) else Progress {}
 }
 
+// Whether a game has all of an earlier one's moves.
+pub spec fn goes_on_from(later: [Move], earlier: [Move]) -> Bool {
+  earlier.size <= later.size and later[..earlier.size] == earlier
+}
+
 // Puts `moves` in the place of `seen`, which is the game that the player was looking at. Returns
 // false if the parish's game is no longer that one. `score` is none until the game is over.
 pub fn Ledger.record(
