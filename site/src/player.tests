@@ -1,5 +1,5 @@
 // Helpers for page tests.
-import test_tabs { BrowserTab, becomes_true, css, open_tab }
+import test_tabs { BrowserTab, becomes_true, css, open_tab, role }
 import ./land/land { Land }
 import ./rules/game { Move }
 
@@ -42,6 +42,22 @@ pub fn path_of(tab: BrowserTab, selector: Str) -> Text {
 pub fn at(x: Int, y: Int) -> Text { "[transform='translate({x} {y})']" }
 
 pub fn has_one(tab: BrowserTab, selector: Str) -> Bool { tab.count(css(selector)) == 1 }
+
+// Goes to another parish by the list, with no reload.
+pub fn choose_parish(tab: BrowserTab, parish: Int) {
+  tab.click("Parishes")
+  tab.click(css("a[href='?parish={parish}']"))
+}
+
+pub fn start_again(tab: BrowserTab) {
+  tab.click("Parishes")
+  tab.click("Start this one again")
+  tab.click("Start again")
+}
+
+pub fn is_warned(tab: BrowserTab) -> Bool {
+  tab.texts(role(:alert)).any(text => text.contains("couldn't be saved"))
+}
 
 // Goes to the last landmark and on past it, unless the strikes have run out and it's going anyway.
 pub fn walk_home(tab: BrowserTab) {

@@ -1,5 +1,7 @@
 import test_tabs { BrowserTab, css, open_tab, role }
-import ../player { marker, open_yarnbury, pass_years, path_of, play, strike, walk_home }
+import ../player {
+  choose_parish, is_warned, marker, open_yarnbury, pass_years, path_of, play, strike, walk_home,
+}
 
 with test_tabs
 
@@ -57,6 +59,38 @@ test "a move that couldn't be saved is saved with the next" {
   strike(tab, 4)
   tab.reload()
   expect tab.is_visible("6 strikes left")
+}
+
+test "a move that couldn't be saved is saved with the next, though another parish was meanwhile" {
+  (tab, other) = (after_a_failed_save(), open_tab("/?parish=3"))
+  strike(other, 2)
+  expect is_warned(tab)
+  strike(tab, 4)
+  expect not is_warned(tab)
+  tab.reload()
+  other.reload()
+  expect tab.is_visible("6 strikes left") and other.is_visible("7 strikes left")
+}
+
+test "a move in one parish also saves the game that this tab left unsaved in another" {
+  tab = after_a_failed_save()
+  choose_parish(tab, 3)
+  expect is_warned(tab)
+  strike(tab, 2)
+  expect not is_warned(tab)
+  tab.reload()
+  expect tab.is_visible("7 strikes left")
+  tab.visit("/?parish=6")
+  expect tab.is_visible("7 strikes left")
+}
+
+test "if another tab saves the same parish first, that's kept, and this game goes on with a warning" {
+  (tab, other) = (after_a_failed_save(), open_yarnbury())
+  strike(other, 8)
+  strike(tab, 4)
+  expect tab.is_visible("6 strikes left") and is_warned(tab)
+  tab.reload()
+  expect tab.texts(css(".leaf h2")) == ["Grey Stone"] and tab.is_visible("7 strikes left")
 }
 
 // A slot that has an unsaved change won't write over what another tab has saved since.
