@@ -7,9 +7,11 @@ import ./map/sheets { ReckoningMap, SurveyMap, WalkMap }
 import ./map/timeline { Timeline }
 import ./panel/apportionment { SurveyPanel }
 import ./panel/reckoning { ReckoningPanel }
+import ./panel/save_notices { SaveNotices }
 import ./panel/walking { WalkPanel }
 import ./play/keys
 import ./play/ledger { Ledger, goes_on_from }
+import ./play/saves
 import ./play/session
 import ./play/sounds
 
@@ -18,7 +20,7 @@ claim before Ledger.record(_, _, seen, moves, _) {
   goes_on_from(moves, seen) or dialog.confirm returned true
 }
 
-claim never uses Storage.set except [session.save, sounds.toggle]
+claim never uses Storage.set except [saves.store_unsaved, sounds.toggle]
 
 type Topic = parishes | help
 
@@ -46,6 +48,7 @@ view Page() {
     </section>
     <section class="book" aria-label="The parish book">
       <Masthead/>
+      <SaveNotices/>
       match session.stage {
         :walking => <WalkPanel/>
         :reckoning => <ReckoningPanel/>

@@ -5,6 +5,7 @@ import widgets/dialog
 import ../land/land { Land, holding_count }
 import ../map/paths
 import ../play/ledger { county, highest_parish }
+import ../play/saving
 import ../play/session
 import ../rules/game { replay }
 import ../rules/geometry { map_height, map_width }
@@ -16,7 +17,7 @@ const others_at_a_time = 6
 
 pub view County(on.close) {
   var most_others = others_at_a_time
-  live others = session.records.parishes.keys().filter(number => not county.has(number)).reversed()
+  live others = saving.records.begun().filter(number => not county.has(number)).reversed()
 
   fn visit_at_random() {
     router.push("?parish={1 + Random.below(highest_parish)}")
@@ -53,7 +54,7 @@ pub view County(on.close) {
 
 view ParishCard(number: Int, on.choose) {
   live country = Land(number)
-  live progress = session.records.progress(number)
+  live progress = saving.records.progress(number)
   live played = replay(@country, @progress.moves)
 
   <a

@@ -119,3 +119,34 @@ test "however many parishes have been begun, the list leads to each of them once
   expect tab.count(css(".county li")) == 6 + count
   for number in 21..21 + count { expect has_one(tab, "a[href='?parish={number}']") }
 }
+
+fn expect_after_the_county(tab: BrowserTab, numbers: [Int]) {
+  tab.click("Parishes")
+  expect tab.count(css(".county li")) == 6 + numbers.size
+  for place, number in numbers {
+    expect has_one(tab, ".county li:nth-child({place + 7}) [href='?parish={number}']")
+  }
+
+  tab.click("Close")
+}
+
+test "the parishes of an old save keep their order, behind those that have been begun since" {
+  set_time_limit(4m)
+  tab = open_yarnbury()
+  begun = [500, 100, 300].map(number => "[{number}," + `{"moves":[{"strike":[0,false]}]}]`)
+  tab.store(:local, "bounds", `{"parishes":[` + begun.join(",") + "]}")
+  expect_after_the_county(tab, [300, 100, 500])
+  tab.visit("/?parish=200")
+  strike(tab, 0)
+  tab.reload()
+  expect_after_the_county(tab, [200, 300, 100, 500])
+
+  // Going on with a game doesn't move it.
+  for number in [150, 100, 200] {
+    tab.visit("/?parish={number}")
+    strike(tab, 3)
+  }
+
+  tab.reload()
+  expect_after_the_county(tab, [150, 200, 300, 100, 500])
+}

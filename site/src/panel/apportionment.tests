@@ -136,8 +136,9 @@ test "trying again asks first, and a no keeps the finished game" {
   set_time_limit(4m)
   tab = open_saved(pudton)
   tab.click("Try again")
-  expect tab.stored(:local, "bounds") == pudton.save
+  expect tab.stored(:local, "bounds") == pudton.save and tab.stored(:local, "bounds/60") is none
   expect tab.has_text(role(:dialog), "Start Nether Pudton again?")
   tab.click("Cancel")
-  expect tab.stored(:local, "bounds") == pudton.save and tab.texts(css(".cartouche")) == ["1840"]
+  expect tab.stored(:local, "bounds") == pudton.save and tab.stored(:local, "bounds/60") is none
+  expect tab.texts(css(".cartouche")) == ["1840"]
 }

@@ -1,18 +1,62 @@
-// What the browser keeps between visits.
+// Each parish's game: what the browser keeps between visits, and what this tab has yet to save.
 import json { Json }
 import ../rules/game { Move }
 
 // `best` is the most holdings that a finished game here has left in their old parishes.
 pub data Progress { moves: List<Move> = [], best: Int? = none }
 
-pub data Ledger { parishes: Map<Int, Progress> = Map() }
-pub Ledger is Json
+// A parish's own save. A higher `place` was begun later. `revision` differs from one save to the
+// next, so a game that was started again and played alike isn't taken for the one before it.
+pub data Save { progress: Progress, place: Int, revision: u32 }
+pub Save is Json { is_saved = true }
+
+// What storage has for a parish. An inherited game is from the save that all parishes once shared.
+pub type Entry = missing | inherited(Progress) | own(Save)
+
+fn Entry.progress(self) -> Progress {
+  match self {
+    :missing => Progress {}
+    :inherited(progress) => progress
+    :own(save) => save.progress
+  }
+}
+
+// `base` is the entry that it was played from.
+data Unsaved { progress: Progress = Progress {}, base: Entry }
+
+// `entries` are as this tab last read them, in the order that their parishes were begun.
+pub type Ledger { entries: Map<Int, Entry> = Map(), unsaved: Map<Int, Unsaved> = Map() }
+
+pub fn Ledger.new(take entries: Map<Int, Entry>) -> Ledger { Ledger { entries } }
+
+fn Ledger.entry(self, parish: Int) -> Entry { @entries.get(parish) else :missing }
 
 pub fn Ledger.progress(self, parish: Int) -> Progress {
-  claim if @parishes.has(parish) { @parishes.get(parish) == result }
-  claim if not @parishes.has(parish) { result.moves.is_empty() and result.best is none }
+  claim if @unsaved.get(parish) is some(game) {
+    result == game.progress
+  } else {
+    match @entries.get(parish) {
+      some(:own(save)) => result == save.progress
+      some(:inherited(progress)) => result == progress
+      else => result.moves.is_empty() and result.best is none
+    }
+  }
 
-  @parishes.get(parish) else Progress {}
+  @unsaved.get(parish)?.progress else @entry(parish).progress()
+}
+
+// The parishes that have been begun, earliest first.
+pub fn Ledger.begun(self) -> List<Int> {
+  @entries.keys() + @unsaved.keys().filter(parish => not @entries.has(parish))
+}
+
+pub fn Ledger.unsaved_parishes(self) -> List<Int> { @unsaved.keys() }
+
+// Takes in what storage has now.
+pub fn Ledger.catch_up(edit self, take entries: Map<Int, Entry>) {
+  claim identical(@entries, entries) and identical(@unsaved, old @unsaved)
+
+  @entries = entries
 }
 
 // Whether a game has all of an earlier one's moves.
@@ -46,11 +90,59 @@ pub fn Ledger.record(
 
   claim every other: Int { other == parish or @progress(other) == old @progress(other) }
 
+  // However many moves go unsaved, the game is still tied to the entry that it was played from.
+  claim identical(@entries, old @entries)
+  claim if result {
+    @unsaved.get(parish)?.base == (old @unsaved.get(parish)?.base else old @entry(parish))
+  }
+
+  claim every other: Int {
+    other == parish or @unsaved.get(other) == old @unsaved.get(other)
+  }
+
   if @progress(parish).moves != seen { return false }
   var best = @progress(parish).best
   if score is some(latest) { best = max(latest, best else latest) }
-  @parishes[parish] = Progress { moves, best }
+  edit game = @unsaved.get_or_insert(parish, Unsaved { base: @entry(parish) })
+  game.progress = Progress { moves, best }
   true
+}
+
+// What to store for a parish's unsaved game. That's none if another tab has saved the parish since.
+pub fn Ledger.next_save(self, parish: Int) -> Save? {
+  // The whole game is saved, and only this parish's own entry can stand in its way.
+  claim if result is some(save) { save.progress == @progress(parish) }
+  claim match @unsaved.get(parish) {
+    some(game) =>
+      (result is not none) == (@entry(parish) == game.base or @entry(parish) == :missing)
+    none => result is none
+  }
+
+  // Other tabs can tell that it has been saved, even if its moves are as they were.
+  claim if result is some(save) { @entry(parish) != :own(save) }
+
+  game = try @unsaved.get(parish)
+  entry = @entry(parish)
+  if entry != game.base and entry != :missing { return none }
+  match entry {
+    :own(save) => Save { ..save, progress: game.progress, revision: save.revision +% 1 }
+    :inherited(_) => Save { progress: game.progress, place: 0, revision: 0 }
+    :missing => {
+      place = 1 + @entries.count((_, other) => other is not :inherited(_))
+      Save { progress: game.progress, place, revision: 0 }
+    }
+  }
+}
+
+pub fn Ledger.note_saved(edit self, parish: Int, take save: Save) {
+  claim @progress(parish) == save.progress and not @unsaved.has(parish)
+  claim every other: Int {
+    other == parish
+      or (@entry(other) == old @entry(other) and @unsaved.get(other) == old @unsaved.get(other))
+  }
+
+  @entries[parish] = :own(save)
+  @unsaved.retain((other, _) => other != parish)
 }
 
 // The parishes that everyone is offered. A visitor starts in the first.

@@ -12,7 +12,7 @@ import ../map/paths
 import ../player { pass_years, path_of }
 import ../rules/game { Game, replay }
 import ../rules/survey { survey }
-import ./ledger { Ledger }
+import ./saves { SharedSave }
 
 // `borders` are those of 1665 to 1840, and `in_place` starts in 1640. `astray` and `returned` are
 // the numbers of the holdings that moved, and that didn't or did come back.
@@ -107,7 +107,7 @@ pub fn open_before_year(saved: OldGame, year: Int) -> BrowserTab {
 test "an old save of eight walks gives the same borders, and the same survey" {
   saved = each(yarnbury, pudton, emberton)
   land = Land(saved.parish)
-  played = replay(land, json.decode<Ledger>(saved.save).progress(saved.parish).moves)
+  played = replay(land, json.decode<SharedSave>(saved.save).parishes[saved.parish].moves)
   expect played.past.map(walk => walk.strikes.size) == List.filled(8, 8)
   expect List.filled_by(8, index => paths.ring(played.border_in(index + 1))) == saved.borders
   entries = survey(played, land.holdings)
@@ -130,13 +130,14 @@ test "the page opens an old save of eight walks at the same 1840" with test_tabs
   }
 }
 
-test "finishing an old game saves it as the first release did, with the score that it earned"
+test "finishing an old game saves the moves and the score that the first release did"
     with test_tabs {
   set_time_limit(4m)
   tab = open_before_year(pudton, 1840)
   expect tab.texts(css(".timeline b")).size == 8
   pass_years(tab)
-  expect tab.stored(:local, "bounds") == pudton.save.trim()
+  progress = pudton.save.trim().replace(`{"parishes":[[60,`, "").replace("]]}", "")
+  expect tab.stored(:local, "bounds/60") == `{"progress":` + progress + `,"place":0,"revision":0}`
 }
 
 // Sums up all that a parish's number settles before the first strike: the land, each landmark's

@@ -1,9 +1,12 @@
-import test_tabs { BrowserTab, css, open_tab, role }
+import test_tabs { BrowserTab, css, open_tab }
 import ../player {
   choose_parish, is_warned, marker, open_yarnbury, pass_years, path_of, play, strike, walk_home,
 }
 
 with test_tabs
+
+// What another tab would store as a parish's own save.
+fn own_save(progress: Str) -> Text { `{"progress":` + progress + `,"place":1,"revision":0}` }
 
 test "a reload takes up the walk at its last strike" {
   tab = open_yarnbury()
@@ -93,13 +96,22 @@ test "if another tab saves the same parish first, that's kept, and this game goe
   expect tab.texts(css(".leaf h2")) == ["Grey Stone"] and tab.is_visible("7 strikes left")
 }
 
-// A slot that has an unsaved change won't write over what another tab has saved since.
-test "if another tab saves first, that save is left alone, and this game goes on with a warning" {
-  (tab, other) = (after_a_failed_save(), `{"parishes":[[3,{"moves":[]}]]}`)
-  tab.store(:local, "bounds", other, is_heard: each(true, false))
+test "another tab's save of the parish is left alone even if it's empty, or wasn't heard of" {
+  (tab, other) = (after_a_failed_save(), own_save(`{"moves":[]}`))
+  tab.store(:local, "bounds/6", other, is_heard: each(true, false))
   strike(tab, 4)
-  expect tab.is_visible("6 strikes left") and tab.has_text(role(:alert), "couldn't be saved")
-  expect tab.stored(:local, "bounds") == other
+  expect tab.is_visible("6 strikes left") and is_warned(tab)
+  expect tab.stored(:local, "bounds/6") == other
+}
+
+test "a warning that's dismissed comes back with the next move that isn't saved" {
+  tab = open_yarnbury()
+  tab.set_storage_full(true)
+  strike(tab, 0)
+  tab.click("Dismiss")
+  expect not is_warned(tab)
+  strike(tab, 4)
+  expect is_warned(tab)
 }
 
 test "a save that's damaged, or has impossible moves, gives a fresh walk" {
@@ -118,22 +130,23 @@ test "a save keeps what another tab has only just saved, and its better score" {
   tab.store(:local, "bounds", others, is_heard: false)
   strike(tab, 29)
   pass_years(tab)
-  expect tab.stored(:local, "bounds")
-    == others.replace(`"moves":[]`, `"moves":[{"strike":[29,false]},"pass_years"]`)
+  expect tab.stored(:local, "bounds") == others
+  expect tab.stored(:local, "bounds/6")
+    == `{"progress":{"moves":[{"strike":[29,false]},"pass_years"],"best":35},"place":0,"revision":1}`
 }
 
 test "a tab that's at a reckoning follows another that starts the parish again" {
   tab = open_yarnbury()
   for stop in [0, 4, 24] { strike(tab, stop) }
   pass_years(tab)
-  tab.store(:local, "bounds", `{"parishes":[[6,{"moves":[]}]]}`)
+  tab.store(:local, "bounds/6", own_save(`{"moves":[]}`))
   expect tab.is_visible("Rogation week, 1640")
 }
 
 // A tab that's frozen, or that Back has brought from the cache, misses what the others save.
 test "a strike isn't undone by finding that another parish was saved meanwhile" {
   tab = open_yarnbury()
-  tab.store(:local, "bounds", `{"parishes":[[3,{"moves":["pass_years"]}]]}`, is_heard: false)
+  tab.store(:local, "bounds/3", own_save(`{"moves":["pass_years"]}`), is_heard: false)
   strike(tab, 4)
   expect tab.is_visible("7 strikes left")
 }
@@ -141,7 +154,7 @@ test "a strike isn't undone by finding that another parish was saved meanwhile" 
 test "a reckoning isn't skipped by finding that another parish was saved meanwhile" {
   tab = open_yarnbury()
   walk_home(tab)
-  tab.store(:local, "bounds", `{"parishes":[[3,{"moves":["pass_years"]}]]}`, is_heard: false)
+  tab.store(:local, "bounds/3", own_save(`{"moves":["pass_years"]}`), is_heard: false)
   tab.click("Let 25 years pass")
   expect tab.is_visible("1665: 0 of 0 spots remembered")
 }
@@ -149,18 +162,20 @@ test "a reckoning isn't skipped by finding that another parish was saved meanwhi
 test "a move in a tab that has fallen behind catches it up, and erases none of the newer game" {
   (tab, is_strike) = (open_yarnbury(), each(true, false))
   if is_strike { tab.click(marker(4)) } else { walk_home(tab) }
-  newer = `{"parishes":[[6,{"moves":[{"strike":[0,false]},{"strike":[1,true]}]}]]}`
-  tab.store(:local, "bounds", newer, is_heard: false)
+  progress = `{"moves":[{"strike":[0,false]},{"strike":[1,true]}]}`
+  (key, newer) =
+    each(("bounds/6", own_save(progress)), ("bounds", `{"parishes":[[6,` + progress + "]]}"))
+  tab.store(:local, key, newer, is_heard: false)
+  keys = tab.stored_keys(:local)
   tab.click(if is_strike { "Strike" } else { "Let 25 years pass" })
-  expect tab.stored(:local, "bounds") == newer
+  expect tab.stored(:local, key) == newer and tab.stored_keys(:local) == keys
   expect tab.is_visible("6 strikes left") and tab.texts(css(".leaf h2")) == ["Weeping Elm"]
 }
 
 test "starting again isn't undone by finding that another parish was saved meanwhile" {
   tab = open_yarnbury()
   strike(tab, 4)
-  others = `{"parishes":[[6,{"moves":[{"strike":[4,false]}]}],[3,{"moves":[]}]]}`
-  tab.store(:local, "bounds", others, is_heard: false)
+  tab.store(:local, "bounds/3", own_save(`{"moves":[]}`), is_heard: false)
   tab.click("Parishes")
   tab.click("Start this one again")
   tab.click("Start again")
@@ -178,9 +193,9 @@ test "starting again erases no game but the one that the player was asked about"
     tab.click("Start this one again")
   }
 
-  newer = `{"parishes":[[6,{"moves":[{"strike":[0,false]},{"strike":[1,true]}],"best":13}]]}`
-  tab.store(:local, "bounds", newer, is_heard: each(false, true))
+  newer = own_save(`{"moves":[{"strike":[0,false]},{"strike":[1,true]}],"best":13}`)
+  tab.store(:local, "bounds/6", newer, is_heard: each(false, true))
   if tab.is_visible("Start again") { tab.click("Start again") }
-  expect tab.stored(:local, "bounds") == newer
+  expect tab.stored(:local, "bounds/6") == newer
   expect tab.has_text(css(".purse"), "6 strikes left")
 }

@@ -7,9 +7,11 @@ import ../rules/children { Child }
 import ../rules/game { Move, replay }
 import ../rules/survey { final_score }
 import ../rules/walk { Strike }
-import ./ledger { Ledger, parish_in }
+import ./ledger { parish_in }
 import ./outlook
 import ./procession { Procession }
+import ./saves
+import ./saving
 import ./sounds
 
 pub type Stage = walking | reckoning | surveying
@@ -20,20 +22,19 @@ table stage_for(is_reckoning: Bool, is_over: Bool) -> Stage {
   false | false => :walking
 }
 
-live saved = storage.slot("bounds", Ledger {}, on.outside_change: follow_other_tab())
+live other_tabs = storage.watch(saves.shared_key, on.outside_change: follow_other_tab())
 live wanted_parish = parish_in(router.query("parish"))
 
 var parish = @wanted_parish
-var moves: List<Move> = @saved.value.progress(@parish).moves
+var moves: List<Move> = saving.records.progress(@parish).moves
 
-// The game on the screen is the saved one, as far as this tab has heard.
-tested claim @saved.has_failed or @saved.value.progress(@parish).moves == @moves
+// The game on the screen is the ledger's.
+tested claim saving.records.progress(@parish).moves == @moves
 
 // After the years pass, the page dwells on what became of the last walk until the player goes on.
 var is_reckoning = false
 
 pub live country = Land(@parish)
-pub live records = @saved.value
 pub live history = replay(@country, @moves)
 pub live outing = @history.walk
 
@@ -70,13 +71,14 @@ task follow_address {
 }
 
 fn follow_other_tab() {
-  if @saved.value.progress(@parish).moves != @moves { take_up(@parish) }
+  saving.catch_up()
+  if saving.records.progress(@parish).moves != @moves { take_up(@parish) }
 }
 
 // Goes on with a parish's game from wherever it was left.
 fn take_up(number: Int) {
   @parish = number
-  @moves = @saved.value.progress(number).moves
+  @moves = saving.records.progress(number).moves
   @party = Procession(@outing)
   @is_reckoning = false
 }
@@ -84,9 +86,8 @@ fn take_up(number: Int) {
 // Makes `made` the game's moves. A frozen tab misses what the others save, so if the game has gone
 // on from `seen` elsewhere, this only catches up with it, and returns false.
 fn save(seen: [Move], made: [Move]) -> Bool {
-  (number, score) = (@parish, final_score(@country, replay(@country, made)))
-  is_accepted = @saved.change(it => it.record(number, seen, made, score))
-  if is_accepted { @moves = made } else { take_up(number) }
+  is_accepted = saving.record(@parish, seen, made, final_score(@country, replay(@country, made)))
+  if is_accepted { @moves = made } else { take_up(@parish) }
   is_accepted
 }
 

@@ -16,7 +16,8 @@ test "a strike that's refused isn't saved" {
   tab = open_yarnbury()
   player.strike(tab, 4)
   tab.press(each("space", "b"))
-  expect tab.stored(:local, "bounds") == `{"parishes":[[6,{"moves":[{"strike":[4,false]}]}]]}`
+  expect tab.stored(:local, "bounds/6")
+    == `{"progress":{"moves":[{"strike":[4,false]}]},"place":1,"revision":0}`
 }
 
 test "the eighth strike ends the walk" {

@@ -1,5 +1,6 @@
 // Two tabs play in two parishes while storage fills and empties, beside a plain model of what each
 // should show. Every game strikes stops 0, 1, 2 and so on, so its number of strikes says it all.
+import random { Rng }
 import test_tabs { BrowserTab, open_tab }
 import ../player { choose_parish, is_warned, open_yarnbury }
 
@@ -17,8 +18,17 @@ type Step =
   | fill_storage
   | make_room
 
-// With more, a walk's strikes could run out.
-type Steps = List<Step> where it.size <= 6
+fn draw_step(edit rng: Rng) -> Step {
+  which = Which.all[rng.below(2)]
+  match rng.below(10) {
+    0 => :start_again(which)
+    1 | 2 => :change_parish(which)
+    3 => :reload(which)
+    4 => :fill_storage
+    5 => :make_room
+    else => :strike(which)
+  }
+}
 
 // `times_saved` counts a parish's saves. An unsaved game has the count that it was played from.
 data ModelGame { strikes: Int = 0, times_saved: Int = 0 }
@@ -48,7 +58,7 @@ fn Model.play(edit self, which: Which, strikes: Int) {
 
 fn take_step(tabs: [BrowserTab], edit model: Model, step: Step) {
   match step {
-    :strike(which) => {
+    :strike(which) => if model.shown(which).strikes < 8 {
       stop = model.shown(which).strikes
       player.strike(tabs[Int(which)], stop)
       model.play(which, stop + 1)
@@ -98,9 +108,21 @@ fn expect_as_modelled(steps: [Step]) {
 
 const failed_save: List<Step> = [:fill_storage, :strike(:first), :make_room]
 
-test "whatever follows a failed save, each parish is saved as if it were the only one" (
-  steps: Steps,
-) {
+// A run takes seconds, so there are a few long ones.
+test "whatever follows a failed save, each parish is saved as if it were the only one" {
   set_time_limit(4m)
-  expect_as_modelled(failed_save + steps + [:strike(:first)])
+  var rng = random.new(each(0..10))
+  expect_as_modelled(failed_save + List.filled_by(24, _ => draw_step(edit rng)))
+}
+
+test "a game that can't be saved over another tab's doesn't stop a different parish from saving" {
+  set_time_limit(2m)
+  rival: List<Step> = [:change_parish(:second), :strike(:second)]
+  expect_as_modelled(failed_save + rival + [:change_parish(:first), :strike(:first)])
+}
+
+test "an unsaved game doesn't come back over a fresh start, even one that has been played alike" {
+  set_time_limit(2m)
+  rival: List<Step> = [:change_parish(:second), :start_again(:second), :strike(:second)]
+  expect_as_modelled([Step.strike(:first)] + failed_save + rival + [:strike(:first)])
 }
