@@ -1,0 +1,77 @@
+// Saves that can't be read.
+import test_tabs { BrowserTab, css, open_blank_tab }
+import ../player { start_again, strike }
+
+with test_tabs
+
+const parish_notice = "This parish's saved game couldn't be read, so it starts afresh."
+const general_notice = "Some saved games couldn't be read, so their parishes start afresh."
+
+const yarnbury_entry = `[6,{"moves":[{"strike":[0,false]},{"strike":[4,true]}],"best":37}]`
+const save_d = `{"parishes":[` + yarnbury_entry + `,[3,{"moves":["pass_yeers"],"best":20}]]}`
+
+fn open_with(shared_save: Str, parish: Int) -> BrowserTab {
+  tab = open_blank_tab()
+  tab.store(:local, "bounds-muted", "true")
+  tab.store(:local, "bounds", shared_save)
+  tab.visit("/?parish={parish}")
+  tab.set_frame_rate(10)
+  tab
+}
+
+fn notices(tab: BrowserTab) -> List<Text> { tab.texts(css(".save-notice")) }
+
+fn is_in_storage(tab: BrowserTab, text: Str) -> Bool {
+  tab.stored_keys(:local).any(key => (tab.stored(:local, key) else "").contains(text))
+}
+
+// What the list says of a parish.
+fn card(tab: BrowserTab, parish: Int) -> List<Text> {
+  tab.click("Parishes")
+  lines = tab.texts(css("a[href='?parish={parish}'] small"))
+  tab.click("Close")
+  lines
+}
+
+fn expect_yarnbury_intact(tab: BrowserTab) {
+  tab.visit("/?parish=6")
+  expect tab.texts(css(".leaf h2")) == ["Martlet Oak"]
+  expect tab.is_visible("6 strikes left") and tab.has_text(css(".purse"), "1 bun")
+  expect card(tab, 6) == ["Under way, in 1640", "Best: 37 of 40"]
+}
+
+test "a damaged entry in an old save doesn't cost another parish its game or its best" {
+  tab = open_with(save_d, 6)
+  expect_yarnbury_intact(tab)
+  expect notices(tab).is_empty()
+}
+
+test "the damaged parish starts afresh, and says so until a move has been saved there" {
+  tab = open_with(save_d, 3)
+  expect tab.is_visible("Rogation week, 1640") and tab.is_visible("8 strikes left")
+  expect notices(tab) == [parish_notice] and card(tab, 3) == ["Not yet walked"]
+  strike(tab, 2)
+  expect notices(tab).is_empty()
+  tab.reload()
+  expect tab.is_visible("7 strikes left") and notices(tab).is_empty()
+  expect card(tab, 3) == ["Under way, in 1640"]
+  expect_yarnbury_intact(tab)
+  expect is_in_storage(tab, "pass_yeers")
+}
+
+test "an old game that's started again stays so, and keeps its best" {
+  tab = open_with(save_d, 6)
+  start_again(tab)
+  tab.reload()
+  expect tab.is_visible("8 strikes left") and tab.has_text(css(".purse"), "2 buns")
+  expect card(tab, 6) == ["Best: 37 of 40"]
+}
+
+test "an old save that isn't JSON gets a notice, until a move has been saved" {
+  tab = open_with("not JSON", 6)
+  expect tab.is_visible("8 strikes left") and notices(tab) == [general_notice]
+  strike(tab, 0)
+  tab.reload()
+  expect tab.is_visible("7 strikes left") and notices(tab).is_empty()
+  expect is_in_storage(tab, "not JSON")
+}
