@@ -75,3 +75,56 @@ test "an old save that isn't JSON gets a notice, until a move has been saved" {
   expect tab.is_visible("7 strikes left") and notices(tab).is_empty()
   expect is_in_storage(tab, "not JSON")
 }
+
+// Each of these leaves an entry that's still JSON, as a part of an old save has to be.
+const mishaps = [
+  (`"pass_years"`, `"pass_yeers"`),
+  (`"moves"`, `"mows"`),
+  (`"best"`, `"beast"`),
+  (`"best":20`, `"best":"20"`),
+  (`"best":20`, `"best":20,"best":21`),
+  (`[1,false]`, `[1]`),
+  (`"moves":[{"strike":[1,false]},"pass_years"],`, ""),
+  (`{"moves":[{"strike":[1,false]},"pass_years"],"best":20}`, "null"),
+]
+
+const sound_progress = `{"moves":[{"strike":[1,false]},"pass_years"],"best":20}`
+
+// Parish 3 is the damaged one, and `damaged` is its text.
+fn expect_only_one_lost(tab: BrowserTab, damaged: Str) {
+  expect tab.is_visible("8 strikes left") and notices(tab) == [parish_notice]
+  expect card(tab, 3) == ["Not yet walked"]
+  strike(tab, 2)
+  tab.reload()
+  expect tab.is_visible("7 strikes left") and notices(tab).is_empty()
+  expect card(tab, 3) == ["Under way, in 1640"] and is_in_storage(tab, damaged)
+  expect_yarnbury_intact(tab)
+  expect notices(tab).is_empty()
+}
+
+test "whatever is wrong with an entry of an old save, it costs just that parish, and is kept" {
+  set_time_limit(2m)
+  (word, mishap) = each(mishaps)
+  damaged = "[3,{sound_progress.replace(word, mishap)}]"
+  expect_only_one_lost(open_with(`{"parishes":[` + damaged + ",{yarnbury_entry}]}", 3), damaged)
+}
+
+test "so it is with a parish's own save, and the old game that it replaced doesn't come back" {
+  set_time_limit(2m)
+  sound = `{"progress":` + sound_progress + `,"place":0,"revision":0}`
+  damaged = each(mishaps.map(it => sound.replace(it.0, it.1)) + [sound[..30], "not JSON", ""])
+  tab = open_with(save_d.replace(`"pass_yeers"`, `{"strike":[5,false]}`), 3)
+  tab.store(:local, "bounds/3", damaged)
+  tab.reload()
+  expect_only_one_lost(tab, damaged)
+}
+
+test "text that's nobody's entry gets the general notice, and costs no parish that can be read" {
+  set_time_limit(2m)
+  stray = each("7", "[]", "[\"3\",{sound_progress}]", "[0,{sound_progress}]", sound_progress)
+  tab = open_with(`{"parishes":[` + stray + ",{yarnbury_entry}]}", 3)
+  expect tab.is_visible("8 strikes left") and notices(tab) == [general_notice]
+  strike(tab, 2)
+  expect_yarnbury_intact(tab)
+  expect notices(tab).is_empty() and is_in_storage(tab, stray)
+}
