@@ -1,7 +1,20 @@
 // What has gone wrong with the saves, at the top of the parish book.
 import ../play/saving
+import ../play/session
 
 pub view SaveNotices() {
+  if saving.records.has_new_loss() {
+    <p class="save-notice" role="status">
+      "Some saved games couldn't be read, so their parishes start afresh."
+    </p>
+  }
+
+  if saving.records.is_damaged(session.country.number) {
+    <p class="save-notice" role="status">
+      "This parish's saved game couldn't be read, so it starts afresh."
+    </p>
+  }
+
   if saving.is_warning {
     <p class="save-notice" role="alert">
       "Your changes couldn't be saved on this device. "

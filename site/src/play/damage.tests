@@ -1,6 +1,6 @@
 // Saves that can't be read.
 import test_tabs { BrowserTab, css, open_blank_tab }
-import ../player { start_again, strike }
+import ../player { is_warned, start_again, strike }
 
 with test_tabs
 
@@ -127,4 +127,49 @@ test "text that's nobody's entry gets the general notice, and costs no parish th
   strike(tab, 2)
   expect_yarnbury_intact(tab)
   expect notices(tab).is_empty() and is_in_storage(tab, stray)
+}
+
+test "damaged text is kept each time, and a move that can't be saved leaves it and its notice" {
+  set_time_limit(2m)
+  tab = open_with(save_d, 6)
+  for damaged in ["first mishap", "second mishap"] {
+    tab.store(:local, "bounds/6", damaged)
+    tab.set_storage_full(true)
+    strike(tab, 0)
+    expect notices(tab)[0] == parish_notice and is_warned(tab)
+    expect tab.stored(:local, "bounds/6") == damaged
+    tab.set_storage_full(false)
+    strike(tab, 4)
+    expect notices(tab).is_empty() and tab.is_visible("6 strikes left")
+  }
+
+  expect is_in_storage(tab, "first mishap") and is_in_storage(tab, "second mishap")
+}
+
+test "an unsaved game is still saved if the save that it was played from has been damaged since" {
+  tab = open_with(save_d, 3)
+  strike(tab, 0)
+  tab.set_storage_full(true)
+  strike(tab, 1)
+  tab.set_storage_full(false)
+  tab.store(:local, "bounds/3", "a mishap")
+  strike(tab, 2)
+  tab.reload()
+  expect tab.is_visible("5 strikes left") and is_in_storage(tab, "a mishap")
+}
+
+test "the general notice is given even if moves were saved before the damage, which spares them" {
+  tab = open_with(save_d, 6)
+  strike(tab, 8)
+  tab.store(:local, "bounds", "not JSON")
+  tab.reload()
+  expect notices(tab) == [general_notice]
+    and card(tab, 6) == ["Under way, in 1640", "Best: 37 of 40"]
+  strike(tab, 9)
+  expect tab.is_visible("4 strikes left") and notices(tab).is_empty()
+}
+
+test "a move that's readable but not allowed is passed over with no notice" {
+  tab = open_with(save_d.replace("[0,false]", "[500,false]"), 6)
+  expect tab.is_visible("7 strikes left") and notices(tab).is_empty()
 }

@@ -5,37 +5,44 @@ import ../rules/game { Move }
 // `best` is the most holdings that a finished game here has left in their old parishes.
 pub data Progress { moves: List<Move> = [], best: Int? = none }
 
+// How much of the save that parishes once shared is damaged, with no telling whose games it had.
+pub type Loss = entries(Int) | everything
+
 // A parish's own save. A higher `place` was begun later. `revision` differs from one save to the
 // next, so a game that was started again and played alike isn't taken for the one before it.
-pub data Save { progress: Progress, place: Int, revision: u32 }
+// `known_loss` is the loss that there was at the time.
+pub data Save { progress: Progress, place: Int, revision: u32, known_loss: Loss? = none }
 pub Save is Json { is_saved = true }
 
-// What storage has for a parish. An inherited game is from the save that all parishes once shared.
-pub type Entry = missing | inherited(Progress) | own(Save)
+// What storage has for a parish. An inherited game is from the shared save.
+pub type Entry = missing | damaged | inherited(Progress) | own(Save)
 
 fn Entry.progress(self) -> Progress {
   match self {
-    :missing => Progress {}
+    :missing | :damaged => Progress {}
     :inherited(progress) => progress
     :own(save) => save.progress
   }
 }
 
+// `entries` are in the order that their parishes were begun.
+pub data Stored { entries: Map<Int, Entry> = Map(), loss: Loss? = none }
+
 // `base` is the entry that it was played from.
 data Unsaved { progress: Progress = Progress {}, base: Entry }
 
-// `entries` are as this tab last read them, in the order that their parishes were begun.
-pub type Ledger { entries: Map<Int, Entry> = Map(), unsaved: Map<Int, Unsaved> = Map() }
+// `stored` is as this tab last read it.
+pub type Ledger { stored: Stored = Stored {}, unsaved: Map<Int, Unsaved> = Map() }
 
-pub fn Ledger.new(take entries: Map<Int, Entry>) -> Ledger { Ledger { entries } }
+pub fn Ledger.new(take stored: Stored) -> Ledger { Ledger { stored } }
 
-fn Ledger.entry(self, parish: Int) -> Entry { @entries.get(parish) else :missing }
+fn Ledger.entry(self, parish: Int) -> Entry { @stored.entries.get(parish) else :missing }
 
 pub fn Ledger.progress(self, parish: Int) -> Progress {
   claim if @unsaved.get(parish) is some(game) {
     result == game.progress
   } else {
-    match @entries.get(parish) {
+    match @stored.entries.get(parish) {
       some(:own(save)) => result == save.progress
       some(:inherited(progress)) => result == progress
       else => result.moves.is_empty() and result.best is none
@@ -47,16 +54,26 @@ pub fn Ledger.progress(self, parish: Int) -> Progress {
 
 // The parishes that have been begun, earliest first.
 pub fn Ledger.begun(self) -> List<Int> {
-  @entries.keys() + @unsaved.keys().filter(parish => not @entries.has(parish))
+  @stored.entries.keys() + @unsaved.keys().filter(parish => not @stored.entries.has(parish))
 }
 
 pub fn Ledger.unsaved_parishes(self) -> List<Int> { @unsaved.keys() }
 
-// Takes in what storage has now.
-pub fn Ledger.catch_up(edit self, take entries: Map<Int, Entry>) {
-  claim identical(@entries, entries) and identical(@unsaved, old @unsaved)
+pub fn Ledger.is_damaged(self, parish: Int) -> Bool { @entry(parish) == :damaged }
 
-  @entries = entries
+// Whether games have been lost that can't be named, with no move saved since.
+pub fn Ledger.has_new_loss(self) -> Bool {
+  @stored.loss is not none
+    and not @stored.entries.any(
+      (_, entry) => entry is :own(save) and save.known_loss == @stored.loss
+    )
+}
+
+// Takes in what storage has now.
+pub fn Ledger.catch_up(edit self, take stored: Stored) {
+  claim identical(@stored, stored) and identical(@unsaved, old @unsaved)
+
+  @stored = stored
 }
 
 // Whether a game has all of an earlier one's moves.
@@ -91,7 +108,7 @@ pub fn Ledger.record(
   claim every other: Int { other == parish or @progress(other) == old @progress(other) }
 
   // However many moves go unsaved, the game is still tied to the entry that it was played from.
-  claim identical(@entries, old @entries)
+  claim identical(@stored, old @stored)
   claim if result {
     @unsaved.get(parish)?.base == (old @unsaved.get(parish)?.base else old @entry(parish))
   }
@@ -111,10 +128,13 @@ pub fn Ledger.record(
 // What to store for a parish's unsaved game. That's none if another tab has saved the parish since.
 pub fn Ledger.next_save(self, parish: Int) -> Save? {
   // The whole game is saved, and only this parish's own entry can stand in its way.
-  claim if result is some(save) { save.progress == @progress(parish) }
+  claim if result is some(save) {
+    save.progress == @progress(parish) and save.known_loss == @stored.loss
+  }
+
   claim match @unsaved.get(parish) {
     some(game) =>
-      (result is not none) == (@entry(parish) == game.base or @entry(parish) == :missing)
+      (result is not none) == (@entry(parish) == game.base or @entry(parish) is :missing | :damaged)
     none => result is none
   }
 
@@ -123,25 +143,26 @@ pub fn Ledger.next_save(self, parish: Int) -> Save? {
 
   game = try @unsaved.get(parish)
   entry = @entry(parish)
-  if entry != game.base and entry != :missing { return none }
-  match entry {
-    :own(save) => Save { ..save, progress: game.progress, revision: save.revision +% 1 }
-    :inherited(_) => Save { progress: game.progress, place: 0, revision: 0 }
-    :missing => {
-      place = 1 + @entries.count((_, other) => other is not :inherited(_))
-      Save { progress: game.progress, place, revision: 0 }
-    }
+  if entry != game.base and entry is :own(_) | :inherited(_) { return none }
+  place = match entry {
+    :own(save) => save.place
+    :inherited(_) | :damaged => 0
+    :missing => 1 + @stored.entries.count((_, other) => other is not :inherited(_))
   }
+
+  revision: u32 = if entry is :own(save) { save.revision +% 1 } else { 0 }
+  Save { progress: game.progress, place, revision, known_loss: @stored.loss }
 }
 
 pub fn Ledger.note_saved(edit self, parish: Int, take save: Save) {
   claim @progress(parish) == save.progress and not @unsaved.has(parish)
+  claim not @is_damaged(parish) and (save.known_loss != @stored.loss or not @has_new_loss())
   claim every other: Int {
     other == parish
       or (@entry(other) == old @entry(other) and @unsaved.get(other) == old @unsaved.get(other))
   }
 
-  @entries[parish] = :own(save)
+  @stored.entries[parish] = :own(save)
   @unsaved.retain((other, _) => other != parish)
 }
 

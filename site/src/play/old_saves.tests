@@ -4,7 +4,6 @@
 // The borders and scores were worked out by a separate program, in exact fractions, from each
 // parish's landmarks, holdings and children.
 import codec
-import json
 import sha256 { sha256 }
 import test_tabs { BrowserTab, css, open_tab }
 import ../land/land { Land }
@@ -12,7 +11,7 @@ import ../map/paths
 import ../player { pass_years, path_of }
 import ../rules/game { Game, replay }
 import ../rules/survey { survey }
-import ./saves { SharedSave }
+import ./saves { read_shared }
 
 // `borders` are those of 1665 to 1840, and `in_place` starts in 1640. `astray` and `returned` are
 // the numbers of the holdings that moved, and that didn't or did come back.
@@ -107,7 +106,7 @@ pub fn open_before_year(saved: OldGame, year: Int) -> BrowserTab {
 test "an old save of eight walks gives the same borders, and the same survey" {
   saved = each(yarnbury, pudton, emberton)
   land = Land(saved.parish)
-  played = replay(land, json.decode<SharedSave>(saved.save).parishes[saved.parish].moves)
+  played = replay(land, (try read_shared(saved.save)).parishes[saved.parish].moves)
   expect played.past.map(walk => walk.strikes.size) == List.filled(8, 8)
   expect List.filled_by(8, index => paths.ring(played.border_in(index + 1))) == saved.borders
   entries = survey(played, land.holdings)

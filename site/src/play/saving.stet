@@ -4,7 +4,7 @@ import ../rules/game { Move }
 import ./ledger { Ledger }
 import ./saves { SharedSave, shared_key }
 
-live shared_save = storage.slot(shared_key, SharedSave {})
+live shared_save = storage.slot(shared_key, SharedSave {}, from_text: saves.read_shared)
 
 pub var records = Ledger(saves.load(@shared_save.value))
 
