@@ -41,3 +41,46 @@ test "the zoomed tithe map shows each holding that the keyboard comes to, at the
     expect is_in_frame(tab, ".holding:focus") and (box_of(tab, ".map").width - width).abs() < 0.01
   }
 }
+
+// Takes a step that brings the focus to a holding.
+fn expect_shown_by(tab: BrowserTab, number: Int, step: fn()) {
+  holding = "#holding-{number}"
+  (before, was_in_frame) = (box_of(tab, ".map"), is_in_frame(tab, holding))
+  step()
+  after = box_of(tab, ".map")
+  expect has_one(tab, "{holding}:focus") and is_in_frame(tab, holding)
+  expect (after.width - before.width).abs() < 0.01
+  if was_in_frame { expect after == before }
+}
+
+test "at any zoom and size, however the keyboard comes to a holding, the map moves only if it must" {
+  set_time_limit(4m)
+  tab = open_saved(pudton)
+  (width, times) = each((1280, 0), (1280, 1), (1280, 2), (390, 1), (390, 2))
+  tab.resize(width, 800)
+  zoom_in(tab, times)
+  expect_shown_by(tab, 1, () => tab_to_the_holdings(tab, "tab"))
+  for number in reverse 1..=40 { expect_shown_by(tab, number, () => tab.press("up")) }
+
+  // Panning takes the holding away, and Tab comes back to it from either side.
+  for (away, back) in [("tab", "shift+tab"), ("shift+tab", "tab")] {
+    for _ in 0..8 { tab.press("right") }
+    wait(1s)
+    expect is_in_frame(tab, "#holding-1") == (times == 0)
+    tab.press(away)
+    expect_shown_by(tab, 1, () => tab.press(back))
+  }
+}
+
+test "a press on a holding that's half out of the frame leaves the map still" {
+  set_time_limit(4m)
+  tab = open_saved(pudton)
+  zoom_in(tab, 1)
+  (before, holding) = (box_of(tab, ".map"), box_of(tab, "#holding-1"))
+  expect not is_in_frame(tab, "#holding-1")
+  tab.point_at(css("main"), holding.x + holding.width * 0.8, holding.y + holding.height * 0.8)
+  tab.pointer_down()
+  tab.pointer_up()
+  wait(1s)
+  expect has_one(tab, "#holding-1:focus") and box_of(tab, ".map") == before
+}
