@@ -1,5 +1,7 @@
 // The whole map, as it's drawn at each stage of a game.
+import browser
 import extra/zoomable { Zoomable }
+import extra/zoomable/zoom { Zoom }
 import ../play/hindsight
 import ../play/session
 import ../rules/geometry { Point, map_height, map_width }
@@ -7,6 +9,7 @@ import ../rules/landmarks { year_of }
 import ./countryside { Countryside }
 import ./fates { Fates }
 import ./features { Holdings, Scenery }
+import ./framing { Area, showing }
 import ./stops { Stops }
 import ./tithe { Tithe }
 import ./walkers { Walkers }
@@ -63,8 +66,18 @@ pub view ReckoningMap() {
 }
 
 pub view SurveyMap() {
-  <div class="sheet">
-    <Zoomable label="The tithe map" most={4.0}>
+  var framed = Zoom()
+
+  // A holding that the pointer has focused isn't `:focus-visible`.
+  fn follow_keyboard() {
+    holding =
+      document.query_selector(".holding:focus-visible")?.as<SVGGraphicsElement>() else return
+    box = holding.get_b_box()
+    @framed = showing(@framed, Area { x: box.x, y: box.y, width: box.width, height: box.height })
+  }
+
+  <div class="sheet" on.focusin={follow_keyboard()}>
+    <Zoomable label="The tithe map" most={4.0} zoom={edit @framed}>
       <Map generation={hindsight.generation} featured={[]}><Tithe/></Map>
     </Zoomable>
   </div>

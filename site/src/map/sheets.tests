@@ -1,4 +1,4 @@
-import test_tabs { BoundingBox, BrowserTab, css, wait }
+import test_tabs { BoundingBox, BrowserTab, css, role, wait }
 import ../play/old_saves { open_saved, pudton }
 import ../player { has_one }
 
@@ -51,6 +51,9 @@ fn expect_shown_by(tab: BrowserTab, number: Int, step: fn()) {
   expect has_one(tab, "{holding}:focus") and is_in_frame(tab, holding)
   expect (after.width - before.width).abs() < 0.01
   if was_in_frame { expect after == before }
+
+  // A phone's page can scroll, and mustn't go off after a holding that was out of the frame.
+  expect box_of(tab, holding).y >= 0.0
 }
 
 test "at any zoom and size, however the keyboard comes to a holding, the map moves only if it must" {
@@ -62,17 +65,18 @@ test "at any zoom and size, however the keyboard comes to a holding, the map mov
   expect_shown_by(tab, 1, () => tab_to_the_holdings(tab, "tab"))
   for number in reverse 1..=40 { expect_shown_by(tab, number, () => tab.press("up")) }
 
-  // Panning takes the holding away, and Tab comes back to it from either side.
-  for (away, back) in [("tab", "shift+tab"), ("shift+tab", "tab")] {
+  // The arrows pan while the frame has the focus. Tab then comes to the holding from either side.
+  for key in ["tab", "shift+tab"] {
+    tab.focus(css(".zoomable-frame"))
     for _ in 0..8 { tab.press("right") }
     wait(1s)
     expect is_in_frame(tab, "#holding-1") == (times == 0)
-    tab.press(away)
-    expect_shown_by(tab, 1, () => tab.press(back))
+    if key == "shift+tab" { tab.focus("Show 1640") }
+    expect_shown_by(tab, 1, () => tab_to_the_holdings(tab, key))
   }
 }
 
-test "a press on a holding that's half out of the frame leaves the map still" {
+test "a press on a holding that's half out of the frame leaves the map still, until a key is pressed" {
   set_time_limit(4m)
   tab = open_saved(pudton)
   zoom_in(tab, 1)
@@ -83,4 +87,25 @@ test "a press on a holding that's half out of the frame leaves the map still" {
   tab.pointer_up()
   wait(1s)
   expect has_one(tab, "#holding-1:focus") and box_of(tab, ".map") == before
+  tab.press("up")
+  tab.press("down")
+  expect is_in_frame(tab, "#holding-1:focus")
+}
+
+test "the name of a holding that the map has moved to is beside it" {
+  set_time_limit(4m)
+  tab = open_saved(pudton)
+  zoom_in(tab, 2)
+  tab_to_the_holdings(tab, "tab")
+  for _ in 0..4 {
+    wait(1s)
+    (holding, tip) = (box_of(tab, ".holding:focus"), tab.bounding_box(role(:tooltip)))
+    expect tip.overlaps(BoundingBox {
+      ..holding,
+      y: holding.y - 20.0,
+      height: holding.height + 40.0,
+    })
+
+    tab.press("up")
+  }
 }
