@@ -1,5 +1,5 @@
 // Saves that can't be read.
-import test_tabs { BrowserTab, css, open_blank_tab }
+import test_tabs { BrowserTab, css, open_blank_tab, open_tab }
 import ../player { is_warned, start_again, strike }
 
 with test_tabs
@@ -146,16 +146,30 @@ test "damaged text is kept each time, and a move that can't be saved leaves it a
   expect is_in_storage(tab, "first mishap") and is_in_storage(tab, "second mishap")
 }
 
-test "an unsaved game is still saved if the save that it was played from has been damaged since" {
-  tab = open_with(save_d, 3)
-  strike(tab, 0)
+fn after_a_failed_save() -> BrowserTab {
+  tab = open_with(save_d, 6)
   tab.set_storage_full(true)
-  strike(tab, 1)
+  strike(tab, 8)
   tab.set_storage_full(false)
-  tab.store(:local, "bounds/3", "a mishap")
-  strike(tab, 2)
+  tab
+}
+
+test "an unsaved game doesn't come back over another tab's fresh start that has since been damaged" {
+  set_time_limit(2m)
+  tab = after_a_failed_save()
+  start_again(open_tab("/"))
+  tab.store(:local, "bounds/6", "a mishap")
+  strike(tab, 9)
+  expect is_warned(tab) and tab.stored(:local, "bounds/6") == "a mishap"
+}
+
+test "an unsaved game is still saved if the old save that it came from is spoiled or cleared" {
+  tab = after_a_failed_save()
+  tab.store(:local, "bounds", each(some("not JSON"), none))
+  strike(tab, 9)
   tab.reload()
-  expect tab.is_visible("5 strikes left") and is_in_storage(tab, "a mishap")
+  expect tab.is_visible("4 strikes left")
+    and card(tab, 6) == ["Under way, in 1640", "Best: 37 of 40"]
 }
 
 test "the general notice is given even if moves were saved before the damage, which spares them" {

@@ -125,7 +125,8 @@ pub fn Ledger.record(
   true
 }
 
-// What to store for a parish's unsaved game. That's none if another tab has saved the parish since.
+// What to store for a parish's unsaved game. That's none if another tab has saved the parish since,
+// or may have, as when the entry has been damaged.
 pub fn Ledger.next_save(self, parish: Int) -> Save? {
   // The whole game is saved, and only this parish's own entry can stand in its way.
   claim if result is some(save) {
@@ -134,7 +135,7 @@ pub fn Ledger.next_save(self, parish: Int) -> Save? {
 
   claim match @unsaved.get(parish) {
     some(game) =>
-      (result is not none) == (@entry(parish) == game.base or @entry(parish) is :missing | :damaged)
+      (result is not none) == (@entry(parish) == game.base or @entry(parish) == :missing)
     none => result is none
   }
 
@@ -143,7 +144,7 @@ pub fn Ledger.next_save(self, parish: Int) -> Save? {
 
   game = try @unsaved.get(parish)
   entry = @entry(parish)
-  if entry != game.base and entry is :own(_) | :inherited(_) { return none }
+  if entry != game.base and entry != :missing { return none }
   place = match entry {
     :own(save) => save.place
     :inherited(_) | :damaged => 0
