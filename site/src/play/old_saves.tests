@@ -92,6 +92,9 @@ pub fn open_saved(saved: OldGame) -> BrowserTab {
   tab = open_tab("/?parish={saved.parish}")
   tab.store(:local, "bounds-muted", "true")
   tab.store(:local, "bounds", saved.save)
+
+  // A move that the test made earlier would hide the old game.
+  tab.store(:local, "bounds/{saved.parish}", none)
   tab.set_frame_rate(10)
   tab.reload()
   tab
