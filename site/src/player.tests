@@ -77,6 +77,7 @@ pub fn play(tab: BrowserTab, moves: [Move]) {
   for move in moves {
     match move {
       :strike(stop, with_buns) => strike(tab, stop, with_buns: with_buns)
+      :set_stone(_, _, _) => panic("the page can't set a stone yet")
       :pass_years => {
         pass_years(tab)
         tab.click(css(".book footer .primary"))

@@ -4,12 +4,17 @@ import random
 import ../land/land { Land }
 import ./children { draw_children }
 import ./geometry { Point, fewest_corners }
-import ./landmarks { last_generation }
+import ./landmarks { Landmark, last_generation }
 import ./route
-import ./walk { Strike, Walk, has_right_stops, may_strike, surviving_spots }
+import ./stones { is_set_and_struck, may_set_stone, set_stone }
+import ./walk { Strike, Walk, are_set_by, has_right_stops, may_strike, surviving_spots }
 
 // All that a player can do. A game is saved as a list of these.
-pub type Move = strike(stop: Int, with_buns: Bool) | pass_years
+pub type Move =
+  | strike(stop: Int, with_buns: Bool)
+  | pass_years
+  | set_stone(x: Int, y: Int, with_buns: Bool)
+
 pub Move is Json
 
 // `past` has the walks that are over, and `walk` is this generation's. Once the game is over,
@@ -26,17 +31,24 @@ pub type Game { pub readonly past: List<Walk>, pub readonly walk: Walk }
 pub fn Game.new(land: Land) -> Game {
   claim result.past.is_empty() and result.walk.border == land.ancient_border
   claim result.walk.strikes.is_empty() and has_right_stops(result.walk, land.landmarks)
+  claim result.walk.stones.is_empty()
 
-  Game { past: [], walk: set_out(land, 0, land.ancient_border) }
+  Game { past: [], walk: set_out(land, 0, land.ancient_border, []) }
 }
 
-fn set_out(land: Land, generation: Int, take border: List<Point>) -> Walk {
+fn set_out(
+  land: Land,
+  generation: Int,
+  take border: List<Point>,
+  take stones: List<Landmark>,
+) -> Walk {
+  proved require are_set_by(stones, generation - 1)
   claim result.generation == generation and result.border == border and result.strikes.is_empty()
-  claim has_right_stops(result, land.landmarks)
+  claim has_right_stops(result, land.landmarks) and result.stones == stones
 
   var rng = random.stream(land.number, generation + 1)
   party = draw_children(edit rng, route.length(border).to_int_clamped(0, 100_000))
-  Walk(generation, border, land.landmarks, party)
+  Walk(generation, border, land.landmarks, party, stones: stones)
 }
 
 // With too few corners there's no border to walk, and the neighbours share out the parish.
@@ -69,17 +81,28 @@ pub fn Game.play(edit self, land: Land, move: Move) -> Bool {
     @walk.strikes == old @walk.strikes + [Strike { stop, with_buns }]
   }
 
+  claim if move is :strike(_, _) { @walk.stops == old @walk.stops }
   claim if move != :pass_years {
-    @walk.stops == old @walk.stops and @walk.children == old @walk.children
+    @past == old @past and @walk.border == old @walk.border and @walk.children == old @walk.children
   }
 
-  claim if move != :pass_years { @past == old @past and @walk.border == old @walk.border }
+  // A stone is set just where it's allowed, and no move ever shifts one or takes one away.
+  claim if move is :set_stone(x, y, with_buns) and not old @is_over() {
+    result == may_set_stone(land, old @walk, Point { x, y }, with_buns)
+  }
+
+  claim if move is :set_stone(x, y, with_buns) and result {
+    is_set_and_struck(old @walk, @walk, Point { x, y }, with_buns)
+  } else {
+    @walk.stones == old @walk.stones
+  }
 
   if @is_over() { return false }
   match move {
     :strike(stop, with_buns) => @walk.strike(Strike { stop, with_buns })
+    :set_stone(x, y, with_buns) => set_stone(land, edit @walk, Point { x, y }, with_buns)
     :pass_years => {
-      next = set_out(land, @walk.generation + 1, @walk.next_border())
+      next = set_out(land, @walk.generation + 1, @walk.next_border(), @walk.stones)
       @past.push(replace(edit @walk, next))
       true
     }

@@ -17,8 +17,17 @@ pub table LandmarkKind | noun: Str | odds: Int | ending: Str {
   ford                 | "Ford"    | 60        | "was left dry when the brook shifted"
 }
 
-// A landmark is first seen in generation `since`, and has gone by generation `until`.
-pub data Landmark { key id: Int, kind: LandmarkKind, name: Text, at: Point, since: Int, until: Int }
+// A landmark is first seen in generation `since`, and has gone by generation `until`. `is_set`
+// marks a stone that the vestry set, which isn't one of the land's own.
+pub data Landmark {
+  key id: Int,
+  kind: LandmarkKind,
+  name: Text,
+  at: Point,
+  since: Int,
+  until: Int,
+  is_set: Bool = false,
+}
 
 pub fn Landmark.stands_in(self, generation: Int) -> Bool {
   claim result == (@since <= generation and generation < @until)

@@ -6,6 +6,7 @@ import ./route
 
 pub const most_strikes = 8
 pub const most_buns = 2
+pub const most_stones = 3
 
 // How far from the border a landmark may stand, and still be struck.
 const reach = 42.0
@@ -24,12 +25,14 @@ pub data Spot { landmark: Landmark, witnesses: List<Child> }
 
 pub type Fate = remembered | landmark_gone | forgotten
 
+// `stones` are those that the vestry has set, on this walk or an earlier one.
 pub type Walk {
   pub readonly generation: Int,
   pub readonly border: List<Point>,
   pub readonly stops: List<Stop>,
   pub readonly children: List<Child>,
   pub readonly strikes: List<Strike> = [],
+  pub readonly stones: List<Landmark> = [],
 }
   claim @strikes.size <= most_strikes
   claim @strikes.count(strike => strike.with_buns) <= most_buns
@@ -37,10 +40,20 @@ pub type Walk {
   // Stops are in walking order, and so are strikes, so no stop is struck twice.
   claim every i in 1..@stops.size { @stops[i - 1].along < @stops[i].along }
   claim every i in 1..@strikes.size { @strikes[i - 1].stop < @strikes[i].stop }
+  claim are_set_by(@stones, @generation)
+
+// The rule: a game has three stones, no two are set on one walk, and each stands in 1840.
+pub spec fn are_set_by(stones: [Landmark], generation: Int) -> Bool {
+  stones.size <= 3
+    and (every i in 1..stones.size { stones[i - 1].since < stones[i].since })
+    and every stone in stones {
+      stone.kind == :stone and stone.since <= generation and stone.until > 8
+    }
+}
 
 // How far round a border comes closest to a landmark, to the nearest whole unit.
-spec fn passed_at(border: [Point], landmark: Landmark) -> Int {
-  route.closest_approach(border, landmark.at).along.round().to_int_clamped()
+spec fn passed_at(border: [Point], at: Point) -> Int {
+  route.closest_approach(border, at).along.round().to_int_clamped()
 }
 
 spec fn is_near(border: [Point], landmark: Landmark) -> Bool {
@@ -50,23 +63,31 @@ spec fn is_near(border: [Point], landmark: Landmark) -> Bool {
 // Two that are passed at the same place, as at a corner, come in the order that they're listed. A
 // save names stops by their positions, so any other order would change what old saves mean.
 spec fn comes_before(border: [Point], landmarks: [Landmark], a: Landmark, b: Landmark) -> Bool {
-  passed_at(border, a) < passed_at(border, b)
-    or (passed_at(border, a) == passed_at(border, b) and appears_before(landmarks, a, b))
+  passed_at(border, a.at) < passed_at(border, b.at)
+    or (passed_at(border, a.at) == passed_at(border, b.at) and appears_before(landmarks, a, b))
+}
+
+// The list that settles ties has the set stones after the land's own, and before everything else.
+spec fn listed(landmarks: [Landmark], stones: [Landmark]) -> [Landmark] {
+  landmarks.filter(it => it.kind == :stone) + stones + landmarks.filter(it => it.kind != :stone)
 }
 
 // The rule: a walk stops at exactly the standing landmarks within reach, each once, in the order
 // that the border passes them. A stop is where it's passed, unless that's too soon after the last.
+// A stone is a stop on the walk that sets it, even if it's out of reach.
 pub spec fn has_right_stops(walk: Walk, landmarks: [Landmark]) -> Bool {
   (border, stops) = (walk.border, walk.stops)
-  wanted = landmarks.filter(it => it.stands_in(walk.generation) and is_near(border, it))
+  older = listed(landmarks, walk.stones.filter(it => it.since < walk.generation))
+  wanted = older.filter(it => it.stands_in(walk.generation) and is_near(border, it))
+    + walk.stones.filter(it => it.since == walk.generation)
   is_permutation(stops.map(stop => stop.landmark), wanted)
     and (every j in 0..stops.size {
       every i in 0..j {
-        comes_before(border, landmarks, stops[i].landmark, stops[j].landmark)
+        comes_before(border, listed(landmarks, walk.stones), stops[i].landmark, stops[j].landmark)
       }
     })
     and (every i, stop in stops {
-      stop.along == max(passed_at(border, stop.landmark), earliest_for(stops, i))
+      stop.along == max(passed_at(border, stop.landmark.at), earliest_for(stops, i))
     })
 }
 
@@ -79,20 +100,31 @@ pub fn Walk.new(
   take border: List<Point>,
   landmarks: [Landmark],
   take children: List<Child>,
+  take stones: List<Landmark> = [],
 ) -> Walk {
+  proved require are_set_by(stones, generation - 1)
   claim result.generation == generation and result.border == border and result.strikes.is_empty()
-  claim result.children == children
+  claim result.children == children and result.stones == stones
   claim has_right_stops(result, landmarks)
 
   // A remembered spot can always be struck again, for as long as its landmark stands.
-  claim every landmark in landmarks {
+  claim every landmark in landmarks + stones {
     if landmark.stands_in(generation) and border.has(landmark.at) {
       any stop in result.stops { stop.landmark == landmark }
     }
   }
 
-  stops = spaced_out(within_reach(border, landmarks.filter(it => it.stands_in(generation))))
-  Walk { generation, border, stops, children }
+  in_order =
+    landmarks.filter(it => it.kind == :stone) + stones + landmarks.filter(it => it.kind != :stone)
+  stops = spaced_out(within_reach(border, in_order.filter(it => it.stands_in(generation))))
+  Walk { generation, border, stops, children, stones }
+}
+
+// How far round a border a place is passed, to the nearest whole unit.
+pub fn passing(border: [Point], at: Point) -> Int {
+  claim result == passed_at(border, at)
+
+  route.closest_approach(border, at).along.round().to_int_clamped()
 }
 
 fn within_reach(border: [Point], landmarks: [Landmark]) -> List<Stop> {
@@ -100,7 +132,7 @@ fn within_reach(border: [Point], landmarks: [Landmark]) -> List<Stop> {
     result.map(stop => stop.landmark),
     landmarks.filter(it => is_near(border, it)),
   )
-  claim every stop in result { stop.along == passed_at(border, stop.landmark) }
+  claim every stop in result { stop.along == passed_at(border, stop.landmark.at) }
   claim every j in 0..result.size {
     every i in 0..j {
       comes_before(border, landmarks, result[i].landmark, result[j].landmark)
@@ -183,6 +215,65 @@ pub fn Walk.strike(edit self, strike: Strike) -> Bool {
   if not @allows(strike) { return false }
   @strikes.push(strike)
   true
+}
+
+pub fn Walk.stones_left(self) -> Int { most_stones - @stones.size }
+
+// The rule: a stone takes a strike, a game has three, and at most one can be set on a walk.
+pub spec fn has_a_stone_to_set(walk: Walk) -> Bool {
+  walk.strikes.size < 8
+    and walk.stones.size < 3
+    and every stone in walk.stones { stone.since != walk.generation }
+}
+
+pub fn Walk.can_set_stone(self) -> Bool {
+  claim result == has_a_stone_to_set(self)
+
+  @strikes_left() > 0 and @stones_left() > 0 and @stones.all(stone => stone.since < @generation)
+}
+
+// The rule: at a tie, a new stone comes after every other stone, and before everything else.
+spec fn stone_comes_after(border: [Point], landmark: Landmark, at: Point) -> Bool {
+  passed_at(border, landmark.at) < passed_at(border, at)
+    or (passed_at(border, landmark.at) == passed_at(border, at) and landmark.kind == :stone)
+}
+
+pub spec fn is_after_last_strike(walk: Walk, at: Point) -> Bool {
+  last = walk.strikes.last() else return true
+  stone_comes_after(walk.border, walk.stops[last.stop].landmark, at)
+}
+
+// Whether a new stone that's passed this far round would come after a stop. That goes by where the
+// stop is passed, and not by where it has been put off to.
+fn Walk.is_beyond(self, stop: Int, along: Int) -> Bool {
+  landmark = @stops[stop].landmark
+  passed = passing(@border, landmark.at)
+  along > passed or (along == passed and landmark.kind == :stone)
+}
+
+pub fn Walk.lies_ahead(self, at: Point) -> Bool {
+  claim result == is_after_last_strike(self, at)
+
+  last = @strikes.last() else return true
+  @is_beyond(last.stop, passing(@border, at))
+}
+
+// Makes a new stone a stop, and returns its position. It isn't struck yet.
+pub fn Walk.add_stone(edit self, take stone: Landmark) -> Int {
+  proved require has_a_stone_to_set(self) and is_after_last_strike(self, stone.at)
+  proved require stone.kind == :stone and stone.since == @generation and stone.until > 8
+  claim identical(self, Walk { ..old self, stops: @stops, stones: old @stones + [stone] })
+  claim old @first_open_stop() <= result < @stops.size and @stops[result].landmark == stone
+
+  // The stops before it, and so all that have been struck, stay just as they were.
+  claim @stops[..result] == old @stops[..result]
+
+  along = passing(@border, stone.at)
+  var position = @first_open_stop()
+  while position < @stops.size and @is_beyond(position, along) { position += 1 }
+  @stops = spaced_out(@stops[..position] + [Stop { landmark: stone, along }] + @stops[position..])
+  @stones.push(stone)
+  position
 }
 
 pub fn Walk.spot(self, strike: Strike) -> Spot {

@@ -1,0 +1,131 @@
+// The boundary stones that the vestry sets: where one may go, and what it is.
+import ../land/land { Land }
+import ./geometry { Point, map_height, map_width }
+import ./landmarks { Landmark, last_generation, year_of }
+import ./route
+import ./walk { Strike, Walk, has_a_stone_to_set, has_right_stops, is_after_last_strike }
+
+pub const furthest_from_border = 120
+pub const edge_margin = 34
+pub const clearance = 24
+
+// Floats can put a place that's exactly at the limit a hair beyond it. On a map of this size, one
+// that's really beyond it is further out than this.
+const rounding = 1e-9
+
+// What can be wrong with a place. `too_near` names a landmark or a holding.
+pub type Objection = too_far | at_the_edge | too_near(Text) | behind
+
+spec fn is_clear_of(other: Point, at: Point) -> Bool {
+  (at.x - other.x) * (at.x - other.x) + (at.y - other.y) * (at.y - other.y) >= 24 * 24
+}
+
+// The rule for a place. The numbers are written out, so that a slip in the constants can't change
+// the rule too.
+pub spec fn is_allowed_place(land: Land, walk: Walk, at: Point) -> Bool {
+  route.closest_approach(walk.border, at).gap <= 120.0 + 1e-9
+    and 34 <= at.x <= 1000 - 34
+    and 34 <= at.y <= 800 - 34
+    and (every it in land.landmarks { not it.stands_in(walk.generation) or is_clear_of(it.at, at) })
+    and (every stone in walk.stones { is_clear_of(stone.at, at) })
+    and (every holding in land.holdings { is_clear_of(holding.at, at) })
+    and is_after_last_strike(walk, at)
+}
+
+pub spec fn may_set_stone(land: Land, walk: Walk, at: Point, with_buns: Bool) -> Bool {
+  has_a_stone_to_set(walk)
+    and is_allowed_place(land, walk, at)
+    and (not with_buns or walk.strikes.count(strike => strike.with_buns) < 2)
+}
+
+// Something that a stone has to keep clear of.
+pub data Obstacle { name: Text, at: Point }
+
+pub fn obstacles(land: Land, walk: Walk) -> List<Obstacle> {
+  standing = land.landmarks.filter(it => it.stands_in(walk.generation)) + walk.stones
+  standing.map(it => Obstacle { name: it.name, at: it.at })
+    + land.holdings.map(it => Obstacle { name: it.name, at: it.at })
+}
+
+// A saved place can be any numbers at all, so nothing is worked out from one that's far off.
+fn crowds(other: Point, at: Point) -> Bool {
+  claim result == not is_clear_of(other, at)
+
+  other.x - clearance < at.x < other.x + clearance
+    and other.y - clearance < at.y < other.y + clearance
+    and (at.x - other.x) * (at.x - other.x) + (at.y - other.y) * (at.y - other.y)
+      < clearance * clearance
+}
+
+// All that's wrong with a place.
+pub fn objections(land: Land, walk: Walk, at: Point) -> List<Objection> {
+  claim result.is_empty() == is_allowed_place(land, walk, at)
+
+  var found = List<Objection>()
+  if not (route.closest_approach(walk.border, at).gap <= F64(furthest_from_border) + rounding) {
+    found.push(:too_far)
+  }
+
+  if min(at.x, at.y) < edge_margin
+      or at.x > map_width - edge_margin
+      or at.y > map_height - edge_margin {
+    found.push(:at_the_edge)
+  }
+
+  if not walk.lies_ahead(at) { found.push(:behind) }
+  found
+    + obstacles(land, walk).filter(it => crowds(it.at, at)).map(it => Objection.too_near(it.name))
+}
+
+// The stone that this walk would set at a place.
+pub fn stone_at(land: Land, walk: Walk, at: Point) -> Landmark {
+  Landmark {
+    id: land.landmarks.size + walk.stones.size,
+    kind: :stone,
+    name: "Vestry Stone of {year_of(walk.generation)}",
+    at,
+    since: walk.generation,
+    until: last_generation + 1,
+    is_set: true,
+  }
+}
+
+// A walk as it would be with a new stone, which is its stop number `stop`, and isn't struck yet.
+pub data Trial { walk: Walk, stop: Int }
+
+// Gives none if a stone can't be set there.
+pub fn try_stone(land: Land, take walk: Walk, at: Point) -> Trial? {
+  claim (result is not none) == (has_a_stone_to_set(walk) and is_allowed_place(land, walk, at))
+
+  if not walk.can_set_stone() or not objections(land, walk, at).is_empty() { return none }
+  stop = walk.add_stone(stone_at(land, walk, at))
+  Trial { walk, stop }
+}
+
+// The rule: setting a stone adds it and strikes it, and changes nothing that has been struck.
+pub spec fn is_set_and_struck(before: Walk, after: Walk, at: Point, with_buns: Bool) -> Bool {
+  stone = after.stones.last() else return false
+  strike = after.strikes.last() else return false
+  after.stones == before.stones + [stone]
+    and stone.at == at
+    and stone.since == before.generation
+    and after.strikes == before.strikes + [strike]
+    and strike.with_buns == with_buns
+    and after.stops[strike.stop].landmark == stone
+    and every earlier in before.strikes { after.stops[earlier.stop] == before.stops[earlier.stop] }
+}
+
+// Sets a stone and strikes it. Returns false if that isn't allowed.
+pub fn set_stone(land: Land, edit walk: Walk, at: Point, with_buns: Bool) -> Bool {
+  claim result == may_set_stone(land, old walk, at, with_buns)
+  claim if result {
+    is_set_and_struck(old walk, walk, at, with_buns)
+  } else {
+    identical(walk, old walk)
+  }
+
+  var trial = try_stone(land, walk, at) else return false
+  if not trial.walk.strike(Strike { stop: trial.stop, with_buns }) { return false }
+  walk = trial.walk
+  true
+}
