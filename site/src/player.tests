@@ -1,4 +1,5 @@
 // Helpers for page tests.
+import json
 import test_tabs { BrowserTab, becomes_true, css, open_tab, role }
 import ./land/land { Land }
 import ./rules/game { Move }
@@ -24,6 +25,14 @@ pub fn open_yarnbury() -> BrowserTab {
   tab = open_tab("/")
   tab.store(:local, "bounds-muted", "true")
   tab.set_frame_rate(10)
+  tab
+}
+
+// Opens parish 6 with these moves already saved.
+pub fn open_after(moves: [Move]) -> BrowserTab {
+  tab = open_yarnbury()
+  progress = `{"moves":` + json.encode(moves) + "}"
+  tab.store(:local, "bounds/6", `{"progress":` + progress + `,"place":1,"revision":0}`)
   tab
 }
 

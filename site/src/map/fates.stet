@@ -18,7 +18,7 @@ pub view Fates(walk: Walk) {
         if fate == :landmark_gone {
           <RemainsSymbol kind={landmark.kind}/>
         } else {
-          <g class="standing"><LandmarkSymbol kind={landmark.kind}/></g>
+          <g class="standing"><LandmarkSymbol kind={landmark.kind} is_set={landmark.is_set}/></g>
         }
         <circle cy="11" r="10"/>
         <text y="15.5">{order + 1}</text>

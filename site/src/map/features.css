@@ -8,3 +8,4 @@
 }
 .ring { fill: var(--paper); fill-opacity: 0.85; stroke: var(--tint); stroke-width: 2.5 }
 .scenery { opacity: 0.42; pointer-events: none }
+.enlarged { scale: var(--marker-scale, 1) }

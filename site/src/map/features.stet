@@ -1,6 +1,7 @@
 // The holdings and landmarks on a map.
 import ../land/land { Land }
 import ../rules/geometry { Point }
+import ../rules/landmarks { Landmark }
 import ../rules/parishes { Holding, parish_at }
 import ./paths
 import ./symbols { HoldingSymbol, LandmarkSymbol, RemainsSymbol }
@@ -83,4 +84,13 @@ pub view Scenery(land: Land, generation: Int, except: [Int]) {
       }
     }
   </g>
+}
+
+// The vestry's stones are the player's own work, so they never fade into the scenery.
+pub view SetStones(stones: [Landmark], generation: Int, except: [Int]) {
+  for stone in stones if stone.stands_in(generation) and not except.has(stone.id) {
+    <g class="set-stone" transform={paths.moved_to(stone.at)} data-tip={stone.name}>
+      <g class="enlarged"><LandmarkSymbol kind={stone.kind} is_set={true}/></g>
+    </g>
+  }
 }

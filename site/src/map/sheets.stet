@@ -8,7 +8,7 @@ import ../rules/geometry { Point, map_height, map_width }
 import ../rules/landmarks { year_of }
 import ./countryside { Countryside }
 import ./fates { Fates }
-import ./features { Holdings, Scenery }
+import ./features { Holdings, Scenery, SetStones }
 import ./framing { Area, showing }
 import ./stops { Stops }
 import ./tithe { Tithe }
@@ -38,7 +38,10 @@ view Map(generation: Int, featured: [Int], children: view()) {
       <Scenery land={@country} generation={generation} except={featured}/>
     </g>
     <Holdings land={@country} border={@border}/>
-    <g aria-hidden="true">children()</g>
+    <g aria-hidden="true">
+      <SetStones stones={session.outing.stones} generation={generation} except={featured}/>
+      children()
+    </g>
   </svg>
 }
 

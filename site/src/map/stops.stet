@@ -105,7 +105,7 @@ view StopMarker(index: Int, stop: Stop, ...g) {
     ...
   >
     <g class="enlarged">
-      <LandmarkSymbol kind={stop.landmark.kind}/>
+      <LandmarkSymbol kind={stop.landmark.kind} is_set={stop.landmark.is_set}/>
       if @order is some(order) {
         <circle class="ripple" cy="-7" r="23"/>
         <circle class="seal" cy="9" r="9.5"/>

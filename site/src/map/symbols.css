@@ -19,3 +19,5 @@
 .oak .leaves { fill: #5c8a43 }
 .elm .leaves { fill: #93b055 }
 .thorn .leaves { fill: #dfe3b4 }
+.cap { fill: #23335c }
+.letter { fill: none; stroke: #23335c; stroke-width: 1.8 }

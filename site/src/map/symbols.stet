@@ -2,10 +2,15 @@
 import ../rules/landmarks { LandmarkKind }
 import ../rules/parishes { HoldingKind }
 
-pub view LandmarkSymbol(kind: LandmarkKind) {
-  <g class="symbol {kind.name}">
+pub view LandmarkSymbol(kind: LandmarkKind, is_set: Bool = false) {
+  <g class="symbol {kind.name}" class.vestry={is_set}>
     if kind != :ford { <ellipse class="shadow" cx="3" cy="1" rx="11" ry="3"/> }
     match kind {
+      :stone if is_set => {
+        <path class="wall" d="M-9 1v-4h2.5v-16L0-25l6.5 6v16H9v4Z"/>
+        <path class="cap" d="M-6.5-17v-2L0-25l6.5 6v2Z"/>
+        <path class="letter" d="M-3-13.5 0-6l3-7.5"/>
+      }
       :stone => {
         <path class="rock" d="M-8 1 -9-9-5-20 2-23 7-17 9-6 8 1Z"/>
         <path class="shade" d="M2-23 7-17 9-6 8 1H3L4-10Z"/>

@@ -2,24 +2,32 @@
   display: flex;
   justify-content: space-between;
   margin: 0;
-  font-size: 0.9rem;
+  font-size: 0.85rem;
+  white-space: nowrap;
   color: var(--faded-ink);
 }
 .purse > span { display: flex; align-items: center }
 .wand {
   width: 3px;
   height: 20px;
-  margin-right: 6px;
+  margin-right: 3px;
   border-radius: 2px;
   background: #7a5a1e;
   rotate: 14deg;
 }
 .bun {
-  width: 17px;
-  height: 12px;
-  margin-right: 5px;
+  width: 15px;
+  height: 11px;
+  margin-right: 3px;
   border-radius: 9px 9px 4px 4px;
   background: #c9852f;
+}
+.pillar {
+  width: 8px;
+  height: 16px;
+  margin-right: 3px;
+  background: #23335c;
+  clip-path: polygon(50% 0, 100% 25%, 100% 100%, 0 100%, 0 25%);
 }
 .spent { opacity: 0.18 }
 

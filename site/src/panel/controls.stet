@@ -2,7 +2,7 @@
 import icons { Icon }
 import ../play/session
 import ../rules/landmarks { generation_years }
-import ../rules/walk { Strike, most_buns, most_strikes }
+import ../rules/walk { Strike, most_buns, most_stones, most_strikes }
 
 pub view Controls() {
   <Purse/>
@@ -16,6 +16,7 @@ pub view Controls() {
 
 view Purse() {
   live (strikes, buns) = (session.outing.strikes_left(), session.outing.buns_left())
+  live stones = session.history.walk.stones_left()
 
   <p class="purse">
     <span>
@@ -25,6 +26,10 @@ view Purse() {
     <span>
       for index in 0..most_buns { <i class="bun" class.spent={index >= @buns}></i> }
       {@buns.with_noun("bun", "buns")}
+    </span>
+    <span>
+      for index in 0..most_stones { <i class="pillar" class.spent={index >= @stones}></i> }
+      <span>{@stones.with_noun("stone", "stones")}</span>
     </span>
   </p>
 }
