@@ -43,6 +43,28 @@ pub fn strike(tab: BrowserTab, stop: Int, with_buns: Bool = false) {
   tab.click(if with_buns { "With buns" } else { "Strike" })
 }
 
+// Where the stone is being held, as the page tells it.
+pub fn stone_place(tab: BrowserTab) -> Text { tab.texts(css(".choosing span")).join("") }
+
+// Takes the stone that's being chosen to a place, by the keys alone.
+pub fn steer_to(tab: BrowserTab, x: Int, y: Int) {
+  tab.press("up")
+  now = stone_place(tab).replace("at ", "").split(',').list().filter_map(it => it.to_int())
+  for (gap, less, more) in [(x - now[0], "left", "right"), (y - now[1], "up", "down")] {
+    key = if gap < 0 { less } else { more }
+    for _ in 0..gap.abs() / 10 { tab.press(key) }
+    for _ in 0..gap.abs() % 10 { tab.press("shift+{key}") }
+  }
+
+  expect stone_place(tab) == "at {x},{y}"
+}
+
+pub fn set_stone(tab: BrowserTab, x: Int, y: Int, with_buns: Bool = false) {
+  tab.click("Set a stone")
+  steer_to(tab, x, y)
+  tab.click(if with_buns { "With buns" } else { "Strike" })
+}
+
 pub fn path_of(tab: BrowserTab, selector: Str) -> Text {
   tab.attribute(css(selector), "d") else panic("{selector} has no path")
 }
@@ -86,7 +108,7 @@ pub fn play(tab: BrowserTab, moves: [Move]) {
   for move in moves {
     match move {
       :strike(stop, with_buns) => strike(tab, stop, with_buns: with_buns)
-      :set_stone(_, _, _) => panic("the page can't set a stone yet")
+      :set_stone(x, y, with_buns) => set_stone(tab, x, y, with_buns: with_buns)
       :pass_years => {
         pass_years(tab)
         tab.click(css(".book footer .primary"))

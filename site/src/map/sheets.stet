@@ -10,6 +10,7 @@ import ./countryside { Countryside }
 import ./fates { Fates }
 import ./features { Holdings, Scenery, SetStones }
 import ./framing { Area, showing }
+import ./picker { Picker }
 import ./stops { Stops }
 import ./tithe { Tithe }
 import ./walkers { Walkers }
@@ -56,6 +57,7 @@ pub view WalkMap() {
 
     // The walkers have a layer of their own, so that the map isn't painted again at every frame.
     <svg class="map overlay" viewBox={view_box} aria-hidden="true"><Walkers/></svg>
+    if session.is_choosing { <Picker/> }
   </div>
 }
 

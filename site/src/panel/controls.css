@@ -35,10 +35,17 @@
 /* With its gap, this row covers the big button that it replaces, so a double click makes no move. */
 .paces {
   display: grid;
-  grid-template-columns: 1fr 1.2fr 1fr;
-  gap: 0.5rem;
+  grid-template-columns: 1fr 1.35fr 1fr 1.35fr;
+  gap: 0.35rem;
   min-height: calc(var(--big-height) - 0.5rem);
 }
+.paces button { gap: 0.15rem; min-width: 0; padding-inline: 0; font-size: 0.92rem; white-space: nowrap }
+.nudges { grid-template-columns: repeat(4, 1fr) 1.15fr 1.6fr }
+.nudges [aria-pressed="true"], .nudges [aria-pressed="true"]:not(:disabled):hover {
+  color: var(--paper);
+  background: var(--ink);
+}
+.setting-out { display: grid; grid-template-columns: 1fr auto; gap: 0.5rem }
 .strikes button { flex-direction: column; gap: 0; padding-block: 0.2rem; line-height: 1.15 }
 .offer { font-weight: normal }
 .strikes small { color: inherit; font-size: 0.72rem; font-weight: normal; opacity: 0.85 }

@@ -7,10 +7,13 @@ import ../rules/walk { Strike, most_buns, most_stones, most_strikes }
 pub view Controls() {
   <Purse/>
   if not session.has_begun {
-    <button class="primary big" autofocus on.click={session.halt_or_walk_on()}>"Set out"</button>
+    <div class="setting-out">
+      <button class="primary big" autofocus on.click={session.halt_or_walk_on()}>"Set out"</button>
+      <StoneButton/>
+    </div>
   } else {
     <Strikes/>
-    <Paces/>
+    if session.is_choosing { <Nudges/> } else { <Paces/> }
   }
 }
 
@@ -89,5 +92,31 @@ view Paces() {
     <button disabled={session.is_homeward} on.click={session.go_to_next()}>
       "Next"<Icon name={icons.chevron_right}/>
     </button>
+    <StoneButton/>
   </div>
+}
+
+view StoneButton() {
+  <button
+    aria-keyshortcuts="S"
+    disabled={not session.can_set_stone}
+    on.click={session.choose_stone()}
+  >
+    "Set a stone"
+  </button>
+}
+
+view Nudges() {
+  <div class="paces nudges">
+    <Nudge way="west" east={-1} south={0}><Icon name={icons.arrow_left}/></Nudge>
+    <Nudge way="north" east={0} south={-1}><Icon name={icons.arrow_up}/></Nudge>
+    <Nudge way="south" east={0} south={1}><Icon name={icons.arrow_down}/></Nudge>
+    <Nudge way="east" east={1} south={0}><Icon name={icons.arrow_right}/></Nudge>
+    <button aria-pressed={session.is_fine} on.click={session.toggle_fine()}>"Fine"</button>
+    <button on.click={session.cancel_stone()}>"Cancel"</button>
+  </div>
+}
+
+view Nudge(way: Str, east: Int, south: Int, children: view()) {
+  <button aria-label="Move {way}" on.click={session.nudge_stone(east, south)}>children()</button>
 }

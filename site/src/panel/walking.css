@@ -21,3 +21,9 @@
 .hint { font-size: 0.92rem; font-style: italic; color: var(--faded-ink) }
 .outlook { font-size: 0.95rem }
 .warning-text { color: var(--madder) }
+
+.choosing { display: flex; align-items: baseline; justify-content: space-between; white-space: nowrap }
+.choosing span { font-size: 0.9rem; color: var(--faded-ink) }
+
+/* It stays on the page while it's empty, so that a screen reader hears it fill. */
+.objections:not(:has(p)) { position: absolute }

@@ -1,9 +1,11 @@
 // The panel beside the map during a walk.
 import ../land/land { holding_count }
 import ../map/stops { rating }
+import ../play/chronicle { objection_in_words }
 import ../play/session
 import ../rules/geometry { fewest_corners }
 import ../rules/landmarks { last_generation, year_of }
+import ../rules/stones { furthest_from_border, objections, stone_name }
 import ../rules/survey { count_in_place }
 import ../rules/walk { Spot, most_strikes }
 import ./controls { Controls }
@@ -13,7 +15,10 @@ import ./scene { Scene }
 pub view WalkPanel() {
   <div class="leaf">
     <Scene/>
-    if session.spot_in_hand is some(spot) {
+    if session.is_choosing {
+      <Choosing/>
+    } else if session.spot_in_hand is some(spot) {
+      <h2>{spot.landmark.name}</h2>
       <Odds spot={spot}/>
       <LateStart/>
       <Party/>
@@ -44,6 +49,34 @@ view Gathering() {
       "These children know nothing of the old spots. Whatever isn't struck again will be forgotten."
     </p>
     <Party/>
+  }
+}
+
+view Choosing() {
+  <header class="choosing">
+    <h2>{stone_name(session.outing.generation)}</h2>
+    <span role="status">
+      if session.stone_place is some(at) { "at {at.x},{at.y}" }
+    </span>
+  </header>
+  <div class="objections warning-text" role="status">
+    if session.stone_place is some(at) {
+      for index, objection in objections(session.country, session.history.walk, at) key index {
+        <p>{objection_in_words(objection)}</p>
+      }
+    }
+  </div>
+  if session.spot_in_hand is some(spot) {
+    <Odds spot={spot}/>
+    <LateStart/>
+    <Party/>
+    <Outlook/>
+  } else {
+    <p>
+      "A stone can go on the lit ground, up to {furthest_from_border} units from the border. "
+      "Press or drag on the map, or use the arrows. Shift or Fine makes their steps small."
+    </p>
+    <p class="hint">"Nothing is spent until you strike it."</p>
   }
 }
 
@@ -90,7 +123,6 @@ view Outlook() {
 }
 
 view Odds(spot: Spot) {
-  <h2>{spot.landmark.name}</h2>
   <dl class="sum">
     <div><dt>"still there"</dt><dd>"{spot.landmark.kind.odds}%"</dd></div>
     <div><dt>"recalled"</dt><dd>"{spot.recall_odds()}%"</dd></div>

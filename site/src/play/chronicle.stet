@@ -3,6 +3,7 @@ import ../land/land { Land }
 import ../rules/children { Child }
 import ../rules/landmarks { year_of }
 import ../rules/parishes { Transfer, parish_at }
+import ../rules/stones { Objection }
 import ../rules/survey { Entry }
 import ../rules/walk { Strike, Walk }
 
@@ -22,6 +23,15 @@ pub fn fate_in_words(walk: Walk, strike: Strike) -> Text {
     :landmark_gone => "{spot.landmark.kind.ending}."
     :forgotten if spot.witnesses.is_empty() => "is forgotten, as no child saw it struck."
     :forgotten => "is forgotten, as only {names_of(spot.witnesses)} saw it struck."
+  }
+}
+
+pub fn objection_in_words(objection: Objection) -> Text {
+  match objection {
+    :too_far => "That's too far from the border."
+    :at_the_edge => "That's too near the edge of the map."
+    :too_near(name) => "That's too near {name}."
+    :behind => "That's behind the last strike."
   }
 }
 

@@ -2,15 +2,49 @@
 import widgets/shortcuts { Command }
 import ./session
 
-pub type Order = strike | strike_with_buns | halt_or_walk_on | next | back
+pub type Order =
+  | strike
+  | strike_with_buns
+  | halt_or_walk_on
+  | next
+  | back
+  | set_stone
+  | nudge(east: Int, south: Int)
+  | cancel
 
-pub const commands = [
+const stone_command = Command { id: Order.set_stone, label: "Set a stone", keys: "s" }
+
+const strike_commands: List<Command<Order>> = [
   Command { id: Order.strike, label: "Strike the landmark", keys: "space" },
   Command { id: Order.strike_with_buns, label: "Strike it with buns", keys: "b" },
+]
+
+pub const commands = strike_commands + [
   Command { id: Order.halt_or_walk_on, label: "Halt, or walk on", keys: "h" },
   Command { id: Order.next, label: "Go to the next landmark", keys: "right" },
   Command { id: Order.back, label: "Go back a landmark", keys: "left" },
+  stone_command,
 ]
+
+// These take over while a stone's place is being chosen.
+const choosing_commands = strike_commands + [
+  Command { id: Order.cancel, label: "Cancel", keys: "escape" },
+  Command { id: Order.nudge(-1, 0), label: "Move west", keys: "left" },
+  Command { id: Order.nudge(1, 0), label: "Move east", keys: "right" },
+  Command { id: Order.nudge(0, -1), label: "Move north", keys: "up" },
+  Command { id: Order.nudge(0, 1), label: "Move south", keys: "down" },
+  Command { id: Order.nudge(-1, 0), label: "Move a little west", keys: "shift+left" },
+  Command { id: Order.nudge(1, 0), label: "Move a little east", keys: "shift+right" },
+  Command { id: Order.nudge(0, -1), label: "Move a little north", keys: "shift+up" },
+  Command { id: Order.nudge(0, 1), label: "Move a little south", keys: "shift+down" },
+]
+
+fn commands_now() -> List<Command<Order>> {
+  if session.is_choosing { return choosing_commands }
+
+  // While there's no landmark to strike, Space is left to press the button that has the focus.
+  if session.has_begun and not session.is_past_striking { commands } else { [stone_command] }
+}
 
 var listener = shortcuts.Listener()
 
@@ -25,13 +59,12 @@ pub fn stop_tabbing() { @is_tabbing = false }
 
 // This is apart from `press` so that the proofs of the page's claims needn't look inside the
 // widget.
-fn order_for(event: KeyEvent) -> Order? { @listener.press(event, commands) }
+fn order_for(event: KeyEvent) -> Order? { @listener.press(event, commands_now()) }
 
 pub fn press(event: KeyEvent) {
-  // While there's nothing to strike with, Space is left to press the button that has the focus.
-  if not session.has_begun or session.is_past_striking { return }
+  if session.stage != :walking { return }
 
-  // So it is for a button that the player has tabbed to, but not one that a click left focused.
+  // Space is left to a button that the player has tabbed to, but not one that a click left focused.
   if event.key == " " and @is_tabbing and not event.target_is_self { return }
   order = order_for(event) else return
   stop_tabbing()
@@ -43,5 +76,8 @@ pub fn press(event: KeyEvent) {
     :halt_or_walk_on => session.halt_or_walk_on()
     :next => session.go_to_next()
     :back => session.go_back()
+    :set_stone => session.choose_stone()
+    :nudge(east, south) => session.nudge_stone(east, south, finely: event.shift)
+    :cancel => session.cancel_stone()
   }
 }

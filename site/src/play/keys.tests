@@ -94,7 +94,7 @@ fn after_pressing(key: Str, nth: Int, is_home: Bool) -> Text {
 test "on every button that Tab reaches during a walk, Space does what Enter does" {
   set_time_limit(4m)
   is_home = each(false, true)
-  nth = each(1..=(if is_home { 5 } else { 8 }))
+  nth = each(1..=(if is_home { 6 } else { 9 }))
   expect after_pressing("space", nth, is_home) == after_pressing("enter", nth, is_home)
 }
 

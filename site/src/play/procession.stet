@@ -117,6 +117,12 @@ pub fn Procession.halt_or_walk_on(edit self) {
   }
 }
 
+// They wait while a stone's place is chosen. If they were going home, that takes its time again.
+pub fn Procession.wait_for_stone(edit self) {
+  if @heading == :strolling { @heading = :halted }
+  @seconds_homeward = 0.0
+}
+
 // Called after a strike, which can land while they're still hurrying to its stop.
 pub fn Procession.follow_strike(edit self, walk: Walk) {
   last = walk.strikes.last() else return

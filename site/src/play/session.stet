@@ -5,6 +5,9 @@ import widgets/dialog
 import ../land/land { Land }
 import ../rules/children { Child }
 import ../rules/game { Move, replay }
+import ../rules/geometry { Point, map_height, map_width }
+import ../rules/route
+import ../rules/stones
 import ../rules/survey { final_score }
 import ../rules/walk { Strike }
 import ./ledger { parish_in }
@@ -34,22 +37,38 @@ tested claim saving.records.progress(@parish).moves == @moves
 // After the years pass, the page dwells on what became of the last walk until the player goes on.
 var is_reckoning = false
 
+// A stone that's being placed. It has no place until the player picks one.
+data Choice { place: Point? = none, is_fine: Bool = false }
+
+// How far an arrow moves a stone, unless it's being placed finely.
+pub const coarse_step = 10
+
+var choice: Choice? = none
+
 pub live country = Land(@parish)
 pub live history = replay(@country, @moves)
-pub live outing = @history.walk
+
+pub live is_choosing = @choice is not none
+pub live is_fine = @choice?.is_fine == true
+pub live stone_place = @choice?.place
+live trial = if @stone_place is some(at) { stones.try_stone(@country, @history.walk, at) } else { none }
+
+// The walk that's shown. If a stone could go where it's being held, this has it as a stop.
+pub live outing = @trial?.walk else @history.walk
 
 pub var party = Procession(@outing)
 
 pub live stage = stage_for(@is_reckoning, @history.is_over())
 
-pub live in_hand = @party.stop_in_hand(@outing)
-pub live has_begun = @party.heading != :gathering
+pub live in_hand = if @is_choosing { @trial?.stop } else { @party.stop_in_hand(@outing) }
+pub live has_begun = @party.heading != :gathering or @is_choosing
 pub live has_moves = not @moves.is_empty()
 pub live is_strolling = @party.heading == :strolling
-pub live is_homeward = @party.heading == :homeward
+pub live is_homeward = @party.heading == :homeward and not @is_choosing
 pub live is_home = @party.is_home(@outing)
 pub live can_go_back = procession.can_visit(@outing, @party.previous_stop(@outing))
 pub live is_past_striking = @is_homeward and not @can_go_back
+pub live can_set_stone = @stage == :walking and @history.walk.can_set_stone()
 pub live hoped_for_border = outlook.hoped_for_border(@outing, @in_hand, @is_homeward)
 
 // The strike that was made at the stop in hand, or else a plain one that might be.
@@ -77,6 +96,7 @@ fn follow_other_tab() {
 
 // Goes on with a parish's game from wherever it was left.
 fn take_up(number: Int) {
+  @choice = none
   @parish = number
   @moves = saving.records.progress(number).moves
   @party = Procession(@outing)
@@ -86,6 +106,7 @@ fn take_up(number: Int) {
 // Makes `made` the game's moves. A frozen tab misses what the others save, so if the game has gone
 // on from `seen` elsewhere, this only catches up with it, and returns false.
 fn save(seen: [Move], made: [Move]) -> Bool {
+  @choice = none
   is_accepted = saving.record(@parish, seen, made, final_score(@country, replay(@country, made)))
   if is_accepted { @moves = made } else { take_up(@parish) }
   is_accepted
@@ -94,7 +115,7 @@ fn save(seen: [Move], made: [Move]) -> Bool {
 fn make(move: Move) -> Bool { save(@moves, @moves + [move]) }
 
 task keep_walking {
-  run while @party.is_moving(@outing)
+  run while not @is_choosing and @party.is_moving(@outing)
 
   var last_frame = await Window.next_frame()
   loop {
@@ -112,13 +133,50 @@ pub fn can_strike(with_buns: Bool) -> Bool {
 
 pub fn strike(with_buns: Bool) {
   stop = @in_hand else return
-  if not can_strike(with_buns) or not make(:strike(stop, with_buns)) { return }
-  @party.follow_strike(@outing)
+  if not can_strike(with_buns) { return }
+  if @stone_place is some(at) {
+    if not make(:set_stone(at.x, at.y, with_buns)) { return }
+    @party = Procession(@outing)
+  } else {
+    if not make(:strike(stop, with_buns)) { return }
+    @party.follow_strike(@outing)
+  }
+
   sounds.thwack()
+}
+
+pub fn choose_stone() {
+  if not @can_set_stone { return }
+  @party.wait_for_stone()
+  @choice = Choice {}
+}
+
+pub fn cancel_stone() { @choice = none }
+
+pub fn hold_stone_at(x: Int, y: Int) {
+  if edit @choice is some(held) {
+    held.place = Point { x: x.clamp(0, map_width), y: y.clamp(0, map_height) }
+  }
+}
+
+pub fn toggle_fine() {
+  if edit @choice is some(held) { held.is_fine = not held.is_fine }
+}
+
+// Moves the stone by a step. If it has no place yet, this puts it where the procession stands.
+pub fn nudge_stone(east: Int, south: Int, finely: Bool = false) {
+  if @stone_place is some(at) {
+    step = if finely or @is_fine { 1 } else { coarse_step }
+    hold_stone_at(at.x + east * step, at.y + south * step)
+  } else {
+    start = route.position(@outing.border, max(@party.along, 0.0)).rounded()
+    hold_stone_at(start.x, start.y)
+  }
 }
 
 // The first press on a landmark sends the procession there, and the second strikes it.
 pub fn press_stop(stop: Int) {
+  if @is_choosing { return }
   if @in_hand == stop and not @is_strolling { return strike(false) }
   @party.make_for(@outing, stop)
 }

@@ -77,12 +77,14 @@ pub fn objections(land: Land, walk: Walk, at: Point) -> List<Objection> {
     + obstacles(land, walk).filter(it => crowds(it.at, at)).map(it => Objection.too_near(it.name))
 }
 
+pub fn stone_name(generation: Int) -> Text { "Vestry Stone of {year_of(generation)}" }
+
 // The stone that this walk would set at a place.
 pub fn stone_at(land: Land, walk: Walk, at: Point) -> Landmark {
   Landmark {
     id: land.landmarks.size + walk.stones.size,
     kind: :stone,
-    name: "Vestry Stone of {year_of(walk.generation)}",
+    name: stone_name(walk.generation),
     at,
     since: walk.generation,
     until: last_generation + 1,

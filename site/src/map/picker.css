@@ -1,0 +1,14 @@
+.picker {
+  position: absolute;
+  inset: 0;
+  width: 100%;
+  cursor: crosshair;
+  touch-action: none;
+  outline-offset: -2px;
+  will-change: transform;
+}
+
+.sights { --sights: var(--ink); pointer-events: none }
+.sights.refused { --sights: var(--madder) }
+.enlarged { scale: var(--marker-scale, 1) }
+path { fill: none; stroke: var(--sights); stroke-width: 3; stroke-linecap: round }

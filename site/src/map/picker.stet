@@ -1,0 +1,45 @@
+// The layer over the map on which a stone's place is picked. It takes every press meanwhile.
+import ../play/session
+import ../rules/geometry { map_height, map_width }
+import ./paths
+import ./symbols { LandmarkSymbol }
+
+pub view Picker() {
+  var is_dragging = false
+
+  fn follow(event: PointerEvent) {
+    scale = F64(map_width) / event.width
+    (x, y) = ((event.x * scale).round(), (event.y * scale).round())
+    session.hold_stone_at(x.to_int_clamped(), y.to_int_clamped())
+  }
+
+  <svg
+    class="picker"
+    viewBox="0 0 {map_width} {map_height}"
+    role="application"
+    aria-label="The stone's place, which the arrow keys move"
+    tabindex="0"
+    autofocus
+    on.pointerdown={
+      @is_dragging = event.button == 0
+      if @is_dragging { follow(event) }
+    }
+    on.pointermove={if @is_dragging { follow(event) }}
+    on.pointerup={@is_dragging = false}
+    on.pointercancel={@is_dragging = false}
+  >
+    if session.stone_place is some(at) {
+      // Where a stone is allowed, it's drawn among the stops.
+      is_refused = session.in_hand is none
+      <g class="sights" class.refused={is_refused} transform={paths.moved_to(at)}>
+        <g class="enlarged">
+          if is_refused {
+            <g opacity="0.6"><LandmarkSymbol kind={:stone} is_set={true}/></g>
+            <path d="M-7-7 7 7M7-7-7 7"/>
+          }
+          <path d="M-44 0h18M26 0h18M0-52v18M0 26v18"/>
+        </g>
+      </g>
+    }
+  </svg>
+}
