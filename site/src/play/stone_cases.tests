@@ -1,0 +1,209 @@
+// The cases of the ticket that brought in the vestry's stones, played on the page in parish 6.
+import test_tabs { BrowserTab, css, open_tab }
+import ../player { at, has_one, open_yarnbury, pass_years, path_of, set_stone, steer_to, walk_home }
+import ./old_saves { OldGame, open_saved, yarnbury }
+
+with test_tabs
+
+fn stop_named(name: Str) -> Text { ".stop[data-tip=\"{name}\"]" }
+
+fn strike(tab: BrowserTab, name: Str, with_buns: Bool = false) {
+  tab.click(css(stop_named(name)))
+  tab.click(if with_buns { "With buns" } else { "Strike" })
+}
+
+// A stop's place in the walk, counting from 1, and the odds that the map gives for it.
+fn order_and_odds(tab: BrowserTab, name: Str) -> (Int, Text) {
+  index = tab.attribute(css(stop_named(name)), "data-stop")?.to_int() else panic("no {name}")
+  (index + 1, tab.texts(css("{stop_named(name)} .odds")).join(""))
+}
+
+// The strikes, buns and stones that are left, and the number of stops.
+fn counts(tab: BrowserTab) -> List<Int> {
+  tab.texts(css(".purse > span")).filter_map(text => text.cut(' ').0.to_int())
+    + [tab.count(css(".stop"))]
+}
+
+fn watching(tab: BrowserTab) -> List<Text> { tab.texts(css(".party li:not(.away) b")) }
+fn odds(tab: BrowserTab) -> Text { tab.texts(css(".sum dd")).last() else "" }
+fn objections(tab: BrowserTab) -> List<Text> { tab.texts(css(".objections p")) }
+
+fn choose(tab: BrowserTab, x: Int, y: Int) {
+  tab.click("Set a stone")
+  steer_to(tab, x, y)
+}
+
+fn next_walk(tab: BrowserTab) {
+  pass_years(tab)
+  tab.click("Gather the children")
+}
+
+test "case 1: choosing a place shows what it would do, and cancelling costs nothing" {
+  tab = open_yarnbury()
+  strike(tab, "Weeping Thorn")
+  saved = tab.stored(:local, "bounds/6")
+  choose(tab, 700, 60)
+  expect watching(tab) == ["Caleb"] and odds(tab) == "40%"
+  expect tab.texts(css(".offer")) == ["40%", "99%"] and tab.is_visible("3 stones")
+  expect path_of(tab, ".pencil") == "M283,136L700,60"
+
+  // That line takes in two of the neighbours' holdings.
+  expect tab.count(css(".stake")) == 2 and has_one(tab, ".stake{at(443, 143)}")
+  expect tab.texts(css(".outlook b")) == ["38 of 40"]
+  tab.click("Cancel")
+  for _ in 0..2 {
+    expect counts(tab) == [7, 2, 3, 30] and order_and_odds(tab, "Martlet Oak") == (5, "35")
+    expect tab.stored(:local, "bounds/6") == saved
+    tab.reload()
+  }
+}
+
+test "case 2: a stone puts off the next stop, is saved and shared, and becomes a corner" {
+  set_time_limit(2m)
+  (tab, other) = (open_yarnbury(), open_tab("/"))
+  strike(tab, "Weeping Thorn")
+  set_stone(tab, 700, 60)
+  expect counts(tab) == [6, 2, 2, 31] and counts(other) == [6, 2, 2, 31]
+  expect tab.stored(:local, "bounds/6")
+    == `{"progress":{"moves":[{"strike":[0,false]},{"set_stone":[700,60,false]}]},"place":1,"revision":1}`
+  if each(true, false) { tab.reload() }
+  expect counts(tab) == [6, 2, 2, 31]
+  tab.click("Next")
+  expect tab.texts(css(".leaf h2")) == ["Martlet Oak"] and odds(tab) == "85%"
+  expect watching(tab) == ["Jude", "Ned", "Caleb"]
+  tab.press("s")
+  expect tab.is_disabled("Set a stone") and not has_one(tab, ".picker")
+  for name in ["Grey Stone", "Grey Elm"] { strike(tab, name) }
+  pass_years(tab)
+  expect tab.texts(css(".spots li"))[1] == "Vestry Stone of 1640 is remembered by Caleb."
+  tab.click("Gather the children")
+  expect path_of(tab, ".border") == "M283,136L700,60L890,376L79,355Z"
+  expect tab.texts(css(".timeline b")) == ["40", "22"]
+  expect counts(tab) == [8, 2, 2, 18] and order_and_odds(tab, "Vestry Stone of 1640") == (5, "70")
+}
+
+test "case 3: one unit past a limit, the page says what's wrong, and won't set the stone" {
+  (x, y, key, words) = each(
+    (498, 312, "down", "That's too far from the border."),
+    (681, 34, "up", "That's too near the edge of the map."),
+    (681, 98, "down", "That's too near Martlet Oak."),
+    (348, 103, "left", "That's too near Starveacre."),
+  )
+  tab = open_yarnbury()
+  choose(tab, x, y)
+  expect objections(tab) == [] and tab.is_enabled("Strike") and tab.is_enabled("With buns")
+  tab.press("shift+{key}")
+  expect objections(tab) == [words] and tab.is_disabled("Strike") and tab.is_disabled("With buns")
+  tab.press("space")
+  expect counts(tab) == [8, 2, 3, 30]
+}
+
+test "case 4: a stone can't go behind the last strike, but can be set from the way home" {
+  set_time_limit(2m)
+  tab = open_yarnbury()
+  strike(tab, "Martlet Oak")
+  tab.click("Set a stone")
+  for (x, y) in [(620, 120), (700, 60)] {
+    steer_to(tab, x, y)
+    expect objections(tab) == ["That's behind the last strike."] and tab.is_disabled("Strike")
+  }
+
+  tab.click("Cancel")
+  strike(tab, "Tinker's Elm")
+  walk_home(tab)
+  choose(tab, 240, 80)
+  expect watching(tab) == ["Hob"] and odds(tab) == "80%"
+  tab.click("Strike")
+  expect counts(tab) == [5, 2, 2, 31]
+  pass_years(tab)
+  expect tab.texts(css(".spots b")) == ["Martlet Oak", "Tinker's Elm", "Vestry Stone of 1640"]
+}
+
+test "case 4: no stone can be set once eight strikes are made" {
+  tab = open_yarnbury()
+  for stop in 0..8 { player.strike(tab, stop) }
+  tab.press("s")
+  expect tab.is_disabled("Set a stone") and not has_one(tab, ".picker")
+}
+
+fn walk_of_case_5(with_buns: Bool) -> BrowserTab {
+  tab = open_yarnbury()
+  for name in ["Weeping Thorn", "Martlet Oak", "Grey Stone"] { strike(tab, name) }
+  set_stone(tab, 150, 600, with_buns: with_buns)
+  strike(tab, "Grey Elm")
+  pass_years(tab)
+  tab
+}
+
+test "case 5: a forgotten stone stays standing, and isn't given back" {
+  set_time_limit(2m)
+  tab = walk_of_case_5(false)
+  expect tab.texts(css(".spots li"))[3]
+    == "Vestry Stone of 1640 is forgotten, as only Hob saw it struck."
+  tab.click("Gather the children")
+  expect path_of(tab, ".border") == "M283,136L681,122L890,376L79,355Z"
+  expect tab.texts(css(".timeline b")) == ["40", "22"] and counts(tab) == [8, 2, 2, 16]
+  expect has_one(tab, ".set-stone{at(150, 600)}") and tab.count(css(".stop .vestry")) == 0
+}
+
+test "cases 6 and 7: an elm comes up on a stone, all three become corners, and a fresh start clears them" {
+  set_time_limit(4m)
+  tab = walk_of_case_5(true)
+  tab.click("Gather the children")
+  expect path_of(tab, ".border") == "M283,136L681,122L890,376L150,600L79,355Z"
+  expect tab.texts(css(".timeline b")) == ["40", "30"]
+  for name in ["Weeping Thorn", "Martlet Oak"] { strike(tab, name) }
+  set_stone(tab, 860, 329, with_buns: true)
+  strike(tab, "Vestry Stone of 1640", with_buns: true)
+  strike(tab, "Grey Elm")
+  next_walk(tab)
+  expect tab.count(css(".stop{at(860, 329)}")) == 2
+  expect order_and_odds(tab, "Vestry Stone of 1665") == (7, "97")
+  expect order_and_odds(tab, "New Lover's Elm") == (8, "76")
+
+  strike(tab, "Weeping Thorn")
+  set_stone(tab, 700, 60, with_buns: true)
+  strike(tab, "Vestry Stone of 1665")
+  strike(tab, "Vestry Stone of 1640", with_buns: true)
+  strike(tab, "Grey Elm")
+  next_walk(tab)
+  expect path_of(tab, ".border").contains("700,60L860,329L150,600")
+  tab.press("s")
+  expect tab.is_visible("0 stones")
+    and tab.is_disabled("Set a stone")
+    and not has_one(tab, ".picker")
+  player.start_again(tab)
+  expect counts(tab) == [8, 2, 3, 30] and tab.count(css(".vestry")) == 0
+}
+
+test "case 8: a game under way gets its stones, and one of them betters its best" {
+  set_time_limit(4m)
+  walks = yarnbury.save.split_text(`"pass_years"`).list()[..7]
+  tab = open_saved(OldGame {
+    ..yarnbury,
+    save: walks.join(`"pass_years"`) + `"pass_years"],"best":37}]]}`,
+  })
+
+  expect tab.is_visible("Rogation week, 1815") and tab.is_visible("3 stones")
+  strike(tab, "Hangman's Stone")
+  strike(tab, "Monk's Stone", with_buns: true)
+  for name in ["Pedlar's Stone", "Palmer's Stone", "New Puck's Oak"] { strike(tab, name) }
+  choose(tab, 110, 480)
+  expect odds(tab) == "95%" and has_one(tab, ".stake.returning{at(175, 491)}")
+  tab.click("Strike")
+  expect tab.stored(:local, "bounds/6")?.contains(`"best":37`) == true
+  strike(tab, "Sexton's Stone")
+  strike(tab, "Lover's Stone", with_buns: true)
+  pass_years(tab)
+  expect tab.has_text(css(".changes .returned"), "Pease Close")
+  tab.click("See the final map")
+  expect tab.texts(css(".summary b")) == ["38 of 40"]
+  expect tab.texts(css("table .tag:not(.returned)")) == ["35", "39"]
+  for year in [1790, 1815, 1840] {
+    tab.click("Show {year}")
+    expect has_one(tab, ".set-stone{at(110, 480)} .vestry") == (year > 1790)
+  }
+
+  tab.click("Parishes")
+  expect tab.has_text(css("a[href='?parish=6']"), "Best: 38 of 40")
+}
