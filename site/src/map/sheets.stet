@@ -10,6 +10,7 @@ import ./countryside { Countryside }
 import ./fates { Fates }
 import ./features { Holdings, Scenery, SetStones }
 import ./framing { Area, showing }
+import ./ground { StoneGround }
 import ./picker { Picker }
 import ./stops { Stops }
 import ./tithe { Tithe }
@@ -36,6 +37,7 @@ view Map(generation: Int, featured: [Int], children: view()) {
   >
     <g aria-hidden="true">
       <Countryside land={@country} generation={generation} border={@border}/>
+      if session.is_choosing { <StoneGround land={@country} walk={session.history.walk}/> }
       <Scenery land={@country} generation={generation} except={featured}/>
     </g>
     <Holdings land={@country} border={@border}/>

@@ -29,6 +29,7 @@
   background: #23335c;
   clip-path: polygon(50% 0, 100% 25%, 100% 100%, 0 100%, 0 25%);
 }
+.purse i:last-of-type { margin-right: 6px }
 .spent { opacity: 0.18 }
 
 .strikes { display: grid; grid-template-columns: 1fr 1fr; gap: 0.5rem }
