@@ -174,10 +174,6 @@ dialog h2 { margin: 0; font-size: 1.45rem; letter-spacing: 0 }
   .leaf { overflow: visible }
 }
 
-@media (max-width: 40rem), (max-height: 32rem) {
-  .sheet { --marker-scale: 1.45 }
-}
-
 @media (max-height: 32rem) {
   :root { --big-height: 2.4rem }
   .book > header { padding-block: 0.1rem }

@@ -2,10 +2,11 @@
 import ../play/chronicle { fate_in_words }
 import ../play/outlook
 import ../rules/walk { Walk }
+import ./layout { Layout }
 import ./paths
 import ./symbols { LandmarkSymbol, RemainsSymbol }
 
-pub view Fates(walk: Walk) {
+pub view Fates(walk: Walk, layout: Layout) {
   <path class="hoped-for" d={paths.ring(outlook.chosen_spots(walk, none))}/>
   for order, strike in walk.strikes {
     (landmark, fate) = (walk.spot(strike).landmark, walk.fate(strike))
@@ -20,9 +21,13 @@ pub view Fates(walk: Walk) {
         } else {
           <g class="standing"><LandmarkSymbol kind={landmark.kind} is_set={landmark.is_set}/></g>
         }
-        <circle cy="11" r="10"/>
-        <text y="15.5">{order + 1}</text>
-        if fate != :remembered { <path class="cross" d="M-10 21 10 1"/> }
+      </g>
+      <g transform={paths.moved_by(layout.badge(landmark.id))}>
+        <g class="enlarged" style.animation-delay="{order * 250}ms">
+          <circle r="10"/>
+          <text y="4.5">{order + 1}</text>
+          if fate != :remembered { <path class="cross" d="M-10 10 10-10"/> }
+        </g>
       </g>
     </g>
   }

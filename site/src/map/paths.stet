@@ -26,3 +26,4 @@ pub fn curve(points: [Point]) -> Text {
 pub fn pair(at: Vector) -> Text { "{at.x.to_fixed(1)},{at.y.to_fixed(1)}" }
 
 pub fn moved_to(at: Point) -> Text { "translate({at.x} {at.y})" }
+pub fn moved_by(step: Vector) -> Text { "translate({pair(step)})" }

@@ -1,5 +1,6 @@
 // The whole map, as it's drawn at each stage of a game.
 import browser
+import viewport
 import extra/zoomable { Zoomable }
 import extra/zoomable/zoom { Zoom }
 import ../play/hindsight
@@ -11,12 +12,19 @@ import ./fates { Fates }
 import ./features { Holdings, Scenery, SetStones }
 import ./framing { Area, showing }
 import ./ground { StoneGround }
+import ./layout { Layout, scales_for }
 import ./picker { Picker }
 import ./stops { Stops }
 import ./tithe { Tithe }
 import ./walkers { Walkers }
 
 const view_box = "0 0 {map_width} {map_height}"
+
+live scales = scales_for(viewport.width, viewport.height)
+
+view Sheet(children: view(), ...div) {
+  <div class="sheet" style.--marker-scale={@scales.marker} ...>children()</div>
+}
 
 // The children draw the landmarks that are named in `featured`.
 view Map(generation: Int, featured: [Int], children: view()) {
@@ -49,27 +57,34 @@ view Map(generation: Int, featured: [Int], children: view()) {
 }
 
 pub view WalkMap() {
-  <div class="sheet">
+  // This leaves out a stone that's only being tried, so that the rest keeps still as it's moved.
+  live stops = session.history.walk.stops.map(stop => stop.landmark)
+  live arranged = Layout(session.country, @stops, @scales)
+
+  <Sheet>
     <Map
       generation={session.outing.generation}
       featured={session.outing.stops.map(it => it.landmark.id)}
     >
-      <Stops/>
+      <Stops layout={@arranged}/>
     </Map>
 
     // The walkers have a layer of their own, so that the map isn't painted again at every frame.
     <svg class="map overlay" viewBox={view_box} aria-hidden="true"><Walkers/></svg>
     if session.is_choosing { <Picker/> }
-  </div>
+  </Sheet>
 }
 
 pub view ReckoningMap() {
   walk = session.history.past.last() else return
-  struck = walk.strikes.map(strike => walk.spot(strike).landmark.id)
+  struck = walk.strikes.map(strike => walk.spot(strike).landmark)
+  arranged = Layout(session.country, struck, @scales)
 
-  <div class="sheet reckoning">
-    <Map generation={walk.generation + 1} featured={struck}><Fates walk={walk}/></Map>
-  </div>
+  <Sheet class="reckoning">
+    <Map generation={walk.generation + 1} featured={struck.map(it => it.id)}>
+      <Fates walk={walk} layout={arranged}/>
+    </Map>
+  </Sheet>
 }
 
 pub view SurveyMap() {
@@ -83,9 +98,9 @@ pub view SurveyMap() {
     @framed = showing(@framed, Area { x: box.x, y: box.y, width: box.width, height: box.height })
   }
 
-  <div class="sheet" on.focusin={follow_keyboard()}>
+  <Sheet on.focusin={follow_keyboard()}>
     <Zoomable label="The tithe map" most={4.0} zoom={edit @framed}>
       <Map generation={hindsight.generation} featured={[]}><Tithe/></Map>
     </Zoomable>
-  </div>
+  </Sheet>
 }

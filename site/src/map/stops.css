@@ -21,8 +21,8 @@ text { text-anchor: middle; font-family: system-ui, sans-serif; font-weight: 700
 .halo.open:where(:hover, .hovered) { opacity: 0.55 }
 .halo.in-hand { opacity: 0.95 }
 
-.odds rect { fill: var(--rating); stroke: var(--paper); stroke-width: 1 }
-.odds text { fill: #fff; font-size: 11px }
+.odds rect { fill: var(--rating); stroke: var(--paper); stroke-width: 0.8 }
+.odds text { fill: #fff; font-size: 12px }
 
 .seal { fill: var(--ink); stroke: #e9c25a; stroke-width: 2 }
 .order { fill: #fff; font-size: 12px }

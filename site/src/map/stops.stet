@@ -6,13 +6,14 @@ import ../play/session
 import ../rules/parishes { transfers }
 import ../rules/route
 import ../rules/walk { Stop, Strike }
+import ./layout { Layout }
 import ./paths
 import ./symbols { LandmarkSymbol }
 
 const arrow_spacing = 170.0
 
 // The keyboard reaches a stop by the panel's Back and Next, so these are only for the pointer.
-pub view Stops() {
+pub view Stops(layout: Layout) {
   var hovered: Int? = none
   live stops = session.outing.stops
   live south_to_north =
@@ -30,6 +31,7 @@ pub view Stops() {
     <StopMarker
       index={index}
       stop={@stops[index]}
+      layout={layout}
       on.pointerenter={@hovered = index}
       on.pointerleave={@hovered = none}
     />
@@ -87,7 +89,7 @@ view Halo(index: Int, stop: Stop, is_hovered: Bool) {
   </g>
 }
 
-view StopMarker(index: Int, stop: Stop, ...g) {
+view StopMarker(index: Int, stop: Stop, layout: Layout, ...g) {
   live order = session.outing.strikes.find_where(strike => strike.stop == index)
   live odds = session.outing.spot(Strike { stop: index }).odds()
   live is_open = can_visit(session.outing, index)
@@ -106,14 +108,18 @@ view StopMarker(index: Int, stop: Stop, ...g) {
   >
     <g class="enlarged">
       <LandmarkSymbol kind={stop.landmark.kind} is_set={stop.landmark.is_set}/>
+      if @order is not none { <circle class="ripple" cy="-7" r="23"/> }
+    </g>
+    <g transform={paths.moved_by(layout.badge(stop.landmark.id))}>
       if @order is some(order) {
-        <circle class="ripple" cy="-7" r="23"/>
-        <circle class="seal" cy="9" r="9.5"/>
-        <text class="order" y="13.5">{order + 1}</text>
+        <g class="enlarged">
+          <circle class="seal" r="9.5"/>
+          <text class="order" y="4.5">{order + 1}</text>
+        </g>
       } else if @is_open {
-        <g class="odds {rating(@odds)}">
-          <rect x="-11" y="4" width="22" height="14" rx="7"/>
-          <text y="15">{@odds}</text>
+        <g class="odds {rating(@odds)}" transform="scale({layout.scales.badge})">
+          <rect x="-10.5" y="-7" width="21" height="14" rx="4"/>
+          <text y="4.3">{@odds}</text>
         </g>
       }
     </g>

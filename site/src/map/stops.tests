@@ -102,6 +102,15 @@ test "a press on any landmark's number goes to that landmark, on a phone or a de
   }
 }
 
+test "on a phone, the odds are at least 11 pixels high, and no two overlap" {
+  set_time_limit(2m)
+  tab = if each(true, false) { open_yarnbury() } else { open_in_pudton_of_1740() }
+  tab.resize(390, 800)
+  boxes = tab.bounding_boxes(css(".odds text"))
+  expect boxes.size == tab.count(css(".stop")) and boxes.all(box => box.height >= 11.0)
+  for index, box in boxes { expect not boxes[..index].any(other => other.overlaps(box)) }
+}
+
 test "a landmark's halo lights up under the pointer and while it's in hand, and can be pressed" {
   set_time_limit(2m)
   tab = open_yarnbury()

@@ -108,7 +108,7 @@ view LateStart() {
 
 view Hint() {
   <p class="hint">
-    "The number under each landmark is its chance of surviving. Press one to hurry there, and press it again to strike."
+    "The number by each landmark is its chance of surviving. Press one to hurry there, and press it again to strike."
   </p>
 }
 
