@@ -15,18 +15,20 @@ pub view Fates(walk: Walk, layout: Layout) {
       transform={paths.moved_to(landmark.at)}
       data-tip="{landmark.name} {fate_in_words(walk, strike)}"
     >
-      <g class="enlarged" style.animation-delay="{order * 250}ms">
-        if fate == :landmark_gone {
-          <RemainsSymbol kind={landmark.kind}/>
-        } else {
-          <g class="standing"><LandmarkSymbol kind={landmark.kind} is_set={landmark.is_set}/></g>
-        }
-      </g>
-      <g transform={paths.moved_by(layout.badge(landmark.id))}>
+      <g transform={paths.moved_by(layout.aside(landmark.id))}>
         <g class="enlarged" style.animation-delay="{order * 250}ms">
-          <circle r="10"/>
-          <text y="4.5">{order + 1}</text>
-          if fate != :remembered { <path class="cross" d="M-10 10 10-10"/> }
+          if fate == :landmark_gone {
+            <RemainsSymbol kind={landmark.kind}/>
+          } else {
+            <g class="standing"><LandmarkSymbol kind={landmark.kind} is_set={landmark.is_set}/></g>
+          }
+        </g>
+        <g transform={paths.moved_by(layout.badge(landmark.id))}>
+          <g class="enlarged" style.animation-delay="{order * 250}ms">
+            <circle r="10"/>
+            <text y="4.5">{order + 1}</text>
+            if fate != :remembered { <path class="cross" d="M-10 10 10-10"/> }
+          </g>
         </g>
       </g>
     </g>

@@ -9,3 +9,4 @@
 .ring { fill: var(--paper); fill-opacity: 0.85; stroke: var(--tint); stroke-width: 2.5 }
 .scenery { opacity: 0.42; pointer-events: none }
 .enlarged { scale: var(--marker-scale, 1) }
+.tether { fill: #23335c; stroke: #23335c; stroke-width: 2.4; pointer-events: none }

@@ -3,6 +3,7 @@ import ../land/land { Land }
 import ../rules/geometry { Point }
 import ../rules/landmarks { Landmark }
 import ../rules/parishes { Holding, parish_at }
+import ./layout { Layout }
 import ./paths
 import ./symbols { HoldingSymbol, LandmarkSymbol, RemainsSymbol }
 
@@ -86,11 +87,22 @@ pub view Scenery(land: Land, generation: Int, except: [Int]) {
   </g>
 }
 
-// The vestry's stones are the player's own work, so they never fade into the scenery.
-pub view SetStones(stones: [Landmark], generation: Int, except: [Int]) {
-  for stone in stones if stone.stands_in(generation) and not except.has(stone.id) {
-    <g class="set-stone" transform={paths.moved_to(stone.at)} data-tip={stone.name}>
-      <g class="enlarged"><LandmarkSymbol kind={stone.kind} is_set={true}/></g>
-    </g>
+// The vestry's stones are the player's own work, so they never fade into the scenery. One that's
+// drawn aside has a line to its true place, even if something else draws the stone.
+pub view SetStones(stones: [Landmark], generation: Int, except: [Int], layout: Layout) {
+  for stone in stones if stone.stands_in(generation) {
+    if layout.asides.get(stone.id) is some(aside) {
+      <g class="tether" transform={paths.moved_to(stone.at)}>
+        <path d="M0 0L{paths.pair(aside)}"/>
+        <circle r="4"/>
+      </g>
+    }
+    if not except.has(stone.id) {
+      <g class="set-stone" transform={paths.moved_to(stone.at)} data-tip={stone.name}>
+        <g transform={paths.moved_by(layout.aside(stone.id))}>
+          <g class="enlarged"><LandmarkSymbol kind={stone.kind} is_set={true}/></g>
+        </g>
+      </g>
+    }
   }
 }

@@ -1,8 +1,9 @@
-// Arranges the landmarks' numbers so that they hide as little as they can.
+// Arranges the set stones and the landmarks' numbers so that they hide as little as they can.
 import ../land/land { Land }
 import ../rules/geometry { Point, map_height, map_width }
 import ../rules/landmarks { Landmark, LandmarkKind }
-import ../rules/route { Vector }
+import ../rules/route { Vector, distance }
+import ../rules/stones { clearance }
 import ./framing { Area }
 
 // How much the landmarks and their odds are enlarged.
@@ -16,9 +17,16 @@ pub fn scales_for(window_width: Int, window_height: Int) -> Scales {
   }
 }
 
-// `badges` has the middle of each number, from its landmark's foot, by the landmark's id.
-pub data Layout { scales: Scales, badges: Map<Int, Vector> = Map() }
+// These go by a landmark's id. `asides` has how far from its place a set stone is drawn, and
+// `badges` has the middle of each number, from the foot of its landmark's drawing.
+pub data Layout {
+  scales: Scales,
+  asides: Map<Int, Vector> = Map(),
+  badges: Map<Int, Vector> = Map(),
+}
 
+pub fn Layout.aside(self, id: Int) -> Vector { @asides.get(id) else Vector {} }
+fn Layout.foot(self, landmark: Landmark) -> Vector { Vector.of(landmark.at) + @aside(landmark.id) }
 pub fn Layout.badge(self, id: Int) -> Vector { @badges.get(id) else below(@scales) }
 
 // A part of the map that's in use, and how much it matters if it's hidden.
@@ -92,19 +100,56 @@ fn badge_choices(kind: LandmarkKind, scales: Scales) -> List<Vector> {
   [Vector { y: under }] + both_sides + [Vector { y: over }]
 }
 
-// `numbered` are the landmarks that have a number.
-pub fn Layout.new(land: Land, numbered: [Landmark], scales: Scales) -> Layout {
-  var layout = Layout { scales }, claims = holding_claims(land)
-  for it in numbered {
-    claims.push(Claim { area: symbol_area(it.kind, Vector.of(it.at), scales.marker), weight: 6.0 })
+fn Layout.symbol_claim(self, landmark: Landmark) -> Claim {
+  Claim { area: symbol_area(landmark.kind, @foot(landmark), @scales.marker), weight: 6.0 }
+}
+
+const aside_choices = [
+  (40, 0), (-40, 0), (36, -24), (-36, -24), (36, 24), (-36, 24), (0, -50), (0, 46),
+].map(((x, y)) => Vector.of(Point { x, y }))
+
+// A stone is set clear of what's there, but a tree or a ford may later come up beside it or on it.
+// It's the stone that gives way, since a ford has to be drawn on the brook.
+fn Layout.move_aside(edit self, land: Land, stones: [Landmark], generation: Int) {
+  standing = land.landmarks.filter(it => it.stands_in(generation))
+  scale = @scales.marker
+  for stone in stones {
+    is_crowded = standing.any(it => {
+      it.since > stone.since and distance(it.at, stone.at) < F64(clearance) * scale
+    })
+
+    if not is_crowded { continue }
+    claims = holding_claims(land)
+      + standing.map(it => @symbol_claim(it))
+      + stones.filter(it => it.id != stone.id).map(it => @symbol_claim(it))
+    @asides[stone.id] = cheapest(aside_choices.map(step => step * scale), step => {
+      foot = Vector.of(stone.at) + step
+      cost(symbol_area(:stone, foot, scale), claims)
+        + cost(badge_area(foot + below(@scales), @scales), claims) / 2.0
+    })
   }
+}
+
+// `numbered` are the landmarks that have a number, and `stones` are all that the game has set.
+pub fn Layout.new(
+  land: Land,
+  generation: Int,
+  stones: [Landmark],
+  numbered: [Landmark],
+  scales: Scales,
+) -> Layout {
+  var layout = Layout { scales }
+  standing = stones.filter(it => it.stands_in(generation))
+  layout.move_aside(land, standing, generation)
+  drawn = numbered + standing.filter(it => not numbered.has(it))
+  var claims = holding_claims(land) + drawn.map(it => layout.symbol_claim(it))
 
   // Each number is placed in turn, and then again in the light of those after it.
   first_badge = claims.size
   claims.grow_by(numbered.size, Claim { area: around(Vector {}, 0.0, 0.0), weight: 0.0 })
   for _ in 0..3 {
     for index, it in numbered {
-      foot = Vector.of(it.at)
+      foot = layout.foot(it)
       claims[first_badge + index].weight = 0.0
       badge = cheapest(
         badge_choices(it.kind, scales),

@@ -1,5 +1,7 @@
+import ../land/sites { is_on_map }
 import ../rules/game { replay }
 import ../rules/players { careless_strikes, play_out }
+import ../rules/stones { stone_at }
 
 const phone = scales_for(390, 800)
 
@@ -14,7 +16,7 @@ test "on every walk, each number can be read, and leaves most of every other lan
   (land, scales) = (Land(each(1..=30)), each(Scales {}, phone))
   for walk in replay(land, play_out(land, walk => careless_strikes(walk))).past {
     stops = walk.stops.map(stop => stop.landmark)
-    layout = Layout(land, stops, scales)
+    layout = Layout(land, walk.generation, [], stops, scales)
     badges = stops.map(it => badge_area(Vector.of(it.at) + layout.badge(it.id), scales))
     for index, it in stops {
       others = badges[..index] + badges[index + 1..]
@@ -27,5 +29,27 @@ test "on every walk, each number can be read, and leaves most of every other lan
 test "where there's room, a number goes under its landmark" {
   land = Land(6)
   oak = try land.landmarks.first_where(it => it.name == "Martlet Oak")
-  expect Layout(land, [oak], Scales {}).badge(oak.id) == Vector { y: 11.0 }
+  expect Layout(land, 0, [], [oak], Scales {}).badge(oak.id) == Vector { y: 11.0 }
+}
+
+test "wherever a tree or a ford comes up by a stone, both are in view, with their numbers" {
+  set_time_limit(2m)
+  (land, scales) = (Land(each(1..=6)), each(Scales {}, phone))
+  first_walk = replay(land, []).walk
+  for newcomer in land.landmarks.filter(it => it.since == 3 and is_on_map(it.at)) {
+    for (east, south) in [(0, 0), (12, 0), (-23, 0), (0, 23), (0, -23), (-15, 15), (9, -9)] {
+      stone =
+        stone_at(land, first_walk, Point { x: newcomer.at.x + east, y: newcomer.at.y + south })
+      layout = Layout(land, 3, [stone], [stone, newcomer], scales)
+      parts = [stone, newcomer].flat_map(it => {
+        [layout.symbol_claim(it).area, badge_area(layout.foot(it) + layout.badge(it.id), scales)]
+      })
+
+      for index, part in parts {
+        expect share_hidden(part, parts[..index] + parts[index + 1..]) < 0.2
+      }
+
+      expect layout.asides.keys() == [stone.id]
+    }
+  }
 }

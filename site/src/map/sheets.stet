@@ -6,7 +6,7 @@ import extra/zoomable/zoom { Zoom }
 import ../play/hindsight
 import ../play/session
 import ../rules/geometry { Point, map_height, map_width }
-import ../rules/landmarks { year_of }
+import ../rules/landmarks { Landmark, year_of }
 import ./countryside { Countryside }
 import ./fates { Fates }
 import ./features { Holdings, Scenery, SetStones }
@@ -22,12 +22,16 @@ const view_box = "0 0 {map_width} {map_height}"
 
 live scales = scales_for(viewport.width, viewport.height)
 
+fn arrange(generation: Int, numbered: [Landmark]) -> Layout {
+  Layout(session.country, generation, session.history.walk.stones, numbered, @scales)
+}
+
 view Sheet(children: view(), ...div) {
   <div class="sheet" style.--marker-scale={@scales.marker} ...>children()</div>
 }
 
 // The children draw the landmarks that are named in `featured`.
-view Map(generation: Int, featured: [Int], children: view()) {
+view Map(generation: Int, featured: [Int], layout: Layout, children: view()) {
   live country = session.country
 
   // The last spot or two of a lost parish aren't drawn after the generation that remembered them.
@@ -50,7 +54,7 @@ view Map(generation: Int, featured: [Int], children: view()) {
     </g>
     <Holdings land={@country} border={@border}/>
     <g aria-hidden="true">
-      <SetStones stones={session.outing.stones} generation={generation} except={featured}/>
+      <SetStones stones={session.outing.stones} generation={generation} except={featured} layout={layout}/>
       children()
     </g>
   </svg>
@@ -58,13 +62,14 @@ view Map(generation: Int, featured: [Int], children: view()) {
 
 pub view WalkMap() {
   // This leaves out a stone that's only being tried, so that the rest keeps still as it's moved.
-  live stops = session.history.walk.stops.map(stop => stop.landmark)
-  live arranged = Layout(session.country, @stops, @scales)
+  live walk = session.history.walk
+  live arranged = arrange(@walk.generation, @walk.stops.map(stop => stop.landmark))
 
   <Sheet>
     <Map
       generation={session.outing.generation}
       featured={session.outing.stops.map(it => it.landmark.id)}
+      layout={@arranged}
     >
       <Stops layout={@arranged}/>
     </Map>
@@ -78,10 +83,10 @@ pub view WalkMap() {
 pub view ReckoningMap() {
   walk = session.history.past.last() else return
   struck = walk.strikes.map(strike => walk.spot(strike).landmark)
-  arranged = Layout(session.country, struck, @scales)
+  arranged = arrange(walk.generation + 1, struck)
 
   <Sheet class="reckoning">
-    <Map generation={walk.generation + 1} featured={struck.map(it => it.id)}>
+    <Map generation={walk.generation + 1} featured={struck.map(it => it.id)} layout={arranged}>
       <Fates walk={walk} layout={arranged}/>
     </Map>
   </Sheet>
@@ -89,6 +94,7 @@ pub view ReckoningMap() {
 
 pub view SurveyMap() {
   var framed = Zoom()
+  live arranged = arrange(hindsight.generation, [])
 
   // A holding that the pointer has focused isn't `:focus-visible`.
   fn follow_keyboard() {
@@ -100,7 +106,7 @@ pub view SurveyMap() {
 
   <Sheet on.focusin={follow_keyboard()}>
     <Zoomable label="The tithe map" most={4.0} zoom={edit @framed}>
-      <Map generation={hindsight.generation} featured={[]}><Tithe/></Map>
+      <Map generation={hindsight.generation} featured={[]} layout={@arranged}><Tithe/></Map>
     </Zoomable>
   </Sheet>
 }

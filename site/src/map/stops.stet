@@ -25,7 +25,7 @@ pub view Stops(layout: Layout) {
   // A press goes to whatever is on top. So all the halos lie under all the landmarks, and each
   // landmark's number lies over its neighbour to the south.
   for index, stop in @stops key stop.landmark.id {
-    <Halo index={index} stop={stop} is_hovered={@hovered == index}/>
+    <Halo index={index} stop={stop} layout={layout} is_hovered={@hovered == index}/>
   }
   for index in @south_to_north key @stops[index].landmark.id {
     <StopMarker
@@ -71,21 +71,23 @@ view Pencil() {
 }
 
 // The ground round a landmark, which is easier to press than the landmark is.
-view Halo(index: Int, stop: Stop, is_hovered: Bool) {
+view Halo(index: Int, stop: Stop, layout: Layout, is_hovered: Bool) {
   <g
     role="presentation"
     transform={paths.moved_to(stop.landmark.at)}
     data-tip={stop.landmark.name}
     on.click={session.press_stop(index)}
   >
-    <circle
-      class="halo enlarged"
-      class.open={can_visit(session.outing, index)}
-      class.hovered={is_hovered}
-      class.in-hand={session.in_hand == index}
-      cy="-7"
-      r="23"
-    />
+    <g transform={paths.moved_by(layout.aside(stop.landmark.id))}>
+      <circle
+        class="halo enlarged"
+        class.open={can_visit(session.outing, index)}
+        class.hovered={is_hovered}
+        class.in-hand={session.in_hand == index}
+        cy="-7"
+        r="23"
+      />
+    </g>
   </g>
 }
 
@@ -106,22 +108,24 @@ view StopMarker(index: Int, stop: Stop, layout: Layout, ...g) {
     on.click={session.press_stop(index)}
     ...
   >
-    <g class="enlarged">
-      <LandmarkSymbol kind={stop.landmark.kind} is_set={stop.landmark.is_set}/>
-      if @order is not none { <circle class="ripple" cy="-7" r="23"/> }
-    </g>
-    <g transform={paths.moved_by(layout.badge(stop.landmark.id))}>
-      if @order is some(order) {
-        <g class="enlarged">
-          <circle class="seal" r="9.5"/>
-          <text class="order" y="4.5">{order + 1}</text>
-        </g>
-      } else if @is_open {
-        <g class="odds {rating(@odds)}" transform="scale({layout.scales.badge})">
-          <rect x="-10.5" y="-7" width="21" height="14" rx="4"/>
-          <text y="4.3">{@odds}</text>
-        </g>
-      }
+    <g transform={paths.moved_by(layout.aside(stop.landmark.id))}>
+      <g class="enlarged">
+        <LandmarkSymbol kind={stop.landmark.kind} is_set={stop.landmark.is_set}/>
+        if @order is not none { <circle class="ripple" cy="-7" r="23"/> }
+      </g>
+      <g transform={paths.moved_by(layout.badge(stop.landmark.id))}>
+        if @order is some(order) {
+          <g class="enlarged">
+            <circle class="seal" r="9.5"/>
+            <text class="order" y="4.5">{order + 1}</text>
+          </g>
+        } else if @is_open {
+          <g class="odds {rating(@odds)}" transform="scale({layout.scales.badge})">
+            <rect x="-10.5" y="-7" width="21" height="14" rx="4"/>
+            <text y="4.3">{@odds}</text>
+          </g>
+        }
+      </g>
     </g>
   </g>
 }

@@ -70,7 +70,7 @@ test "a holding that would come back has a tick" {
 }
 
 // Presses the middle of part of a stop's drawing, whatever may lie over it.
-fn press_on(tab: BrowserTab, stop: Int, part: Str) {
+pub fn press_on(tab: BrowserTab, stop: Int, part: Str) {
   box = tab.bounding_box(css(".stop[data-stop='{stop}'] {part}"))
   tab.point_at(css("main"), box.x + box.width / 2.0, box.y + box.height / 2.0)
   tab.pointer_down()
