@@ -1,4 +1,4 @@
-// Arranges the set stones and the landmarks' numbers so that they hide as little as they can.
+// Arranges the set stones, the landmarks' numbers and the flag, to hide as little as they can.
 import ../land/land { Land }
 import ../rules/geometry { Point, map_height, map_width }
 import ../rules/landmarks { Landmark, LandmarkKind }
@@ -18,10 +18,12 @@ pub fn scales_for(window_width: Int, window_height: Int) -> Scales {
 }
 
 // These go by a landmark's id. `asides` has how far from its place a set stone is drawn, and
-// `badges` has the middle of each number, from the foot of its landmark's drawing.
-pub data Layout {
-  scales: Scales,
-  asides: Map<Int, Vector> = Map(),
+// `badges` has the middle of each number, from the foot of its landmark's drawing. `claims` are all
+// that has been laid out.
+pub type Layout {
+  pub readonly scales: Scales,
+  claims: List<Claim> = [],
+  pub readonly asides: Map<Int, Vector> = Map(),
   badges: Map<Int, Vector> = Map(),
 }
 
@@ -160,5 +162,41 @@ pub fn Layout.new(
     }
   }
 
+  layout.claims = claims
   layout
+}
+
+// A flag, from the foot of its pole. `fly` is how far east of the pole its cloth reaches.
+pub data Flag { top: Vector, fly: F64 }
+
+// The cloth hangs this far down the pole.
+const hoist = 16.0
+
+pub fn Flag.cloth(self) -> (Vector, Vector) {
+  down = @top * (-hoist / @top.length())
+  (@top + down / 2.0 + Vector { x: @fly }, @top + down)
+}
+
+// Small areas that together cover the pole and the cloth.
+fn Flag.areas(self, foot: Vector) -> List<Area> {
+  (tip, bottom) = @cloth()
+  cloth = around(foot + (@top + bottom) / 4.0 + tip / 2.0, @fly.abs() + 4.0, hoist + 2.0)
+  [cloth] + List.filled_by(10, step => around(foot + @top * (F64(step + 1) / 10.0), 6.0, 6.0))
+}
+
+const flag_choices = [
+  (0, 52), (0, 70), (25, 62), (-25, 62), (0, 34), (45, 50), (-45, 50), (25, 85), (-25, 85),
+].flat_map(((x, height)) => [22.0, -22.0].map(fly => Flag {
+  top: Vector { x: F64(x), y: -F64(height) },
+  fly,
+}))
+
+// The pole leans or stretches to keep clear of the holdings, and of the landmarks if it can.
+pub fn Layout.flag(self, land: Land, foot: Vector) -> Flag {
+  claims = holding_claims(land).map(it => Claim { ..it, weight: 200.0 }) + @claims
+  cheapest(flag_choices, flag => {
+    var total = 0.0
+    for area in flag.areas(foot) { total += cost(area, claims) }
+    total
+  })
 }

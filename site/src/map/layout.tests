@@ -1,6 +1,7 @@
 import ../land/sites { is_on_map }
 import ../rules/game { replay }
 import ../rules/players { careless_strikes, play_out }
+import ../rules/route
 import ../rules/stones { stone_at }
 
 const phone = scales_for(390, 800)
@@ -50,6 +51,19 @@ test "wherever a tree or a ford comes up by a stone, both are in view, with thei
       }
 
       expect layout.asides.keys() == [stone.id]
+    }
+  }
+}
+
+test "the flag keeps clear of every holding, but for one that its foot is at" {
+  set_time_limit(2m)
+  (land, scales) = (Land(each(1..=30)), each(Scales {}, phone))
+  for walk in replay(land, play_out(land, walk => careless_strikes(walk))).past {
+    foot = route.position(walk.border, -16.0)
+    layout = Layout(land, walk.generation, [], walk.stops.map(stop => stop.landmark), scales)
+    areas = layout.flag(land, foot).areas(foot)
+    for holding in land.holdings.filter(it => (Vector.of(it.at) - foot).length() > 24.0) {
+      expect share_hidden(around(Vector.of(holding.at), 28.0, 26.0), areas) < 0.02
     }
   }
 }

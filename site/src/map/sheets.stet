@@ -14,7 +14,7 @@ import ./framing { Area, showing }
 import ./ground { StoneGround }
 import ./layout { Layout, scales_for }
 import ./picker { Picker }
-import ./stops { Stops }
+import ./stops { StartFlag, Stops }
 import ./tithe { Tithe }
 import ./walkers { Walkers }
 
@@ -51,6 +51,9 @@ view Map(generation: Int, featured: [Int], layout: Layout, children: view()) {
       <Countryside land={@country} generation={generation} border={@border}/>
       if session.is_choosing { <StoneGround land={@country} walk={session.history.walk}/> }
       <Scenery land={@country} generation={generation} except={featured}/>
+
+      // A border can begin right by a holding, so the flag goes under them too.
+      if session.stage == :walking { <StartFlag layout={layout}/> }
     </g>
     <Holdings land={@country} border={@border}/>
     <g aria-hidden="true">

@@ -39,7 +39,7 @@ pub view Stops(layout: Layout) {
   <Stakes/>
 }
 
-// Arrows show which way the walk goes, and a flag shows where it begins.
+// Arrows show which way the walk goes.
 view Waymarks() {
   live border = session.outing.border
   live arrow_count = (route.length(@border) / arrow_spacing).to_int_clamped(0, 100)
@@ -54,10 +54,18 @@ view Waymarks() {
       transform="translate({paths.pair(at)}) rotate({step.y.atan2(step.x).to_degrees()})"
     />
   }
+}
+
+// Shows where the walk begins.
+pub view StartFlag(layout: Layout) {
+  live foot = route.position(session.history.walk.border, -16.0)
+  live flag = layout.flag(session.country, @foot)
+  live (tip, bottom) = @flag.cloth()
+
   <path
     class="pennant"
-    d="M0 0v-52l22 8-22 8"
-    transform="translate({paths.pair(route.position(@border, -16.0))})"
+    d="M0 0L{paths.pair(@flag.top)} {paths.pair(@tip)} {paths.pair(@bottom)}"
+    transform={paths.moved_by(@foot)}
   />
 }
 

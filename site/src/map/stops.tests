@@ -54,6 +54,15 @@ test "the arrows point the way that the walk goes, and the flag is just before i
   expect tab.attribute(css(".pennant"), "transform") == "translate(277.0,150.8)"
 }
 
+test "in parish 6, the flag is clear of the cottage by the start, and is drawn under the holdings" {
+  tab = open_yarnbury()
+  tab.resize(each(390, 1280), 800)
+
+  // The cottage is 26 to 46 above the flag's foot, and reaches 4 to the east of it.
+  expect path_of(tab, ".pennant") == "M0 0L25.0,-62.0 0.0,-54.6 19.0,-47.2"
+  expect tab.count(css("g:has(> .pennant) ~ .holding")) == 40
+}
+
 test "a holding that would go astray has a warning mark" {
   tab = open_yarnbury()
   strike(tab, 0)
