@@ -172,6 +172,9 @@ dialog h2 { margin: 0; font-size: 1.45rem; letter-spacing: 0 }
   .desk { align-self: stretch; background: var(--desk) }
   .sheet { border: none; border-radius: 0; outline: none; box-shadow: none }
   .leaf { overflow: visible }
+
+  /* The years make way for all that a stone would do. */
+  main:has(.picker) .timeline { display: none }
 }
 
 @media (max-height: 32rem) {

@@ -4,9 +4,11 @@ import widgets/dialog
 import widgets/shortcuts
 import ../panel/lifespans { Lifespans }
 import ../play/keys
+import ../play/session { coarse_step }
 import ../rules/geometry { fewest_corners }
 import ../rules/landmarks { generation_years }
-import ../rules/walk { most_buns, most_strikes }
+import ../rules/stones { clearance, edge_margin, furthest_from_border }
+import ../rules/walk { most_buns, most_stones, most_strikes }
 
 pub view Help(on.close) {
   <dialog.Dialog class="help" aria-label="How to play" on.close={on.close()}>
@@ -30,6 +32,17 @@ pub view Help(on.close) {
       <b>"The next border"</b>
       " goes straight from one surviving spot to the next. With fewer than {fewest_corners}, the parish is lost. "
       "Two strikes near a corner are safer than one, and a landmark a little way off the line can win ground back."
+    </p>
+    <p>
+      <b>"Set a stone"</b>
+      " to make a corner where there's no landmark. A game has {most_stones} stones, and at most one can be set on a walk. "
+      "It must be within {furthest_from_border} units of the border, {edge_margin} or more from the map's edge, {clearance} or more from any landmark or holding, and after your last strike. "
+      "It lasts for good, but like any stone it must be struck on each walk, and remembered."
+    </p>
+    <p>
+      <b>"To place it,"</b>
+      " press or drag on the lit ground, or use the arrows, which move it by {coarse_step} units, or by 1 with Shift or Fine. "
+      "Striking sets it, and spends a strike. Cancel, or Escape, costs nothing."
     </p>
     <p>
       <b>"On the map,"</b>

@@ -8,7 +8,12 @@ test "the help gives the rules' own numbers" with test_tabs {
     "every 25 years, with 8 strikes to spend",
     "each walk has 2 lots of buns",
     "With fewer than 3, the parish is lost",
+    "A game has 3 stones, and at most one can be set on a walk",
+    "within 120 units of the border, 34 or more from the map's edge, 24 or more from any landmark",
+    "move it by 10 units",
   ] {
     expect tab.has_text(css(".help"), words)
   }
+
+  expect tab.has_text(css(".help .shortcuts"), "Set a stone")
 }

@@ -7,13 +7,13 @@ import ../rules/geometry { fewest_corners }
 import ../rules/landmarks { last_generation, year_of }
 import ../rules/stones { furthest_from_border, objections, stone_name }
 import ../rules/survey { count_in_place }
-import ../rules/walk { Spot, most_strikes }
+import ../rules/walk { Spot, most_stones, most_strikes }
 import ./controls { Controls }
 import ./lifespans { Lifespans }
 import ./scene { Scene }
 
 pub view WalkPanel() {
-  <div class="leaf">
+  <div class="leaf" class.opening={not session.has_begun}>
     <Scene/>
     if session.is_choosing {
       <Choosing/>
@@ -43,6 +43,11 @@ view Gathering() {
       " as you pass. The next generation will draw the border straight between those that it remembers."
     </p>
     <p>"Keep every cottage, well and field in its own parish until {year_of(last_generation)}."</p>
+    <p class="vestry-note">
+      "{most_stones} times in a game, you can "
+      <em>"set a stone"</em>
+      " to make a corner of your own."
+    </p>
     <Lifespans/>
   } else {
     <p>

@@ -22,6 +22,27 @@ test "the first page names the parish, the strikes, the last year and each landm
   }
 }
 
+test "the first page explains the stones, and on a phone its caption is clear of the buttons" {
+  set_time_limit(2m)
+  tab = open_yarnbury()
+  tab.resize(390, 800)
+  tab.visit("/?parish={each(6, 12, 3, 11, 16, 2)}")
+  expect tab.is_visible("3 times in a game, you can set a stone to make a corner of your own.")
+  caption = tab.bounding_box(css(".lifespans figcaption"))
+  expect caption.y + caption.height <= tab.bounding_box(css(".book footer")).y
+}
+
+test "on a phone, all that a stone would do is in view between the map and the buttons" {
+  set_time_limit(2m)
+  tab = open_yarnbury()
+  tab.resize(390, 800)
+  tab.press("s")
+  player.steer_to(tab, 300, 200)
+  outlook = tab.bounding_box(css(".outlook"))
+  expect outlook.y + outlook.height <= tab.bounding_box(css(".book footer")).y
+  expect tab.bounding_box(css(".picker")).y >= 0.0
+}
+
 test "each child is listed with a prospect and its odds, or with what they've gone off to do" {
   tab = open_yarnbury()
   tab.click(marker(9))
