@@ -23,7 +23,7 @@ pub view Fates(walk: Walk, layout: Layout) {
             <g class="standing"><LandmarkSymbol kind={landmark.kind} is_set={landmark.is_set}/></g>
           }
         </g>
-        <g transform={paths.moved_by(layout.badge(landmark.id))}>
+        <g transform={paths.moved_by(layout.badge(landmark))}>
           <g class="enlarged" style.animation-delay="{order * 250}ms">
             <circle r="10"/>
             <text y="4.5">{order + 1}</text>

@@ -29,7 +29,11 @@ pub type Layout {
 
 pub fn Layout.aside(self, id: Int) -> Vector { @asides.get(id) else Vector {} }
 fn Layout.foot(self, landmark: Landmark) -> Vector { Vector.of(landmark.at) + @aside(landmark.id) }
-pub fn Layout.badge(self, id: Int) -> Vector { @badges.get(id) else below(@scales) }
+
+// A stone that's only being tried hasn't been laid out, so its number goes wherever there's room.
+pub fn Layout.badge(self, landmark: Landmark) -> Vector {
+  @badges.get(landmark.id) else @best_badge(landmark, @claims)
+}
 
 // A part of the map that's in use, and how much it matters if it's hidden.
 data Claim { area: Area, weight: F64 }
@@ -102,6 +106,12 @@ fn badge_choices(kind: LandmarkKind, scales: Scales) -> List<Vector> {
   [Vector { y: under }] + both_sides + [Vector { y: over }]
 }
 
+fn Layout.best_badge(self, landmark: Landmark, claims: [Claim]) -> Vector {
+  cheapest(badge_choices(landmark.kind, @scales), step => {
+    cost(badge_area(@foot(landmark) + step, @scales), claims)
+  })
+}
+
 fn Layout.symbol_claim(self, landmark: Landmark) -> Claim {
   Claim { area: symbol_area(landmark.kind, @foot(landmark), @scales.marker), weight: 6.0 }
 }
@@ -151,13 +161,10 @@ pub fn Layout.new(
   claims.grow_by(numbered.size, Claim { area: around(Vector {}, 0.0, 0.0), weight: 0.0 })
   for _ in 0..3 {
     for index, it in numbered {
-      foot = layout.foot(it)
       claims[first_badge + index].weight = 0.0
-      badge = cheapest(
-        badge_choices(it.kind, scales),
-        step => cost(badge_area(foot + step, scales), claims),
-      )
-      claims[first_badge + index] = Claim { area: badge_area(foot + badge, scales), weight: 20.0 }
+      badge = layout.best_badge(it, claims)
+      area = badge_area(layout.foot(it) + badge, scales)
+      claims[first_badge + index] = Claim { area, weight: 20.0 }
       layout.badges[it.id] = badge
     }
   }

@@ -18,7 +18,7 @@ test "on every walk, each number can be read, and leaves most of every other lan
   for walk in replay(land, play_out(land, walk => careless_strikes(walk))).past {
     stops = walk.stops.map(stop => stop.landmark)
     layout = Layout(land, walk.generation, [], stops, scales)
-    badges = stops.map(it => badge_area(Vector.of(it.at) + layout.badge(it.id), scales))
+    badges = stops.map(it => badge_area(Vector.of(it.at) + layout.badge(it), scales))
     for index, it in stops {
       others = badges[..index] + badges[index + 1..]
       expect share_hidden(badges[index], others) < 0.1
@@ -30,7 +30,7 @@ test "on every walk, each number can be read, and leaves most of every other lan
 test "where there's room, a number goes under its landmark" {
   land = Land(6)
   oak = try land.landmarks.first_where(it => it.name == "Martlet Oak")
-  expect Layout(land, 0, [], [oak], Scales {}).badge(oak.id) == Vector { y: 11.0 }
+  expect Layout(land, 0, [], [oak], Scales {}).badge(oak) == Vector { y: 11.0 }
 }
 
 test "wherever a tree or a ford comes up by a stone, both are in view, with their numbers" {
@@ -43,7 +43,7 @@ test "wherever a tree or a ford comes up by a stone, both are in view, with thei
         stone_at(land, first_walk, Point { x: newcomer.at.x + east, y: newcomer.at.y + south })
       layout = Layout(land, 3, [stone], [stone, newcomer], scales)
       parts = [stone, newcomer].flat_map(it => {
-        [layout.symbol_claim(it).area, badge_area(layout.foot(it) + layout.badge(it.id), scales)]
+        [layout.symbol_claim(it).area, badge_area(layout.foot(it) + layout.badge(it), scales)]
       })
 
       for index, part in parts {
@@ -66,4 +66,13 @@ test "the flag keeps clear of every holding, but for one that its foot is at" {
       expect share_hidden(around(Vector.of(holding.at), 28.0, 26.0), areas) < 0.02
     }
   }
+}
+
+test "on a phone, the number of a stone that's being tried doesn't hide the oak below it" {
+  land = Land(6)
+  first_walk = replay(land, []).walk
+  layout = Layout(land, 0, [], first_walk.stops.map(stop => stop.landmark), phone)
+  stone = stone_at(land, first_walk, Point { x: 700, y: 60 })
+  badge = badge_area(Vector.of(stone.at) + layout.badge(stone), phone)
+  expect overlap(badge, layout.symbol_claim(first_walk.stops[4].landmark).area) == 0.0
 }

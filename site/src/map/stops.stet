@@ -121,7 +121,7 @@ view StopMarker(index: Int, stop: Stop, layout: Layout, ...g) {
         <LandmarkSymbol kind={stop.landmark.kind} is_set={stop.landmark.is_set}/>
         if @order is not none { <circle class="ripple" cy="-7" r="23"/> }
       </g>
-      <g transform={paths.moved_by(layout.badge(stop.landmark.id))}>
+      <g transform={paths.moved_by(layout.badge(stop.landmark))}>
         if @order is some(order) {
           <g class="enlarged">
             <circle class="seal" r="9.5"/>

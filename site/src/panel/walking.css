@@ -28,8 +28,6 @@
 /* It stays on the page while it's empty, so that a screen reader hears it fill. */
 .objections:not(:has(p)) { position: absolute }
 
-.vestry-note em { font-style: normal; font-weight: bold }
-
 /* On a phone, the first page has to fit between the map and the buttons. */
 @media (max-width: 40rem) {
   .opening { gap: 0.35rem; padding-top: 0.55rem; font-size: 0.92rem; line-height: 1.27 }

@@ -42,11 +42,13 @@ view Gathering() {
       <b>"Strike up to {most_strikes} landmarks"</b>
       " as you pass. The next generation will draw the border straight between those that it remembers."
     </p>
-    <p>"Keep every cottage, well and field in its own parish until {year_of(last_generation)}."</p>
-    <p class="vestry-note">
-      "{most_stones} times in a game, you can "
-      <em>"set a stone"</em>
-      " to make a corner of your own."
+    <p>
+      <span>
+        "Keep every cottage, well and field in its own parish until {year_of(last_generation)}."
+      </span>
+      " You can also "
+      <strong>"set {most_stones} stones"</strong>
+      ", to make corners of your own."
     </p>
     <Lifespans/>
   } else {

@@ -27,9 +27,11 @@ test "the first page explains the stones, and on a phone its caption is clear of
   tab = open_yarnbury()
   tab.resize(390, 800)
   tab.visit("/?parish={each(6, 12, 3, 11, 16, 2)}")
-  expect tab.is_visible("3 times in a game, you can set a stone to make a corner of your own.")
+  expect tab.has_text(css(".leaf"), "You can also set 3 stones, to make corners of your own.")
   caption = tab.bounding_box(css(".lifespans figcaption"))
-  expect caption.y + caption.height <= tab.bounding_box(css(".book footer")).y
+
+  // There's a line to spare, since a phone's own font may be wider.
+  expect caption.y + 2.0 * caption.height <= tab.bounding_box(css(".book footer")).y
 }
 
 test "on a phone, all that a stone would do is in view between the map and the buttons" {
