@@ -49,7 +49,9 @@ view Map(generation: Int, featured: [Int], layout: Layout, children: view()) {
   >
     <g aria-hidden="true">
       <Countryside land={@country} generation={generation} border={@border}/>
-      if session.is_choosing { <StoneGround land={@country} walk={session.history.walk}/> }
+      if session.is_choosing {
+        <StoneGround land={@country} walk={session.history.walk}/>
+      }
       <Scenery land={@country} generation={generation} except={featured}/>
 
       // A border can begin right by a holding, so the flag goes under them too.
@@ -57,7 +59,12 @@ view Map(generation: Int, featured: [Int], layout: Layout, children: view()) {
     </g>
     <Holdings land={@country} border={@border}/>
     <g aria-hidden="true">
-      <SetStones stones={session.outing.stones} generation={generation} except={featured} layout={layout}/>
+      <SetStones
+        stones={session.outing.stones}
+        generation={generation}
+        except={featured}
+        layout={layout}
+      />
       children()
     </g>
   </svg>

@@ -16,7 +16,9 @@ pub view Scene() {
     <Backdrop/>
     if session.spot_in_hand is some(spot) {
       <g key={spot.landmark.id} transform="translate(262 114) scale(3)">
-        <g class="subject"><LandmarkSymbol kind={spot.landmark.kind} is_set={spot.landmark.is_set}/></g>
+        <g class="subject">
+          <LandmarkSymbol kind={spot.landmark.kind} is_set={spot.landmark.is_set}/>
+        </g>
       </g>
     } else {
       <g transform="translate(276 112) scale(1.8)"><ChurchSymbol/></g>

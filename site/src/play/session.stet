@@ -51,7 +51,12 @@ pub live history = replay(@country, @moves)
 pub live is_choosing = @choice is not none
 pub live is_fine = @choice?.is_fine == true
 pub live stone_place = @choice?.place
-live trial = if @stone_place is some(at) { stones.try_stone(@country, @history.walk, at) } else { none }
+
+live trial = if @stone_place is some(at) {
+  stones.try_stone(@country, @history.walk, at)
+} else {
+  none
+}
 
 // The walk that's shown. If a stone could go where it's being held, this has it as a stop.
 pub live outing = @trial?.walk else @history.walk

@@ -27,6 +27,8 @@ pub type Game { pub readonly past: List<Walk>, pub readonly walk: Walk }
   claim if @past.last() is some(previous) { @walk.border == surviving_spots(previous) }
   // A parish that has been shared out is never walked again.
   claim every earlier in @past { earlier.border.size >= 3 }
+  // No stone that an earlier generation knew has since been moved or taken away.
+  claim every earlier in @past { earlier.stones.all(stone => @walk.stones.has(stone)) }
 
 pub fn Game.new(land: Land) -> Game {
   claim result.past.is_empty() and result.walk.border == land.ancient_border
@@ -64,6 +66,7 @@ pub fn Game.is_over(self) -> Bool {
 pub fn Game.play(edit self, land: Land, move: Move) -> Bool {
   claim if not result { identical(self, old self) }
   claim if old @is_over() { not result }
+  claim if has_right_stops(old @walk, land.landmarks) { has_right_stops(@walk, land.landmarks) }
   claim if move == :pass_years and not old @is_over() {
     result
       and @past == old @past + [old @walk]

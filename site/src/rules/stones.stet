@@ -3,7 +3,10 @@ import ../land/land { Land }
 import ./geometry { Point, map_height, map_width }
 import ./landmarks { Landmark, last_generation, year_of }
 import ./route
-import ./walk { Strike, Walk, has_a_stone_to_set, has_right_stops, is_after_last_strike }
+import ./walk {
+  Strike, Walk, added_stone_keeps_stops_right, has_a_stone_to_set, has_right_stops,
+  is_after_last_strike,
+}
 
 pub const furthest_from_border = 120
 pub const edge_margin = 34
@@ -16,16 +19,22 @@ const rounding = 1e-9
 // What can be wrong with a place. `too_near` names a landmark or a holding.
 pub type Objection = too_far | at_the_edge | too_near(Text) | behind
 
+// The rules' numbers are written out, so that a slip in the constants can't change the rules too.
+spec fn is_near_the_border(walk: Walk, at: Point) -> Bool {
+  route.closest_approach(walk.border, at).gap <= 120.0 + 1e-9
+}
+
+spec fn is_clear_of_the_edges(at: Point) -> Bool {
+  34 <= at.x <= 1000 - 34 and 34 <= at.y <= 800 - 34
+}
+
 spec fn is_clear_of(other: Point, at: Point) -> Bool {
   (at.x - other.x) * (at.x - other.x) + (at.y - other.y) * (at.y - other.y) >= 24 * 24
 }
 
-// The rule for a place. The numbers are written out, so that a slip in the constants can't change
-// the rule too.
 pub spec fn is_allowed_place(land: Land, walk: Walk, at: Point) -> Bool {
-  route.closest_approach(walk.border, at).gap <= 120.0 + 1e-9
-    and 34 <= at.x <= 1000 - 34
-    and 34 <= at.y <= 800 - 34
+  is_near_the_border(walk, at)
+    and is_clear_of_the_edges(at)
     and (every it in land.landmarks { not it.stands_in(walk.generation) or is_clear_of(it.at, at) })
     and (every stone in walk.stones { is_clear_of(stone.at, at) })
     and (every holding in land.holdings { is_clear_of(holding.at, at) })
@@ -42,6 +51,24 @@ pub spec fn may_set_stone(land: Land, walk: Walk, at: Point, with_buns: Bool) ->
 pub data Obstacle { name: Text, at: Point }
 
 pub fn obstacles(land: Land, walk: Walk) -> List<Obstacle> {
+  claim every obstacle in result {
+    (any it in land.landmarks { it.stands_in(walk.generation) and it.at == obstacle.at })
+      or (any it in walk.stones { it.at == obstacle.at })
+      or any it in land.holdings { it.at == obstacle.at }
+  }
+
+  claim every it in land.landmarks {
+    not it.stands_in(walk.generation) or any obstacle in result { obstacle.at == it.at }
+  }
+
+  claim every it in walk.stones {
+    any obstacle in result { obstacle.at == it.at }
+  }
+
+  claim every it in land.holdings {
+    any obstacle in result { obstacle.at == it.at }
+  }
+
   standing = land.landmarks.filter(it => it.stands_in(walk.generation)) + walk.stones
   standing.map(it => Obstacle { name: it.name, at: it.at })
     + land.holdings.map(it => Obstacle { name: it.name, at: it.at })
@@ -60,6 +87,11 @@ fn crowds(other: Point, at: Point) -> Bool {
 // All that's wrong with a place.
 pub fn objections(land: Land, walk: Walk, at: Point) -> List<Objection> {
   claim result.is_empty() == is_allowed_place(land, walk, at)
+
+  // The player is told of each fault that a place has, and of no other.
+  claim result.has(:too_far) == not is_near_the_border(walk, at)
+  claim result.has(:at_the_edge) == not is_clear_of_the_edges(at)
+  claim result.has(:behind) == not is_after_last_strike(walk, at)
 
   var found = List<Objection>()
   if not (route.closest_approach(walk.border, at).gap <= F64(furthest_from_border) + rounding) {
@@ -98,9 +130,15 @@ pub data Trial { walk: Walk, stop: Int }
 // Gives none if a stone can't be set there.
 pub fn try_stone(land: Land, take walk: Walk, at: Point) -> Trial? {
   claim (result is not none) == (has_a_stone_to_set(walk) and is_allowed_place(land, walk, at))
+  claim if result is some(trial) and has_right_stops(walk, land.landmarks) {
+    has_right_stops(trial.walk, land.landmarks)
+  }
 
   if not walk.can_set_stone() or not objections(land, walk, at).is_empty() { return none }
+  spec before = walk
+  spec stone = stone_at(land, walk, at)
   stop = walk.add_stone(stone_at(land, walk, at))
+  proof added_stone_keeps_stops_right(before, walk, stone, stop, land.landmarks)
   Trial { walk, stop }
 }
 
@@ -125,6 +163,8 @@ pub fn set_stone(land: Land, edit walk: Walk, at: Point, with_buns: Bool) -> Boo
   } else {
     identical(walk, old walk)
   }
+
+  claim if has_right_stops(old walk, land.landmarks) { has_right_stops(walk, land.landmarks) }
 
   var trial = try_stone(land, walk, at) else return false
   if not trial.walk.strike(Strike { stop: trial.stop, with_buns }) { return false }

@@ -4,6 +4,8 @@ import ./geometry { Point }
 import ./landmarks { Landmark }
 import ./route
 
+part proofs/walk
+
 pub const most_strikes = 8
 pub const most_buns = 2
 pub const most_stones = 3
@@ -40,6 +42,7 @@ pub type Walk {
   // Stops are in walking order, and so are strikes, so no stop is struck twice.
   claim every i in 1..@stops.size { @stops[i - 1].along < @stops[i].along }
   claim every i in 1..@strikes.size { @strikes[i - 1].stop < @strikes[i].stop }
+  claim every i, stop in @stops { stop.along >= earliest_for(@stops, i) }
   claim are_set_by(@stones, @generation)
 
 // The rule: a game has three stones, no two are set on one walk, and each stands in 1840.
@@ -76,19 +79,34 @@ spec fn listed(landmarks: [Landmark], stones: [Landmark]) -> [Landmark] {
 // that the border passes them. A stop is where it's passed, unless that's too soon after the last.
 // A stone is a stop on the walk that sets it, even if it's out of reach.
 pub spec fn has_right_stops(walk: Walk, landmarks: [Landmark]) -> Bool {
-  (border, stops) = (walk.border, walk.stops)
+  has_the_wanted_stops(walk, landmarks)
+    and has_stops_in_order(walk, landmarks)
+    and has_stops_spaced(walk)
+}
+
+spec fn wanted_stops(walk: Walk, landmarks: [Landmark]) -> [Landmark] {
   older = listed(landmarks, walk.stones.filter(it => it.since < walk.generation))
-  wanted = older.filter(it => it.stands_in(walk.generation) and is_near(border, it))
+  older.filter(it => it.stands_in(walk.generation) and is_near(walk.border, it))
     + walk.stones.filter(it => it.since == walk.generation)
-  is_permutation(stops.map(stop => stop.landmark), wanted)
-    and (every j in 0..stops.size {
-      every i in 0..j {
-        comes_before(border, listed(landmarks, walk.stones), stops[i].landmark, stops[j].landmark)
-      }
-    })
-    and (every i, stop in stops {
-      stop.along == max(passed_at(border, stop.landmark.at), earliest_for(stops, i))
-    })
+}
+
+spec fn has_the_wanted_stops(walk: Walk, landmarks: [Landmark]) -> Bool {
+  is_permutation(walk.stops.map(stop => stop.landmark), wanted_stops(walk, landmarks))
+}
+
+spec fn has_stops_in_order(walk: Walk, landmarks: [Landmark]) -> Bool {
+  (border, stops) = (walk.border, walk.stops)
+  every j in 0..stops.size {
+    every i in 0..j {
+      comes_before(border, listed(landmarks, walk.stones), stops[i].landmark, stops[j].landmark)
+    }
+  }
+}
+
+spec fn has_stops_spaced(walk: Walk) -> Bool {
+  every i, stop in walk.stops {
+    stop.along == max(passed_at(walk.border, stop.landmark.at), earliest_for(walk.stops, i))
+  }
 }
 
 spec fn earliest_for(stops: [Stop], index: Int) -> Int {
@@ -116,8 +134,36 @@ pub fn Walk.new(
 
   in_order =
     landmarks.filter(it => it.kind == :stone) + stones + landmarks.filter(it => it.kind != :stone)
-  stops = spaced_out(within_reach(border, in_order.filter(it => it.stands_in(generation))))
+  prove in_order == listed(landmarks, stones)
+  prove stones.filter(it => it.since < generation) == stones
+  prove stones.filter(it => it.since == generation).is_empty()
+  prove every landmark in landmarks + stones { in_order.has(landmark) }
+  stops = stops_among(generation, border, in_order)
   Walk { generation, border, stops, children, stones }
+}
+
+fn stops_among(generation: Int, border: [Point], landmarks: [Landmark]) -> List<Stop> {
+  claim is_permutation(
+    result.map(stop => stop.landmark),
+    landmarks.filter(it => it.stands_in(generation) and is_near(border, it)),
+  )
+  claim every j in 0..result.size {
+    every i in 0..j {
+      comes_before(border, landmarks, result[i].landmark, result[j].landmark)
+    }
+  }
+
+  claim every i, stop in result {
+    stop.along == max(passed_at(border, stop.landmark.at), earliest_for(result, i))
+  }
+
+  claim every landmark in landmarks {
+    if landmark.stands_in(generation) and border.has(landmark.at) {
+      any stop in result { stop.landmark == landmark }
+    }
+  }
+
+  spaced_out(within_reach(border, landmarks.filter(it => it.stands_in(generation))))
 }
 
 // How far round a border a place is passed, to the nearest whole unit.
@@ -258,15 +304,34 @@ pub fn Walk.lies_ahead(self, at: Point) -> Bool {
   @is_beyond(last.stop, passing(@border, at))
 }
 
+// A new stone goes in after the stops that it comes after, and those that follow may be put off.
+pub spec fn has_added(before: Walk, after: Walk, stone: Landmark, position: Int) -> Bool {
+  (border, stops) = (before.border, before.stops)
+  after.generation == before.generation
+    and after.border == border
+    and after.stones == before.stones + [stone]
+    and stone.since == before.generation
+    and 0 <= position <= stops.size
+    and after.stops.size == stops.size + 1
+    and (position == 0 or stone_comes_after(border, stops[position - 1].landmark, stone.at))
+    and (position == stops.size
+      or not stone_comes_after(border, stops[position].landmark, stone.at))
+    and (every i in 0..position { after.stops[i] == stops[i] })
+    and after.stops[position].landmark == stone
+    and after.stops[position].along
+      == max(passed_at(border, stone.at), earliest_for(after.stops, position))
+    and every i in position + 1..after.stops.size {
+      after.stops[i].landmark == stops[i - 1].landmark
+        and after.stops[i].along == max(stops[i - 1].along, earliest_for(after.stops, i))
+    }
+}
+
 // Makes a new stone a stop, and returns its position. It isn't struck yet.
 pub fn Walk.add_stone(edit self, take stone: Landmark) -> Int {
   proved require has_a_stone_to_set(self) and is_after_last_strike(self, stone.at)
   proved require stone.kind == :stone and stone.since == @generation and stone.until > 8
   claim identical(self, Walk { ..old self, stops: @stops, stones: old @stones + [stone] })
-  claim old @first_open_stop() <= result < @stops.size and @stops[result].landmark == stone
-
-  // The stops before it, and so all that have been struck, stay just as they were.
-  claim @stops[..result] == old @stops[..result]
+  claim has_added(old self, self, stone, result) and result >= old @first_open_stop()
 
   along = passing(@border, stone.at)
   var position = @first_open_stop()
