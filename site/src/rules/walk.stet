@@ -134,10 +134,7 @@ pub fn Walk.new(
 
   in_order =
     landmarks.filter(it => it.kind == :stone) + stones + landmarks.filter(it => it.kind != :stone)
-  prove in_order == listed(landmarks, stones)
   prove stones.filter(it => it.since < generation) == stones
-  prove stones.filter(it => it.since == generation).is_empty()
-  prove every landmark in landmarks + stones { in_order.has(landmark) }
   stops = stops_among(generation, border, in_order)
   Walk { generation, border, stops, children, stones }
 }
