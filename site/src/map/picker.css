@@ -10,5 +10,6 @@
 
 .sights { --sights: var(--ink); pointer-events: none }
 .sights.refused { --sights: var(--madder) }
+.refused .held { opacity: 0.6 }
 .enlarged { scale: var(--marker-scale, 1) }
 path { fill: none; stroke: var(--sights); stroke-width: 3; stroke-linecap: round }

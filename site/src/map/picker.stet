@@ -1,4 +1,5 @@
 // The layer over the map on which a stone's place is picked. It takes every press meanwhile.
+import ../play/keys
 import ../play/session
 import ../rules/geometry { map_height, map_width }
 import ./paths
@@ -20,6 +21,7 @@ pub view Picker() {
     aria-label="The stone's place, which the arrow keys move"
     tabindex="0"
     autofocus
+    on.keydown={keys.stop_tabbing()}
     on.pointerdown={
       @is_dragging = event.button == 0
       if @is_dragging { follow(event) }
@@ -29,14 +31,12 @@ pub view Picker() {
     on.pointercancel={@is_dragging = false}
   >
     if session.stone_place is some(at) {
-      // Where a stone is allowed, it's drawn among the stops.
+      // An allowed stone is among the stops too, but a neighbour's number could hide it there.
       is_refused = session.in_hand is none
       <g class="sights" class.refused={is_refused} transform={paths.moved_to(at)}>
         <g class="enlarged">
-          if is_refused {
-            <g opacity="0.6"><LandmarkSymbol kind={:stone} is_set={true}/></g>
-            <path d="M-7-7 7 7M7-7-7 7"/>
-          }
+          <g class="held"><LandmarkSymbol kind={:stone} is_set={true}/></g>
+          if is_refused { <path d="M-7-7 7 7M7-7-7 7"/> }
           <path d="M-44 0h18M26 0h18M0-52v18M0 26v18"/>
         </g>
       </g>

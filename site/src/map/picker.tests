@@ -64,6 +64,17 @@ test "the keys alone set a stone, from the gathering, a stroll, a holding or the
   expect has_one(tab, ".stop.struck{at(240, 80)}") and tab.is_visible("2 stones")
 }
 
+test "Space sets the stone after Tab has come back to the map, which isn't a button" {
+  set_time_limit(2m)
+  tab = open_yarnbury()
+  tab.press("s")
+  steer_to(tab, 300, 200)
+  for key in ["tab", "shift+tab"] { tab.press(key) }
+  expect has_one(tab, ".picker:focus")
+  tab.press("space")
+  expect tab.is_visible("2 stones")
+}
+
 test "the stone can't be steered off the map" {
   tab = open_yarnbury()
   tab.press("s")

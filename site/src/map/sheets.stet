@@ -21,9 +21,10 @@ import ./walkers { Walkers }
 const view_box = "0 0 {map_width} {map_height}"
 
 live scales = scales_for(viewport.width, viewport.height)
+live set_stones = session.history.walk.stones
 
 fn arrange(generation: Int, numbered: [Landmark]) -> Layout {
-  Layout(session.country, generation, session.history.walk.stones, numbered, @scales)
+  Layout(session.country, generation, @set_stones, numbered, @scales)
 }
 
 view Sheet(children: view(), ...div) {
@@ -59,12 +60,7 @@ view Map(generation: Int, featured: [Int], layout: Layout, children: view()) {
     </g>
     <Holdings land={@country} border={@border}/>
     <g aria-hidden="true">
-      <SetStones
-        stones={session.outing.stones}
-        generation={generation}
-        except={featured}
-        layout={layout}
-      />
+      <SetStones stones={@set_stones} generation={generation} except={featured} layout={layout}/>
       children()
     </g>
   </svg>
@@ -72,12 +68,13 @@ view Map(generation: Int, featured: [Int], layout: Layout, children: view()) {
 
 pub view WalkMap() {
   // This leaves out a stone that's only being tried, so that the rest keeps still as it's moved.
-  live walk = session.history.walk
-  live arranged = arrange(@walk.generation, @walk.stops.map(stop => stop.landmark))
+  live stops = session.history.walk.stops.map(stop => stop.landmark)
+  live generation = session.history.walk.generation
+  live arranged = arrange(@generation, @stops)
 
   <Sheet>
     <Map
-      generation={session.outing.generation}
+      generation={@generation}
       featured={session.outing.stops.map(it => it.landmark.id)}
       layout={@arranged}
     >

@@ -58,7 +58,7 @@ view Waymarks() {
 
 // Shows where the walk begins.
 pub view StartFlag(layout: Layout) {
-  live foot = route.position(session.history.walk.border, -16.0)
+  live foot = route.position(session.outing.border, -16.0)
   live flag = layout.flag(session.country, @foot)
   live (tip, bottom) = @flag.cloth()
 

@@ -199,3 +199,15 @@ test "starting again erases no game but the one that the player was asked about"
   expect tab.stored(:local, "bounds/6") == newer
   expect tab.has_text(css(".purse"), "6 strikes left")
 }
+
+test "a stone from a tab that has fallen behind only brings it up to date" {
+  tab = open_yarnbury()
+  tab.click("Set a stone")
+  player.steer_to(tab, 700, 60)
+  elsewhere = own_save(`{"moves":[{"set_stone":[900,440,true]}]}`)
+  tab.store(:local, "bounds/6", elsewhere, is_heard: false)
+  tab.click("Strike")
+  expect tab.stored(:local, "bounds/6") == elsewhere and tab.is_visible("2 stones")
+  expect tab.attribute(css(".stop.struck"), "transform") == "translate(900 440)"
+  expect tab.is_disabled("Set a stone")
+}
