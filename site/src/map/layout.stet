@@ -126,8 +126,11 @@ fn Layout.move_aside(edit self, land: Land, stones: [Landmark], generation: Int)
   standing = land.landmarks.filter(it => it.stands_in(generation))
   scale = @scales.marker
   for stone in stones {
+    drawing = @symbol_claim(stone).area
     is_crowded = standing.any(it => {
-      it.since > stone.since and distance(it.at, stone.at) < F64(clearance) * scale
+      it.since > stone.since
+        and distance(it.at, stone.at) < F64(clearance) * scale
+        and overlap(@symbol_claim(it).area, drawing) > drawing.width * drawing.height / 8.0
     })
 
     if not is_crowded { continue }

@@ -50,7 +50,7 @@ test "wherever a tree or a ford comes up by a stone, both are in view, with thei
         expect share_hidden(part, parts[..index] + parts[index + 1..]) < 0.2
       }
 
-      expect layout.asides.keys() == [stone.id]
+      expect layout.aside(newcomer.id) == Vector {}
     }
   }
 }
@@ -75,4 +75,12 @@ test "on a phone, the number of a stone that's being tried doesn't hide the oak 
   stone = stone_at(land, first_walk, Point { x: 700, y: 60 })
   badge = badge_area(Vector.of(stone.at) + layout.badge(stone), phone)
   expect overlap(badge, layout.symbol_claim(first_walk.stops[4].landmark).area) == 0.0
+}
+
+// In the ticket's case 8, a thorn comes up beside this stone in 1840.
+test "a stone is drawn in its place if its new neighbour's drawing barely touches it" {
+  land = Land(6)
+  stone = Landmark { ..stone_at(land, replay(land, []).walk, Point { x: 110, y: 480 }), since: 7 }
+  expect land.landmarks.any(it => it.since == 8 and distance(it.at, stone.at) < 24.0)
+  expect Layout(land, 8, [stone], [], Scales {}).asides.is_empty()
 }
