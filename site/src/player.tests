@@ -109,6 +109,7 @@ pub fn play(tab: BrowserTab, moves: [Move]) {
     match move {
       :strike(stop, with_buns) => strike(tab, stop, with_buns: with_buns)
       :set_stone(x, y, with_buns) => set_stone(tab, x, y, with_buns: with_buns)
+      :take_back => tab.click("Take back")
       :pass_years => {
         pass_years(tab)
         tab.click(css(".book footer .primary"))

@@ -7,13 +7,16 @@ import ./geometry { Point, fewest_corners }
 import ./landmarks { Landmark, last_generation }
 import ./route
 import ./stones { is_set_and_struck, may_set_stone, set_stone }
-import ./walk { Strike, Walk, are_set_by, has_right_stops, may_strike, surviving_spots }
+import ./walk {
+  Strike, Walk, are_set_by, has_right_stops, has_taken_back, may_strike, surviving_spots,
+}
 
 // All that a player can do. A game is saved as a list of these.
 pub type Move =
   | strike(stop: Int, with_buns: Bool)
   | pass_years
   | set_stone(x: Int, y: Int, with_buns: Bool)
+  | take_back
 
 pub Move is Json
 
@@ -100,10 +103,15 @@ pub fn Game.play(edit self, land: Land, move: Move) -> Bool {
     @walk.stones == old @walk.stones
   }
 
+  // Only this walk's latest strike can be taken back, and it always can.
+  claim if move == :take_back and not old @is_over() { result == not old @walk.strikes.is_empty() }
+  claim if move == :take_back and result { has_taken_back(old @walk, @walk) }
+
   if @is_over() { return false }
   match move {
     :strike(stop, with_buns) => @walk.strike(Strike { stop, with_buns })
     :set_stone(x, y, with_buns) => set_stone(land, edit @walk, Point { x, y }, with_buns)
+    :take_back => @walk.take_back()
     :pass_years => {
       next = set_out(land, @walk.generation + 1, @walk.next_border(), @walk.stones)
       @past.push(replace(edit @walk, next))

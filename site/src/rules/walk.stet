@@ -260,6 +260,33 @@ pub fn Walk.strike(edit self, strike: Strike) -> Bool {
   true
 }
 
+// The rule: the latest strike goes, and nothing else changes. A stone that it set stays.
+pub spec fn has_taken_back(before: Walk, after: Walk) -> Bool {
+  latest = before.strikes.last() else return false
+  before.strikes == after.strikes + [latest]
+    and identical(after, Walk { ..before, strikes: after.strikes })
+}
+
+// Returns false if there's no strike to take back.
+pub fn Walk.take_back(edit self) -> Bool {
+  claim result == not old @strikes.is_empty()
+  claim if result { has_taken_back(old self, self) } else { identical(self, old self) }
+
+  // The player is never left short: the same strike can be made afresh, buns and all.
+  claim if old @strikes.last() is some(taken) { may_strike(self, taken) }
+
+  // If the years passed now, the border would be the one from before, less that strike's corner.
+  claim if old @strikes.last() is some(taken) {
+    if survives(old self, taken) {
+      surviving_spots(old self) == surviving_spots(self) + [@stops[taken.stop].landmark.at]
+    } else {
+      surviving_spots(old self) == surviving_spots(self)
+    }
+  }
+
+  @strikes.pop() is not none
+}
+
 pub fn Walk.stones_left(self) -> Int { most_stones - @stones.size }
 
 // The rule: a stone takes a strike, a game has three, and at most one can be set on a walk.
