@@ -1,4 +1,6 @@
+.spending { display: flex; align-items: center; gap: 1rem }
 .purse {
+  flex: 1;
   display: flex;
   justify-content: space-between;
   margin: 0;
@@ -31,6 +33,20 @@
 }
 .purse i:last-of-type { margin-right: 6px }
 .spent { opacity: 0.18 }
+
+/* The purse folds into two lines to make room for the button. */
+.purse:not(:only-child) { flex-wrap: wrap; justify-content: start; column-gap: 0.9rem }
+.purse:not(:only-child) > :first-child { width: 100% }
+.spending button.take-back {
+  min-height: 2.75rem;
+  padding-inline: 0.8rem;
+  font-size: 0.92rem;
+  white-space: nowrap;
+  color: var(--madder);
+  background: none;
+  border-radius: 1.4rem;
+  box-shadow: inset 0 0 0 1.5px var(--madder);
+}
 
 .strikes { display: grid; grid-template-columns: 1fr 1fr; gap: 0.5rem }
 /* With its gap, this row covers the big button that it replaces, so a double click makes no move. */

@@ -5,7 +5,10 @@ import ../rules/landmarks { generation_years }
 import ../rules/walk { Strike, most_buns, most_stones, most_strikes }
 
 pub view Controls() {
-  <Purse/>
+  <div class="spending">
+    <Purse/>
+    if session.has_begun and not session.is_choosing { <TakeBack/> }
+  </div>
   if not session.has_begun {
     <div class="setting-out">
       <button class="primary big" autofocus on.click={session.halt_or_walk_on()}>"Set out"</button>
@@ -35,6 +38,18 @@ view Purse() {
       <span>{@stones.with_noun("stone", "stones")}</span>
     </span>
   </p>
+}
+
+// This is beside the purse that it refills, and in the corner that's furthest from Back.
+view TakeBack() {
+  <button
+    class="take-back"
+    aria-keyshortcuts="U"
+    disabled={not session.can_take_back}
+    on.click={session.take_back()}
+  >
+    <Icon name={icons.undo_2}/>"Take back"
+  </button>
 }
 
 view Strikes() {

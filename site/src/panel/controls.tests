@@ -66,3 +66,21 @@ test "in any window, a double click on a big button can't strike, or skip a reck
   tab.click("Let 25 years pass")
   expect not tab.bounding_box("See the final map").overlaps(years)
 }
+
+test "on a phone, Take back is big, far from Back, keeps still, and hides none of the children" {
+  set_time_limit(2m)
+  tab = open_yarnbury()
+  tab.resize(390, 800)
+  for stop in [0, 4] { strike(tab, stop) }
+  (button, back) = (tab.bounding_box("Take back"), tab.bounding_box("Back"))
+  expect button.width >= 88.0 and button.height >= 44.0 and button.y + button.height <= 800.0
+  expect button.x > back.x + back.width + 100.0 and button.y + button.height + 44.0 < back.y
+  children = tab.bounding_box(css(".party"))
+  expect children.y + children.height <= tab.bounding_box(css(".book footer")).y
+  expect not tab.overflows_horizontally(css("html"))
+  walk_home(tab)
+  for left in [7, 8] {
+    tab.tap("Take back")
+    expect tab.is_visible("{left} strikes left") and tab.bounding_box("Take back") == button
+  }
+}

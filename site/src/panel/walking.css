@@ -28,7 +28,9 @@
 /* It stays on the page while it's empty, so that a screen reader hears it fill. */
 .objections:not(:has(p)) { position: absolute }
 
-/* On a phone, the first page has to fit between the map and the buttons. */
+/* On a phone, the first page has to fit between the map and the buttons, as do the five children. */
 @media (max-width: 40rem) {
-  .opening { gap: 0.35rem; padding-top: 0.55rem; font-size: 0.92rem; line-height: 1.27 }
+  .leaf { gap: 0.35rem; padding-top: 0.55rem }
+  .party li { padding-block: 0.1rem }
+  .opening { font-size: 0.92rem; line-height: 1.27 }
 }

@@ -8,23 +8,29 @@ pub type Order =
   | halt_or_walk_on
   | next
   | back
+  | take_back
   | set_stone
   | nudge(east: Int, south: Int)
   | cancel
 
-const stone_command = Command { id: Order.set_stone, label: "Set a stone", keys: "s" }
+// These need no landmark to strike.
+const standing_commands: List<Command<Order>> = [
+  Command { id: Order.take_back, label: "Take back the latest strike", keys: "u" },
+  Command { id: Order.set_stone, label: "Set a stone", keys: "s" },
+]
 
 const strike_commands: List<Command<Order>> = [
   Command { id: Order.strike, label: "Strike the landmark", keys: "space" },
   Command { id: Order.strike_with_buns, label: "Strike it with buns", keys: "b" },
 ]
 
-pub const commands = strike_commands + [
-  Command { id: Order.halt_or_walk_on, label: "Halt, or walk on", keys: "h" },
-  Command { id: Order.next, label: "Go to the next landmark", keys: "right" },
-  Command { id: Order.back, label: "Go back a landmark", keys: "left" },
-  stone_command,
-]
+pub const commands = strike_commands
+  + [
+    Command { id: Order.halt_or_walk_on, label: "Halt, or walk on", keys: "h" },
+    Command { id: Order.next, label: "Go to the next landmark", keys: "right" },
+    Command { id: Order.back, label: "Go back a landmark", keys: "left" },
+  ]
+  + standing_commands
 
 // These take over while a stone's place is being chosen.
 const choosing_commands = strike_commands + [
@@ -43,7 +49,7 @@ fn commands_now() -> List<Command<Order>> {
   if session.is_choosing { return choosing_commands }
 
   // While there's no landmark to strike, Space is left to press the button that has the focus.
-  if session.has_begun and not session.is_past_striking { commands } else { [stone_command] }
+  if session.has_begun and not session.is_past_striking { commands } else { standing_commands }
 }
 
 var listener = shortcuts.Listener()
@@ -71,11 +77,13 @@ pub fn press(event: KeyEvent) {
   match order {
     // A key that's held down would otherwise spend a strike on every landmark that went by.
     :strike | :strike_with_buns if event.repeat => {}
+    :take_back if event.repeat => {}
     :strike => session.strike(false)
     :strike_with_buns => session.strike(true)
     :halt_or_walk_on => session.halt_or_walk_on()
     :next => session.go_to_next()
     :back => session.go_back()
+    :take_back => session.take_back()
     :set_stone => session.choose_stone()
     :nudge(east, south) => session.nudge_stone(east, south, finely: event.shift)
     :cancel => session.cancel_stone()

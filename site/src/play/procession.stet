@@ -32,6 +32,10 @@ pub fn Procession.new(walk: Walk) -> Procession {
   Procession { along: along_of(walk, last.stop), heading }
 }
 
+pub fn halted_at(walk: Walk, stop: Int) -> Procession {
+  Procession { along: along_of(walk, stop), heading: :halted }
+}
+
 fn along_of(walk: Walk, stop: Int) -> F64 { F64(walk.stops[stop].along) }
 
 fn end_of(walk: Walk) -> F64 { F64(walk.stops.last()?.along else 0) + lead_out }

@@ -61,7 +61,7 @@ live trial = if @stone_place is some(at) {
 // The walk that's shown. If a stone could go where it's being held, this has it as a stop.
 pub live outing = @trial?.walk else @history.walk
 
-pub var party = Procession(@outing)
+pub var party = resumed_party()
 
 pub live stage = stage_for(@is_reckoning, @history.is_over())
 
@@ -74,6 +74,7 @@ pub live is_home = @party.is_home(@outing)
 pub live can_go_back = procession.can_visit(@outing, @party.previous_stop(@outing))
 pub live is_past_striking = @is_homeward and not @can_go_back
 pub live can_set_stone = @stage == :walking and @history.walk.can_set_stone()
+pub live can_take_back = @stage == :walking and not @is_choosing and not @outing.strikes.is_empty()
 pub live hoped_for_border = outlook.hoped_for_border(@outing, @in_hand, @is_homeward)
 
 // The strike that was made at the stop in hand, or else a plain one that might be.
@@ -104,8 +105,18 @@ fn take_up(number: Int) {
   @choice = none
   @parish = number
   @moves = saving.records.progress(number).moves
-  @party = Procession(@outing)
+  @party = resumed_party()
   @is_reckoning = false
+}
+
+// Where the game's last move leaves the procession. If that took back a strike, it's at that stop.
+fn resumed_party() -> Procession {
+  if @moves.last() == :take_back
+      and replay(@country, @moves[..@moves.size - 1]).walk.strikes.last() is some(taken) {
+    return procession.halted_at(@outing, taken.stop)
+  }
+
+  Procession(@outing)
 }
 
 // Makes `made` the game's moves. A frozen tab misses what the others save, so if the game has gone
@@ -148,6 +159,10 @@ pub fn strike(with_buns: Bool) {
   }
 
   sounds.thwack()
+}
+
+pub fn take_back() {
+  if @can_take_back and make(:take_back) { @party = resumed_party() }
 }
 
 pub fn choose_stone() {

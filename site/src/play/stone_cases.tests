@@ -5,35 +5,35 @@ import ./old_saves { OldGame, open_saved, yarnbury }
 
 with test_tabs
 
-fn stop_named(name: Str) -> Text { ".stop[data-tip=\"{name}\"]" }
+pub fn stop_named(name: Str) -> Text { ".stop[data-tip=\"{name}\"]" }
 
-fn strike(tab: BrowserTab, name: Str, with_buns: Bool = false) {
+pub fn strike(tab: BrowserTab, name: Str, with_buns: Bool = false) {
   tab.click(css(stop_named(name)))
   tab.click(if with_buns { "With buns" } else { "Strike" })
 }
 
 // A stop's place in the walk, counting from 1, and the odds that the map gives for it.
-fn order_and_odds(tab: BrowserTab, name: Str) -> (Int, Text) {
+pub fn order_and_odds(tab: BrowserTab, name: Str) -> (Int, Text) {
   index = tab.attribute(css(stop_named(name)), "data-stop")?.to_int() else panic("no {name}")
   (index + 1, tab.texts(css("{stop_named(name)} .odds")).join(""))
 }
 
 // The strikes, buns and stones that are left, and the number of stops.
-fn counts(tab: BrowserTab) -> List<Int> {
+pub fn counts(tab: BrowserTab) -> List<Int> {
   tab.texts(css(".purse > span")).filter_map(text => text.cut(' ').0.to_int())
     + [tab.count(css(".stop"))]
 }
 
 fn watching(tab: BrowserTab) -> List<Text> { tab.texts(css(".party li:not(.away) b")) }
-fn odds(tab: BrowserTab) -> Text { tab.texts(css(".sum dd")).last() else "" }
-fn objections(tab: BrowserTab) -> List<Text> { tab.texts(css(".objections p")) }
+pub fn odds(tab: BrowserTab) -> Text { tab.texts(css(".sum dd")).last() else "" }
+pub fn objections(tab: BrowserTab) -> List<Text> { tab.texts(css(".objections p")) }
 
-fn choose(tab: BrowserTab, x: Int, y: Int) {
+pub fn choose(tab: BrowserTab, x: Int, y: Int) {
   tab.click("Set a stone")
   steer_to(tab, x, y)
 }
 
-fn next_walk(tab: BrowserTab) {
+pub fn next_walk(tab: BrowserTab) {
   pass_years(tab)
   tab.click("Gather the children")
 }
