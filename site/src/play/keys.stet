@@ -48,8 +48,10 @@ const choosing_commands = strike_commands + [
 fn commands_now() -> List<Command<Order>> {
   if session.is_choosing { return choosing_commands }
 
-  // While there's no landmark to strike, Space is left to press the button that has the focus.
-  if session.has_begun and not session.is_past_striking { commands } else { standing_commands }
+  // Space is left to "Set out" and "Let 25 years pass" when they take the focus. On the way home, a
+  // click may have left that on "Take back", which a doubled Space mustn't press.
+  is_space_left = not session.has_begun or (session.is_past_striking and session.is_home)
+  if is_space_left { standing_commands } else { commands }
 }
 
 var listener = shortcuts.Listener()

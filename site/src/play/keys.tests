@@ -119,3 +119,36 @@ test "Space lets the years pass once the last landmark is struck, even with stri
   tab.press("space")
   expect tab.is_visible("See the final map")
 }
+
+test "after a click on Take back, Space strikes, and a doubled press doesn't take that back" {
+  set_time_limit(2m)
+  tab = player.open_after(List.filled_by(8, stop => :strike(stop, false)))
+  tab.click("Take back")
+  for _ in 0..2 { tab.press("space") }
+  expect tab.is_visible("0 strikes left")
+  expect becomes_true(10s, () => tab.is_focused("Let 25 years pass"))
+}
+
+test "on Take back, Enter or Space takes back only one, however long it's held" {
+  set_time_limit(2m)
+  (tab, key) = (open_yarnbury(), each("enter", "space"))
+  for stop in 0..3 { strike(tab, stop) }
+  tab_to(tab, "Take back")
+  tab.key_down(key)
+  for _ in 0..2 { tab.key_repeat(key) }
+  tab.key_up(key)
+  expect tab.is_visible("6 strikes left")
+}
+
+test "the keys still work once a click has left Take back with nothing to take" {
+  set_time_limit(2m)
+  tab = player.open_after([:strike(4, false)])
+
+  // This moves the test to Chromium, which has its own way with a disabled button's keys.
+  tab.point_at("Take back", 40.0, 20.0)
+  tab.pointer_down()
+  tab.pointer_up()
+  expect tab.is_disabled("Take back")
+  tab.press("space")
+  expect tab.is_visible("7 strikes left")
+}
