@@ -34,6 +34,12 @@ pub view Help(on.close) {
       "Two strikes near a corner are safer than one, and a landmark a little way off the line can win ground back."
     </p>
     <p>
+      <b>"Take back"</b>
+      " returns this walk's latest strike to you, with its buns, and halts the procession at that landmark. "
+      "Press it again for the strike before. It costs nothing, and works until the years pass. "
+      "If the strike set a stone, the stone stays where it is."
+    </p>
+    <p>
       <b>"Set a stone"</b>
       " to make a corner where there's no landmark. A game has {most_stones} stones, and at most one can be set on a walk. "
       "It must be within {furthest_from_border} units of the border, {edge_margin} or more from the map's edge, {clearance} or more from any landmark or holding, and after your last strike. "
@@ -48,7 +54,7 @@ pub view Help(on.close) {
       <b>"On the map,"</b>
       " the dots are the ancient border, and a ringed holding is out of its old parish. Taking a neighbour's counts against you too. "
       "For a holding's name, point at it, or tab to the map and press the up and down arrows. "
-      "You can double back, but not past a spot that you've struck."
+      "You can double back, but not past a spot that you've struck, unless you take that strike back."
     </p>
     <shortcuts.Sheet commands={keys.commands}/>
   </dialog.Dialog>

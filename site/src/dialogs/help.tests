@@ -17,3 +17,13 @@ test "the help gives the rules' own numbers" with test_tabs {
 
   expect tab.has_text(css(".help .shortcuts"), "Set a stone")
 }
+
+test "the help explains Take back and lists its key, which does nothing while the help is open"
+    with test_tabs {
+  tab = player.open_after([:strike(0, false)])
+  tab.click("How to play")
+  expect tab.has_text(css(".help"), "Take back returns this walk's latest strike to you")
+  expect tab.has_text(css(".help .shortcuts"), "Take back the latest strike")
+  for key in ["u", "escape"] { tab.press(key) }
+  expect tab.is_visible("7 strikes left")
+}
