@@ -39,7 +39,9 @@ pub fn open_after(moves: [Move]) -> BrowserTab {
 pub fn marker(stop: Int) -> Text { css(".stop[data-stop='{stop}']") }
 
 pub fn strike(tab: BrowserTab, stop: Int, with_buns: Bool = false) {
-  tab.click(marker(stop))
+  // If they're halted there already, as after taking back, a press on the landmark would strike it.
+  is_halted_there = has_one(tab, ".stop.in-hand[data-stop='{stop}']") and tab.is_visible("Walk on")
+  if not is_halted_there { tab.click(marker(stop)) }
   tab.click(if with_buns { "With buns" } else { "Strike" })
 }
 

@@ -12,6 +12,7 @@ type Which = first | second
 
 type Step =
   | strike(Which)
+  | take_back(Which)
   | start_again(Which)
   | change_parish(Which)
   | reload(Which)
@@ -20,12 +21,13 @@ type Step =
 
 fn draw_step(edit rng: Rng) -> Step {
   which = Which.all[rng.below(2)]
-  match rng.below(10) {
+  match rng.below(12) {
     0 => :start_again(which)
     1 | 2 => :change_parish(which)
     3 => :reload(which)
     4 => :fill_storage
     5 => :make_room
+    6 => :take_back(which)
     else => :strike(which)
   }
 }
@@ -62,6 +64,10 @@ fn take_step(tabs: [BrowserTab], edit model: Model, step: Step) {
       stop = model.shown(which).strikes
       player.strike(tabs[Int(which)], stop)
       model.play(which, stop + 1)
+    }
+    :take_back(which) => {
+      tabs[Int(which)].press("u")
+      if model.shown(which).strikes > 0 { model.play(which, model.shown(which).strikes - 1) }
     }
     :start_again(which) => if model.shown(which).strikes > 0 {
       player.start_again(tabs[Int(which)])

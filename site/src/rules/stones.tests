@@ -128,6 +128,7 @@ test "in any game with stones, the stops are the model's, and nothing that's str
         _ = played.play(land, :strike(stop, rng.chance(0.3)))
       }
 
+      if rng.chance(0.15) { _ = played.play(land, :take_back) }
       now = played.walk
       expect now.stops.map(it => (it.landmark.id, it.along)) == model_stops(land, now)
       expect now.stones.map(stone => stone.at) == places and places.size <= 3
