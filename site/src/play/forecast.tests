@@ -1,0 +1,84 @@
+// The forecast, on the page in parish 6. The numbered cases are those of the ticket that mended it.
+import test_tabs { BrowserTab, css }
+import ../player { at, has_one, open_after, open_yarnbury, path_of, walk_home, yarnbury }
+import ./stone_cases { choose, next_walk, stop_named, strike }
+
+with test_tabs
+
+// The figure, and how many holdings are marked.
+fn forecast(tab: BrowserTab) -> (Text, Int) {
+  (tab.texts(css(".outlook b")).join(""), tab.count(css(".stake")))
+}
+
+fn marked(tab: BrowserTab) -> List<Text> {
+  holdings = yarnbury().holdings.filter(it => has_one(tab, ".stake{at(it.at.x, it.at.y)}"))
+  holdings.map(it => it.name).sorted()
+}
+
+test "case 1: the border before the first strike isn't counted on" {
+  set_time_limit(2m)
+  tab = open_yarnbury()
+  lost: List<Text> = [
+    "Goose Leys", "Ivy Cottage", "Rose Cottage", "The Bee House", "The Hayward's", "The Malt House",
+    "The Old Forge",
+  ]
+  tab.click(css(stop_named("Grey Stone")))
+  expect marked(tab) == lost
+  tab.click("Back")
+  for name in ["Grey Stone", "Palmer's Stone", "Badger Elm", "Grey Elm", "Tinker's Elm"] {
+    strike(tab, name)
+    expect forecast(tab) == ("33 of 40", 7) and marked(tab) == lost
+    expect path_of(tab, ".closing") == "M229,154L890,376"
+  }
+
+  walk_home(tab)
+  expect forecast(tab) == ("33 of 40", 7) and marked(tab) == lost
+  expect path_of(tab, ".pencil") == "M890,376L543,724L133,509L79,355L229,154Z"
+  expect not has_one(tab, ".closing")
+}
+
+test "case 2: with the eighth strike in hand, the border ahead isn't counted on" {
+  set_time_limit(2m)
+  tab = open_after(List.filled_by(7, stop => :strike(stop, false)))
+  expect forecast(tab) == ("40 of 40", 0)
+  tab.click(css(stop_named("Palmer's Stone")))
+  expect forecast(tab) == ("25 of 40", 15) and path_of(tab, ".closing") == "M543,724L283,136"
+  tab.click(css(stop_named("Lover's Elm")))
+  expect forecast(tab) == ("17 of 40", 23)
+  for button in ["Strike", "Take back"] {
+    tab.click(button)
+    expect forecast(tab) == ("17 of 40", 23)
+  }
+}
+
+test "case 3: the line follows the border to where that passes the last stop" {
+  set_time_limit(2m)
+  tab = open_yarnbury()
+  steps = [("Weeping Thorn", 40), ("Martlet Oak", 38), ("Grey Stone", 38), ("Grey Elm", 22)]
+  for (name, count) in steps {
+    strike(tab, name)
+    expect forecast(tab).0 == "{count} of 40"
+  }
+
+  next_walk(tab)
+  strike(tab, "Weeping Thorn")
+  expect forecast(tab) == ("22 of 40", 0)
+  tab.click("Take back")
+  strike(tab, "Grey Stone")
+  expect forecast(tab) == ("16 of 40", 10) and path_of(tab, ".closing") == "M249,172L890,376"
+}
+
+test "a stone that takes the eighth strike gives the forecast that was shown for it" {
+  set_time_limit(2m)
+  tab = open_after(List.filled_by(7, stop => :strike(stop, false)))
+  choose(tab, 900, 440)
+  shown = forecast(tab)
+  tab.click("Strike")
+  expect tab.is_visible("The walk is done") and forecast(tab) == shown
+}
+
+test "with no spot at all, nothing is pencilled or marked" {
+  tab = open_yarnbury()
+  expect path_of(tab, ".pencil") == "" and not has_one(tab, ".closing")
+  expect tab.count(css(".stake")) == 0
+}
