@@ -3,7 +3,7 @@ text { text-anchor: middle; font-family: system-ui, sans-serif; font-weight: 700
 .arrow { fill: var(--madder) }
 .pennant { fill: #f2c53d; stroke: var(--ink); stroke-width: 2; stroke-linejoin: round }
 
-.pencil {
+.pencil, .closing {
   fill: none;
   stroke: var(--ink);
   stroke-width: 2.4;

@@ -76,6 +76,11 @@ view Pencil() {
     class="pencil"
     d={if session.is_homeward { paths.ring(@spots) } else { paths.line(@spots) }}
   />
+  if not session.is_homeward
+      and @spots.first() is some(first)
+      and session.hoped_for_border.last() is some(last) {
+    <path class="closing" d={paths.line([last, first])}/>
+  }
 }
 
 // The ground round a landmark, which is easier to press than the landmark is.

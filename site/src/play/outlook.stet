@@ -1,7 +1,7 @@
 // What the strikes so far would make of the border, to help the player choose the next.
 import ../rules/geometry { Point }
 import ../rules/route
-import ../rules/walk { Strike, Walk, may_strike, survives, surviving_spots }
+import ../rules/walk { Strike, Walk, may_strike, most_strikes, passing, survives, surviving_spots }
 
 // The stops that are struck, and the one in hand if that could be too.
 fn chosen_stops(walk: Walk, in_hand: Int?) -> List<Int> {
@@ -14,8 +14,8 @@ pub fn chosen_spots(walk: Walk, in_hand: Int?) -> List<Point> {
   chosen_stops(walk, in_hand).map(stop => walk.stops[stop].landmark.at)
 }
 
-// The next border, if every chosen spot were remembered. Until the walk is over, the part that lies
-// ahead is taken to stay as it is, so that only the corners already cut are counted.
+// The next border, if every chosen spot were remembered. While more could be struck, the border is
+// taken to stay as it is as far as the last stop. Nothing from there to the first spot can be kept.
 pub fn hoped_for_border(walk: Walk, in_hand: Int?, is_over: Bool) -> List<Point> {
   // Once nothing more can be struck, it promises just what the years will give if every spot
   // survives.
@@ -29,9 +29,13 @@ pub fn hoped_for_border(walk: Walk, in_hand: Int?, is_over: Bool) -> List<Point>
   spots = chosen_spots(walk, in_hand)
   if is_over { return spots }
   if stops.is_empty() { return walk.border }
-  from = F64(walk.stops[stops[stops.size - 1]].along)
-  to = F64(walk.stops[stops[0]].along) + route.length(walk.border)
-  spots + route.corners_between(walk.border, from, to)
+  (latest, last) = (stops[stops.size - 1], walk.stops.size - 1)
+  if stops.size == most_strikes or latest == last { return spots }
+
+  // The last stop may have been put off, even to beyond the border's end.
+  to = F64(passing(walk.border, walk.stops[last].landmark.at))
+  corners = route.corners_between(walk.border, F64(walk.stops[latest].along), to)
+  spots + corners + [route.position(walk.border, to).rounded()]
 }
 
 // A strike gives the line that was shown for it. The eighth sends the procession home.

@@ -13,14 +13,14 @@ fn square_walk() -> Walk {
   Walk(0, points([(0, 0), (400, 0), (400, 400), (0, 400)]), landmarks, [])
 }
 
-test "only the corners that have been walked past are cut off" {
+test "the corners that have been walked past are cut off, and so are those beyond the last stop" {
   var walk = square_walk()
   expect hoped_for_border(walk, none, false) == walk.border
   expect walk.strike(Strike { stop: 0 })
   expect hoped_for_border(walk, 1, false)
-    == points([(200, 0), (400, 200), (400, 400), (0, 400), (0, 0)])
+    == points([(200, 0), (400, 200), (400, 400), (0, 400), (0, 200)])
   expect hoped_for_border(walk, 0, false)
-    == points([(200, 0), (400, 0), (400, 400), (0, 400), (0, 0)])
+    == points([(200, 0), (400, 0), (400, 400), (0, 400), (0, 200)])
 }
 
 test "at the end of the walk, it joins just the struck spots" {
