@@ -152,3 +152,32 @@ test "the keys still work once a click has left Take back with nothing to take" 
   tab.press("space")
   expect tab.is_visible("7 strikes left")
 }
+
+// Holds a key down for three seconds, in which it repeats.
+fn hold(tab: BrowserTab, key: Str) {
+  tab.key_down(key)
+  for _ in 0..12 {
+    wait(250ms)
+    tab.key_repeat(key)
+  }
+
+  tab.key_up(key)
+}
+
+test "Space that's held on the eighth strike stops at the end of the walk" {
+  set_time_limit(2m)
+  tab = open_yarnbury()
+  for stop in [0, 4, 6, 8, 16, 20, 21] { strike(tab, stop) }
+  tab.click(marker(24))
+  hold(tab, "space")
+  expect tab.is_visible("The walk is done") and tab.is_focused("Let 25 years pass")
+  if each(true, false) {
+    tab.reload()
+    expect tab.is_visible("0 strikes left") and tab.is_enabled("Take back")
+    expect tab.texts(css("[aria-current] span")) == ["1640"]
+  } else {
+    expect tab.is_visible("0 strikes left") and tab.is_enabled("Take back")
+    tab.press("space")
+    expect tab.is_visible("1665: 4 of 8 spots remembered")
+  }
+}
