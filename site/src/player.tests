@@ -21,16 +21,16 @@ import ./rules/game { Move }
 pub fn yarnbury() -> Land { Land(6) }
 
 // The sound is off, which lets most tests run in the simulated browser.
-pub fn open_yarnbury() -> BrowserTab {
-  tab = open_tab("/")
+pub fn open_yarnbury(browser: Str = "tab") -> BrowserTab {
+  tab = open_tab("/", browser: browser)
   tab.store(:local, "bounds-muted", "true")
   tab.set_frame_rate(10)
   tab
 }
 
 // Opens parish 6 with these moves already saved.
-pub fn open_after(moves: [Move]) -> BrowserTab {
-  tab = open_yarnbury()
+pub fn open_after(moves: [Move], browser: Str = "tab") -> BrowserTab {
+  tab = open_yarnbury(browser: browser)
   progress = `{"moves":` + json.encode(moves) + "}"
   tab.store(:local, "bounds/6", `{"progress":` + progress + `,"place":1,"revision":0}`)
   tab

@@ -1,5 +1,6 @@
 import test_tabs { BrowserTab, becomes_true, css, open_tab, role, wait }
-import ../player { marker, open_yarnbury, strike, walk_home }
+import ../player { marker, open_yarnbury, open_after, steer_to, stone_place, strike, walk_home }
+import ../rules/game { Move }
 
 with test_tabs
 
@@ -122,7 +123,7 @@ test "Space lets the years pass once the last landmark is struck, even with stri
 
 test "after a click on Take back, Space strikes, and a doubled press doesn't take that back" {
   set_time_limit(2m)
-  tab = player.open_after(List.filled_by(8, stop => :strike(stop, false)))
+  tab = open_after(List.filled_by(8, stop => :strike(stop, false)))
   tab.click("Take back")
   for _ in 0..2 { tab.press("space") }
   expect tab.is_visible("0 strikes left")
@@ -142,7 +143,7 @@ test "on Take back, Enter or Space takes back only one, however long it's held" 
 
 test "the keys still work once a click has left Take back with nothing to take" {
   set_time_limit(2m)
-  tab = player.open_after([:strike(4, false)])
+  tab = open_after([:strike(4, false)])
 
   // This moves the test to Chromium, which has its own way with a disabled button's keys.
   tab.point_at("Take back", 40.0, 20.0)
@@ -153,11 +154,11 @@ test "the keys still work once a click has left Take back with nothing to take" 
   expect tab.is_visible("7 strikes left")
 }
 
-// Holds a key down for three seconds, in which it repeats.
+// Holds a key down for three seconds, in which it comes 12 times.
 fn hold(tab: BrowserTab, key: Str) {
   tab.key_down(key)
-  for _ in 0..12 {
-    wait(250ms)
+  for _ in 0..11 {
+    wait(275ms)
     tab.key_repeat(key)
   }
 
@@ -180,4 +181,66 @@ test "Space that's held on the eighth strike stops at the end of the walk" {
     tab.press("space")
     expect tab.is_visible("1665: 4 of 8 spots remembered")
   }
+}
+
+type Situation =
+  | gathering
+  | third_in_hand
+  | eighth_in_hand
+  | eighth_is_a_stone
+  | last_stop_in_hand
+  | going_home
+  | home
+  | reckoning
+
+// Brings a game to that point, in a browser of its own.
+fn open_at(situation: Situation, browser: Str) -> BrowserTab {
+  count = match situation {
+    :gathering => 0
+    :third_in_hand | :last_stop_in_hand => 2
+    :eighth_in_hand | :eighth_is_a_stone => 7
+    :going_home | :home | :reckoning => 8
+  }
+
+  tab = open_after(List.filled_by(count, index => Move.strike(3 * index, false)), browser: browser)
+  match situation {
+    :gathering | :going_home => {}
+    :third_in_hand | :eighth_in_hand => tab.click("Next")
+    :last_stop_in_hand => tab.click(marker(29))
+    :home => walk_home(tab)
+    :reckoning => player.pass_years(tab)
+    :eighth_is_a_stone => {
+      tab.press("s")
+      steer_to(tab, 160, 540)
+    }
+  }
+
+  tab
+}
+
+test "at any point of a walk, a key that's held makes just the move that a tap of it makes" {
+  set_time_limit(4m)
+  situation = each(Situation.all)
+  key = each("space", "enter", "b", "u", "s", "h", "escape")
+  (tapped, held) = (open_at(situation, "tapped"), open_at(situation, "held"))
+  tapped.press(key)
+  hold(held, key)
+  expect held.stored(:local, "bounds/6") == tapped.stored(:local, "bounds/6")
+  expect held.is_visible("Halt") == tapped.is_visible("Halt")
+}
+
+test "a held arrow repeats, from stop to stop, with a stone, and round the holdings" {
+  set_time_limit(2m)
+  tab = open_after([:strike(0, false)])
+  hold(tab, "right")
+  expect tab.attribute(css(".stop.in-hand"), "data-stop") == "12"
+  hold(tab, "left")
+  expect tab.attribute(css(".stop.in-hand"), "data-stop") == "1"
+  tab.focus(css("#holding-1"))
+  hold(tab, "down")
+  expect tab.is_focused(css("#holding-13"))
+  tab.press("s")
+  steer_to(tab, 300, 200)
+  hold(tab, "right")
+  expect stone_place(tab) == "at 420,200"
 }
