@@ -72,14 +72,17 @@ fn order_for(event: KeyEvent) -> Order? { @listener.press(event, commands_now())
 pub fn press(event: KeyEvent) {
   if session.stage != :walking { return }
 
+  // The browser would take a repeat for a press of whichever button has had the focus since.
+  if event.key == " " and event.repeat { return event.prevent_default() }
+
   // Space is left to a button that the player has tabbed to, but not one that a click left focused.
   if event.key == " " and @is_tabbing and not event.target_is_self { return }
   order = order_for(event) else return
   stop_tabbing()
+
+  // Only the arrows repeat.
+  if event.repeat and order is not :next | :back | :nudge(_, _) { return }
   match order {
-    // A key that's held down would otherwise spend a strike on every landmark that went by.
-    :strike | :strike_with_buns if event.repeat => {}
-    :take_back if event.repeat => {}
     :strike => session.strike(false)
     :strike_with_buns => session.strike(true)
     :halt_or_walk_on => session.halt_or_walk_on()
