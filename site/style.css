@@ -66,6 +66,9 @@ main {
 .sheet .zoomable-buttons { inset: auto 0.5rem 8.5% auto }
 .sheet .overlay { position: absolute; inset: 0; pointer-events: none; will-change: transform }
 
+/* A label gives way to whatever is beneath it. Even the header's can fall on the map. */
+.label { pointer-events: none }
+
 .book {
   display: flex;
   flex-direction: column;

@@ -58,7 +58,7 @@ view Page() {
     if @open_dialog == :parishes { <County on.close={@open_dialog = none}/> }
     if @open_dialog == :help { <Help on.close={@open_dialog = none}/> }
     <dialog.ConfirmDialog/>
-    <tooltips.Tooltips/>
+    <tooltips.Tooltips popup_class="label"/>
   </main>
 }
 
