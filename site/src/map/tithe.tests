@@ -1,7 +1,8 @@
-import test_tabs { css }
+import test_tabs { BrowserTab, css, wait }
 import ../land/land { Land }
 import ../play/old_saves { open_saved, pudton }
-import ../player { at, has_one }
+import ../play/stone_cases { next_walk, strike }
+import ../player { at, has_one, open_yarnbury, pass_years, set_stone }
 
 with test_tabs
 
@@ -22,4 +23,56 @@ test "the borders before the year that's shown are drawn faintly, and none after
   expect tab.count(css(".earlier")) == 2
   for border in pudton.borders[..2] { expect has_one(tab, ".earlier[d='{border}']") }
   expect has_one(tab, ".changed-hands[fill-rule='evenodd'][d$='{pudton.borders[2]}']")
+}
+
+fn open_parish(parish: Int) -> BrowserTab {
+  tab = open_yarnbury()
+  tab.visit("/?parish={parish}")
+  tab
+}
+
+fn see_the_final_map(tab: BrowserTab) {
+  pass_years(tab)
+  tab.click("See the final map")
+}
+
+fn is_clear_of_the_year(tab: BrowserTab, selector: Str) -> Bool {
+  not tab.bounding_box(css(selector)).overlaps(tab.bounding_box(css(".cartouche")))
+}
+
+test "in parish 304, the year is clear of Mount Folly and its number" {
+  set_time_limit(2m)
+  tab = open_parish(304)
+  see_the_final_map(tab)
+  tab.resize(each(1280, 390), 800)
+  expect tab.texts(css(".cartouche")) == ["1840"] and tab.texts(css(".tag{at(494, 65)}")) == ["4"]
+  expect is_clear_of_the_year(tab, ".tag{at(494, 65)}")
+  expect is_clear_of_the_year(tab, ".holding[data-tip^='Mount Folly']")
+}
+
+test "in parish 3, the year is clear of a set stone, Weaver's Cot and its number, even at full zoom" {
+  set_time_limit(2m)
+  tab = open_parish(3)
+  strike(tab, "Raven Stone")
+  set_stone(tab, 440, 34, with_buns: true)
+  strike(tab, "Maiden Elm", with_buns: true)
+  for name in ["Hermit's Oak", "Beggar's Elm", "Gospel Stone"] { strike(tab, name) }
+  next_walk(tab)
+  see_the_final_map(tab)
+  tab.resize(each(1280, 390), 800)
+  tab.click("Show 1665")
+  expect tab.texts(css(".summary b")) == ["13 of 40"]
+    and tab.texts(css(".tag{at(461, 49)}")) == ["5"]
+  if each(false, true) {
+    for _ in 0..2 { tab.click("Zoom in") }
+    tab.focus(css(".zoomable-frame"))
+    for _ in 0..20 { tab.press("up") }
+    wait(1s)
+  }
+
+  expect tab.texts(css(".cartouche")) == ["1665"]
+  for part in [".set-stone", ".holding[data-tip^=\"Weaver's Cot\"]", ".tag{at(461, 49)}"] {
+    expect is_clear_of_the_year(tab, part)
+    expect tab.bounding_box(css(part)).overlaps(tab.bounding_box(css(".zoomable-frame")))
+  }
 }
