@@ -76,3 +76,22 @@ test "in parish 3, the year is clear of a set stone, Weaver's Cot and its number
     expect tab.bounding_box(css(part)).overlaps(tab.bounding_box(css(".zoomable-frame")))
   }
 }
+
+// A holding or a stone can be almost anywhere, and the zoomed map moves, so no place on it is safe.
+test "in any window and at any zoom, the year is large, in view, and outside the map's frame" {
+  set_time_limit(2m)
+  tab = open_saved(pudton)
+  (width, height) = each((1280, 800), (1920, 700), (390, 800), (844, 390), (800, 1200))
+  tab.resize(width, height)
+  for _ in 0..2 {
+    (year, frame) = (tab.bounding_box(css(".cartouche")), tab.bounding_box(css(".zoomable-frame")))
+    expect not year.overlaps(frame) and year.height >= 18.0
+    expect year.y >= 0.0 and 0.0 <= year.x <= F64(width) - year.width
+
+    // The year takes no room that the map or the row of years needs.
+    years = tab.bounding_box(css(".timeline"))
+    expect years.y + years.height <= F64(height) and not tab.overflows_horizontally(css("html"))
+    tab.click("Zoom in")
+    wait(1s)
+  }
+}
