@@ -39,8 +39,10 @@
 /* The map lies on a desk, with the parish book open beside it. */
 main {
   --timeline-height: 4.25rem;
+  --year-height: 0rem;
+  --map-height: calc(100dvh - var(--year-height) - var(--timeline-height) - 2rem);
   display: grid;
-  grid-template-columns: minmax(0, calc((100dvh - var(--timeline-height) - 2rem) * 1.25)) 23rem;
+  grid-template-columns: minmax(0, calc(var(--map-height) * 1.25)) 23rem;
   justify-content: center;
   gap: 1rem;
   height: 100dvh;
@@ -48,6 +50,7 @@ main {
   color: var(--ink);
   background: radial-gradient(at 35% 40%, #36473c, var(--desk) 75%);
 }
+main:has(.cartouche) { --year-height: clamp(1.4rem, 4dvh, 2rem) }
 
 .desk { align-self: center }
 

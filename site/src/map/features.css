@@ -10,3 +10,6 @@
 .scenery { opacity: 0.42; pointer-events: none }
 .enlarged { scale: var(--marker-scale, 1) }
 .tether { fill: #23335c; stroke: #23335c; stroke-width: 2.4; pointer-events: none }
+
+/* Enlarged from its foot, a stone at the very top would lose its tip under the tithe map's year. */
+:global(.zoomable-frame) .enlarged { transform-origin: 0 -8px }

@@ -15,7 +15,7 @@ import ./ground { StoneGround }
 import ./layout { Layout, scales_for }
 import ./picker { Picker }
 import ./stops { StartFlag, Stops }
-import ./tithe { Tithe }
+import ./tithe { Cartouche, Tithe }
 import ./walkers { Walkers }
 
 const view_box = "0 0 {map_width} {map_height}"
@@ -112,6 +112,7 @@ pub view SurveyMap() {
   }
 
   <Sheet on.focusin={follow_keyboard()}>
+    <Cartouche/>
     <Zoomable label="The tithe map" most={4.0} zoom={edit @framed}>
       <Map generation={hindsight.generation} featured={[]} layout={@arranged}><Tithe/></Map>
     </Zoomable>

@@ -9,5 +9,12 @@ text { text-anchor: middle }
 .tag rect { fill: var(--tag); stroke: var(--ink) }
 .tag text { fill: var(--number); font: 700 12px system-ui, sans-serif }
 
-.cartouche rect { fill: var(--paper); stroke: var(--ink) }
-.cartouche text { fill: var(--ink); font-size: 26px; letter-spacing: 0.12em }
+.cartouche {
+  height: calc(var(--year-height) - 2px);
+  margin: 0 0 2px;
+  border-bottom: 1px solid var(--ink);
+  font-size: calc(var(--year-height) * 0.7);
+  line-height: calc(var(--year-height) - 3px);
+  letter-spacing: 0.12em;
+  text-align: center;
+}

@@ -37,9 +37,9 @@ pub view Tithe() {
       <text x="18" y="-15">{entry.holding.number}</text>
     </g>
   }
-  <g class="cartouche" transform="translate(500 14)">
-    <rect x="-58" width="116" height="42"/>
-    <rect x="-54" y="4" width="108" height="34"/>
-    <text y="30">{year_of(@shown)}</text>
-  </g>
+}
+
+// This goes above the map, since anywhere on it could have a holding or a stone.
+pub view Cartouche() {
+  <p class="cartouche">{year_of(hindsight.generation)}</p>
 }
