@@ -6,6 +6,7 @@ text { text-anchor: middle }
 
 .tag { --tag: var(--ink); --number: #fff }
 .tag.returned { --tag: var(--paper); --number: var(--ink) }
+.enlarged { scale: var(--marker-scale, 1); transform-origin: 10px -16px }
 .tag rect { fill: var(--tag); stroke: var(--ink) }
 .tag text { fill: var(--number); font: 700 12px system-ui, sans-serif }
 

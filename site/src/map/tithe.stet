@@ -33,8 +33,10 @@ pub view Tithe() {
       class.returned={not entry.is_astray()}
       transform={paths.moved_to(entry.holding.at)}
     >
-      <rect x="6" y="-28" width="24" height="17" rx="3"/>
-      <text x="18" y="-15">{entry.holding.number}</text>
+      <g class="enlarged">
+        <rect x="6" y="-28" width="24" height="17" rx="3"/>
+        <text x="18" y="-15">{entry.holding.number}</text>
+      </g>
     </g>
   }
 }

@@ -48,6 +48,11 @@ test "in parish 304, the year is clear of Mount Folly and its number" {
   expect tab.texts(css(".cartouche")) == ["1840"] and tab.texts(css(".tag{at(494, 65)}")) == ["4"]
   expect is_clear_of_the_year(tab, ".tag{at(494, 65)}")
   expect is_clear_of_the_year(tab, ".holding[data-tip^='Mount Folly']")
+
+  // The numbers are enlarged on a phone, but not so much that one hides another.
+  expect tab.bounding_box(css(".tag{at(494, 65)} text")).height >= 7.0
+  tags = tab.bounding_boxes(css(".map .tag"))
+  for index, tag in tags { expect not tags[..index].any(other => other.overlaps(tag)) }
 }
 
 test "in parish 3, the year is clear of a set stone, Weaver's Cot and its number, even at full zoom" {
