@@ -59,7 +59,7 @@ test "the scenery is what stands in that year, and a stump for each tree that ha
   expect tab.count(css(".scenery .symbol")) == drawn
 }
 
-fn tab_to_the_holdings(tab: BrowserTab) {
+pub fn tab_to_the_holdings(tab: BrowserTab) {
   for _ in 0..30 {
     tab.press("tab")
     if has_one(tab, ".holding:focus") { return }

@@ -1,5 +1,8 @@
 import test_tabs { BrowserTab, becomes_true, css, open_tab, role, wait }
-import ../player { marker, open_yarnbury, open_after, steer_to, stone_place, strike, walk_home }
+import ../map/features { tab_to_the_holdings }
+import ../player {
+  has_one, marker, open_yarnbury, open_after, steer_to, stone_place, strike, walk_home,
+}
 import ../rules/game { Move }
 
 with test_tabs
@@ -243,4 +246,33 @@ test "a held arrow repeats, from stop to stop, with a stone, and round the holdi
   steer_to(tab, 300, 200)
   hold(tab, "right")
   expect stone_place(tab) == "at 420,200"
+}
+
+fn with_martlet_oak_in_hand(width: Int, height: Int) -> BrowserTab {
+  tab = open_yarnbury()
+  tab.resize(width, height)
+  strike(tab, 0)
+  tab.click(marker(4))
+  tab
+}
+
+// Presses Space, and expects that to strike Martlet Oak and scroll nothing.
+fn expect_space_to_strike(tab: BrowserTab) {
+  wait(1s)
+  before = tab.bounding_boxes(css(".sheet, .leaf h2"))
+  tab.press("space")
+  wait(1s)
+  expect has_one(tab, ".struck[data-stop='4']") and tab.is_visible("6 strikes left")
+  expect tab.bounding_boxes(css(".sheet, .leaf h2")) == before
+}
+
+test "Space strikes after Tab has come to a holding, and presses Take back after Tab has come to that" {
+  set_time_limit(2m)
+  tab = with_martlet_oak_in_hand(each(1280, 390), 800)
+  tab_to_the_holdings(tab)
+  tab.press("down")
+  expect_space_to_strike(tab)
+  tab_to(tab, "Take back")
+  tab.press("space")
+  expect tab.is_visible("7 strikes left")
 }
