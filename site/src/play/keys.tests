@@ -276,3 +276,23 @@ test "Space strikes after Tab has come to a holding, and presses Take back after
   tab.press("space")
   expect tab.is_visible("7 strikes left")
 }
+
+test "wherever Tab stops during a walk, Space strikes unless that's a button" {
+  set_time_limit(4m)
+
+  // In so short a window the panel scrolls, which makes it a stop for Tab too.
+  tab = with_martlet_oak_in_hand(844, 390)
+  var struck_from = Set<Text>()
+  for _ in 0..14 {
+    tab.press("tab")
+    if has_one(tab, "button:focus") { continue }
+    for part in [".holding", ".leaf"] {
+      if has_one(tab, "{part}:focus") { struck_from.add(part) }
+    }
+
+    expect_space_to_strike(tab)
+    tab.press("u")
+  }
+
+  expect struck_from.size == 2
+}
