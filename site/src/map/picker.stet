@@ -1,5 +1,4 @@
 // The layer over the map on which a stone's place is picked. It takes every press meanwhile.
-import ../play/keys
 import ../play/session
 import ../rules/geometry { map_height, map_width }
 import ./paths
@@ -21,7 +20,6 @@ pub view Picker() {
     aria-label="The stone's place, which the arrow keys move"
     tabindex="0"
     autofocus
-    on.keydown={keys.stop_tabbing()}
     on.pointerdown={
       @is_dragging = event.button == 0
       if @is_dragging { follow(event) }

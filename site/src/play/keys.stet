@@ -1,4 +1,5 @@
 // The keys that work during a walk.
+import browser
 import widgets/shortcuts { Command }
 import ./session
 
@@ -65,6 +66,8 @@ pub fn release(event: KeyEvent) {
 
 pub fn stop_tabbing() { @is_tabbing = false }
 
+fn is_on_a_button() -> Bool { document.query_selector("button:enabled:focus") is not none }
+
 // This is apart from `press` so that the proofs of the page's claims needn't look inside the
 // widget.
 fn order_for(event: KeyEvent) -> Order? { @listener.press(event, commands_now()) }
@@ -76,7 +79,7 @@ pub fn press(event: KeyEvent) {
   if event.key == " " and event.repeat { return event.prevent_default() }
 
   // Space is left to a button that the player has tabbed to, but not one that a click left focused.
-  if event.key == " " and @is_tabbing and not event.target_is_self { return }
+  if event.key == " " and @is_tabbing and is_on_a_button() { return }
   order = order_for(event) else return
   stop_tabbing()
 
