@@ -9,6 +9,7 @@ text { text-anchor: middle; font-family: system-ui, sans-serif; font-weight: 700
   stroke-width: 2.4;
   stroke-dasharray: 7 6;
   stroke-linecap: round;
+  pointer-events: none;
 }
 
 .stop { opacity: 0.45; transition: opacity 0.3s }

@@ -82,3 +82,16 @@ test "with no spot at all, nothing is pencilled or marked" {
   expect path_of(tab, ".pencil") == "" and not has_one(tab, ".closing")
   expect tab.count(css(".stake")) == 0
 }
+
+test "the closing stretch doesn't keep the pointer from a holding that it crosses" {
+  set_time_limit(2m)
+  tab = open_after([:strike(8, false)])
+
+  // The stretch runs from 229,154 to 890,376. It crosses a field here, and these steps span a dash
+  // and a gap.
+  for step in 0..5 {
+    x = 372.0 + 3.0 * F64(step)
+    tab.point_at(css(".map:not(.overlay)"), x, 154.0 + (x - 229.0) * 222.0 / 661.0)
+    expect has_one(tab, ".holding:hover")
+  }
+}
