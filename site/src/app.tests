@@ -1,6 +1,6 @@
 import test_tabs { becomes_true, css, open_tab, wait }
 import ./map/paths
-import ./player { marker, open_yarnbury, path_of, strike, yarnbury }
+import ./player { marker, open_yarnbury, path_of, strike, watching, yarnbury }
 
 with test_tabs
 
@@ -30,7 +30,7 @@ test "a landmark's card says who is watching, and how its odds come about" {
   tab = open_yarnbury()
   tab.click(marker(9))
   expect tab.texts(css(".leaf h2")) == ["Martlet Elm"]
-  expect tab.texts(css(".party li:not(.away) b")) == ["Hob", "Caleb"]
+  expect watching(tab) == ["Hob", "Caleb"]
   expect tab.texts(css(".party .chance")) == ["away", "80%", "away", "away", "40%"]
   expect tab.count(css(".follower.away")) == 3 and tab.count(css(".onlooker.strayed")) == 3
 

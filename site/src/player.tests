@@ -1,4 +1,4 @@
-// Helpers for page tests.
+// The helpers that page tests share.
 import json
 import test_tabs { BrowserTab, becomes_true, css, open_tab, role }
 import ./land/land { Land }
@@ -37,6 +37,11 @@ pub fn open_after(moves: [Move], browser: Str = "tab") -> BrowserTab {
 }
 
 pub fn marker(stop: Int) -> Text { css(".stop[data-stop='{stop}']") }
+pub fn marker_named(name: Str) -> Text { css(".stop[data-tip=\"{name}\"]") }
+
+fn stop_named(tab: BrowserTab, name: Str) -> Int {
+  tab.attribute(marker_named(name), "data-stop")?.to_int() else panic("{name} isn't a stop")
+}
 
 pub fn strike(tab: BrowserTab, stop: Int, with_buns: Bool = false) {
   // If they're halted there already, as after taking back, a press on the landmark would strike it.
@@ -44,6 +49,58 @@ pub fn strike(tab: BrowserTab, stop: Int, with_buns: Bool = false) {
   if not is_halted_there { tab.click(marker(stop)) }
   tab.click(if with_buns { "With buns" } else { "Strike" })
 }
+
+pub fn strike_named(tab: BrowserTab, name: Str, with_buns: Bool = false) {
+  strike(tab, stop_named(tab, name), with_buns: with_buns)
+}
+
+// Presses Tab, or another key, until the focus is on a target.
+pub fn tab_to(tab: BrowserTab, target: Str, key: Str = "tab") {
+  for _ in 0..30 {
+    tab.press(key)
+    if tab.count(target) == 1 and tab.is_focused(target) { return }
+  }
+
+  panic("{key} never reached {target}")
+}
+
+// A target for `tab_to`.
+pub fn any_holding() -> Text { css(".holding:focus") }
+
+// Presses wherever the pointer is.
+pub fn press_pointer(tab: BrowserTab) {
+  tab.pointer_down()
+  tab.pointer_up()
+}
+
+// Presses the middle of part of a stop's drawing, whatever may lie over it.
+pub fn press_on(tab: BrowserTab, stop: Int, part: Str) {
+  box = tab.bounding_box(css(".stop[data-stop='{stop}'] {part}"))
+  tab.point_at(css("main"), box.x + box.width / 2.0, box.y + box.height / 2.0)
+  press_pointer(tab)
+}
+
+// The name of the stop in hand, its odds, and the children who would see it struck.
+pub fn in_hand(tab: BrowserTab) -> Text? { tab.attribute(css(".stop.in-hand"), "data-tip") }
+pub fn odds(tab: BrowserTab) -> Text { tab.texts(css(".sum dd")).last() else "" }
+pub fn watching(tab: BrowserTab) -> List<Text> { tab.texts(css(".party li:not(.away) b")) }
+
+// A stop's place in the walk, counting from 1, and the odds that the map gives for it.
+pub fn order_and_odds(tab: BrowserTab, name: Str) -> (Int, Text) {
+  stop = stop_named(tab, name)
+  (stop + 1, tab.texts(css(".stop[data-stop='{stop}'] .odds")).join(""))
+}
+
+// The strikes, buns and stones that are left, and the number of stops.
+pub fn counts(tab: BrowserTab) -> List<Int> {
+  tab.texts(css(".purse > span")).filter_map(text => text.cut(' ').0.to_int())
+    + [tab.count(css(".stop"))]
+}
+
+// Parish 6's own save.
+pub fn saved(tab: BrowserTab) -> Text? { tab.stored(:local, "bounds/6") }
+
+pub fn objections(tab: BrowserTab) -> List<Text> { tab.texts(css(".objections p")) }
 
 // Where the stone is being held, as the page tells it.
 pub fn stone_place(tab: BrowserTab) -> Text { tab.texts(css(".choosing span")).join("") }
@@ -61,9 +118,13 @@ pub fn steer_to(tab: BrowserTab, x: Int, y: Int) {
   expect stone_place(tab) == "at {x},{y}"
 }
 
-pub fn set_stone(tab: BrowserTab, x: Int, y: Int, with_buns: Bool = false) {
+pub fn hold_stone(tab: BrowserTab, x: Int, y: Int) {
   tab.click("Set a stone")
   steer_to(tab, x, y)
+}
+
+pub fn set_stone(tab: BrowserTab, x: Int, y: Int, with_buns: Bool = false) {
+  hold_stone(tab, x, y)
   tab.click(if with_buns { "With buns" } else { "Strike" })
 }
 
@@ -103,6 +164,11 @@ pub fn walk_home(tab: BrowserTab) {
 pub fn pass_years(tab: BrowserTab) {
   walk_home(tab)
   tab.click("Let 25 years pass")
+}
+
+pub fn next_walk(tab: BrowserTab) {
+  pass_years(tab)
+  tab.click("Gather the children")
 }
 
 // Makes these moves through the page's own controls, and leaves each reckoning.

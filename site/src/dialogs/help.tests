@@ -1,5 +1,5 @@
 import test_tabs { css }
-import ../player { open_yarnbury }
+import ../player { open_after, open_yarnbury }
 
 test "the help gives the rules' own numbers" with test_tabs {
   tab = open_yarnbury()
@@ -20,7 +20,7 @@ test "the help gives the rules' own numbers" with test_tabs {
 
 test "the help explains Take back and lists its key, which does nothing while the help is open"
     with test_tabs {
-  tab = player.open_after([:strike(0, false)])
+  tab = open_after([:strike(0, false)])
   tab.click("How to play")
   expect tab.has_text(css(".help"), "Take back returns this walk's latest strike to you")
   expect tab.has_text(css(".help .shortcuts"), "Take back the latest strike")

@@ -1,7 +1,9 @@
 import test_tabs { BrowserTab, css, role, wait }
 import ../land/land { Land }
 import ../play/old_saves { open_saved, pudton }
-import ../player { after_a_mixed_walk, at, has_one, open_yarnbury, path_of, yarnbury }
+import ../player {
+  after_a_mixed_walk, any_holding, at, has_one, open_yarnbury, path_of, tab_to, yarnbury,
+}
 
 with test_tabs
 
@@ -59,19 +61,10 @@ test "the scenery is what stands in that year, and a stump for each tree that ha
   expect tab.count(css(".scenery .symbol")) == drawn
 }
 
-pub fn tab_to_the_holdings(tab: BrowserTab) {
-  for _ in 0..30 {
-    tab.press("tab")
-    if has_one(tab, ".holding:focus") { return }
-  }
-
-  panic("Tab never reached a holding")
-}
-
 test "the keyboard can find out a holding's name and parish, as the pointer can" {
   set_time_limit(2m)
   tab = open_yarnbury()
-  tab_to_the_holdings(tab)
+  tab_to(tab, any_holding())
   wait(1s)
   expect tab.texts(role(:tooltip)) == [tab.attribute(css(".holding:focus"), "data-tip") else ""]
 }
@@ -84,7 +77,7 @@ test "on each of the three maps, the keyboard reaches every holding, and Tab the
     else => (open_saved(pudton), Land(pudton.parish))
   }
 
-  tab_to_the_holdings(tab)
+  tab_to(tab, any_holding())
   for holding in land.holdings {
     expect has_one(tab, ".holding:focus[data-tip^=\"{holding.name}, a \"]")
     tab.press("down")

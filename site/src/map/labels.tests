@@ -1,6 +1,8 @@
 // The labels that name what's under the pointer, in parish 6.
 import test_tabs { BoundingBox, BrowserTab, css, role, wait }
-import ../player { after_a_mixed_walk, has_one, marker, open_after, open_yarnbury, stone_place }
+import ../player {
+  after_a_mixed_walk, has_one, marker, open_after, open_yarnbury, press_pointer, stone_place,
+}
 
 with test_tabs
 
@@ -8,11 +10,6 @@ fn middle(box: BoundingBox) -> (F64, F64) { (box.x + box.width / 2.0, box.y + bo
 
 // Moves the pointer to a place in the window, whatever is there.
 fn move_to(tab: BrowserTab, x: F64, y: F64) { tab.point_at(css("body"), x, y) }
-
-fn press(tab: BrowserTab) {
-  tab.pointer_down()
-  tab.pointer_up()
-}
 
 test "Bishop's Ford's label doesn't keep the pointer or a press from Lover's Elm" {
   set_time_limit(2m)
@@ -30,9 +27,9 @@ test "Bishop's Ford's label doesn't keep the pointer or a press from Lover's Elm
     expect tab.texts(role(:tooltip)) == ["Lover's Elm"]
   }
 
-  press(tab)
+  press_pointer(tab)
   expect tab.texts(css(".leaf h2")) == ["Lover's Elm"] and tab.is_visible("8 strikes left")
-  press(tab)
+  press_pointer(tab)
   expect tab.count(css(".struck[data-stop='7']")) == 1 and tab.is_visible("7 strikes left")
 }
 
@@ -82,7 +79,7 @@ test "a press on a label picks the stone's place beneath it" {
   wait(1s)
   (x, y) = middle(tab.bounding_box(role(:tooltip)))
   move_to(tab, x, y)
-  press(tab)
+  press_pointer(tab)
   map = tab.bounding_box(css(".picker"))
   (east, south) = ((x - map.x) * 1000.0 / map.width, (y - map.y) * 1000.0 / map.width)
   expect stone_place(tab) == "at {east.to_fixed(0)},{south.to_fixed(0)}"

@@ -1,6 +1,7 @@
 import test_tabs { BrowserTab, becomes_true, css, open_tab, wait }
 import ../player {
-  at, has_one, marker, open_after, open_yarnbury, steer_to, stone_place, strike, walk_home,
+  after_a_mixed_walk, at, choose_parish, has_one, marker, open_after, open_yarnbury, saved,
+  start_again, steer_to, stone_place, strike, walk_home,
 }
 
 with test_tabs
@@ -94,7 +95,7 @@ test "choosing halts the procession, and nothing else can be struck until it's o
   tab.press("escape")
   wait(5s)
   expect tab.attribute(css(".beadle"), "transform") == beadle
-  expect tab.is_visible("8 strikes left") and tab.stored(:local, "bounds/6") is none
+  expect tab.is_visible("8 strikes left") and saved(tab) is none
   expect tab.texts(css(".leaf h2")) == ["Weeping Thorn"] and tab.is_visible("Walk on")
 }
 
@@ -124,15 +125,15 @@ test "a choice ends when another tab moves, the parish changes, or the game star
   steer_to(tab, 400, 100)
   match each("tab", "parish", "again") {
     "tab" => strike(open_tab("/"), 8)
-    "parish" => player.choose_parish(tab, 3)
-    else => player.start_again(tab)
+    "parish" => choose_parish(tab, 3)
+    else => start_again(tab)
   }
 
   expect not has_one(tab, ".picker") and not has_one(tab, ".vestry") and tab.is_visible("3 stones")
 }
 
 test "S does nothing in a reckoning" {
-  tab = player.after_a_mixed_walk()
+  tab = after_a_mixed_walk()
   tab.press("s")
   tab.click("Gather the children")
   expect tab.is_visible("Rogation week, 1665")

@@ -1,8 +1,7 @@
 // How the stones of a saved game are drawn.
 import test_tabs { BrowserTab, css, wait }
-import ../player { at, has_one, open_after, open_yarnbury, pass_years, strike }
+import ../player { at, has_one, open_after, open_yarnbury, pass_years, press_on, strike }
 import ../rules/game { Move }
-import ./stops { press_on }
 
 with test_tabs
 

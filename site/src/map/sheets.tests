@@ -1,6 +1,6 @@
 import test_tabs { BoundingBox, BrowserTab, css, role, wait }
 import ../play/old_saves { open_saved, pudton }
-import ../player { has_one }
+import ../player { any_holding, has_one, press_pointer, tab_to }
 
 with test_tabs
 
@@ -19,21 +19,12 @@ fn zoom_in(tab: BrowserTab, times: Int) {
   wait(1s)
 }
 
-fn tab_to_the_holdings(tab: BrowserTab, key: Str) {
-  for _ in 0..30 {
-    tab.press(key)
-    if has_one(tab, ".holding:focus") { return }
-  }
-
-  panic("{key} never reached a holding")
-}
-
 test "the zoomed tithe map shows each holding that the keyboard comes to, at the same zoom" {
   set_time_limit(4m)
   tab = open_saved(pudton)
   zoom_in(tab, 2)
   width = box_of(tab, ".map").width
-  tab_to_the_holdings(tab, "tab")
+  tab_to(tab, any_holding())
   expect has_one(tab, ".holding:focus[data-tip^='Pudding Bag']")
     and is_in_frame(tab, ".holding:focus")
   for _ in 0..40 {
@@ -62,7 +53,7 @@ test "at any zoom and size, however the keyboard comes to a holding, the map mov
   (width, times) = each((1280, 0), (1280, 1), (1280, 2), (390, 1), (390, 2))
   tab.resize(width, 800)
   zoom_in(tab, times)
-  expect_shown_by(tab, 1, () => tab_to_the_holdings(tab, "tab"))
+  expect_shown_by(tab, 1, () => tab_to(tab, any_holding()))
   for number in reverse 1..=40 { expect_shown_by(tab, number, () => tab.press("up")) }
 
   // The arrows pan while the frame has the focus. Tab then comes to the holding from either side.
@@ -72,7 +63,7 @@ test "at any zoom and size, however the keyboard comes to a holding, the map mov
     wait(1s)
     expect is_in_frame(tab, "#holding-1") == (times == 0)
     if key == "shift+tab" { tab.focus("Show 1640") }
-    expect_shown_by(tab, 1, () => tab_to_the_holdings(tab, key))
+    expect_shown_by(tab, 1, () => tab_to(tab, any_holding(), key: key))
   }
 }
 
@@ -83,8 +74,7 @@ test "a press on a holding that's half out of the frame leaves the map still, un
   (before, holding) = (box_of(tab, ".map"), box_of(tab, "#holding-1"))
   expect not is_in_frame(tab, "#holding-1")
   tab.point_at(css("main"), holding.x + holding.width * 0.8, holding.y + holding.height * 0.8)
-  tab.pointer_down()
-  tab.pointer_up()
+  press_pointer(tab)
   wait(1s)
   expect has_one(tab, "#holding-1:focus") and box_of(tab, ".map") == before
   tab.press("up")
@@ -96,7 +86,7 @@ test "the name of a holding that the map has moved to is beside it" {
   set_time_limit(4m)
   tab = open_saved(pudton)
   zoom_in(tab, 2)
-  tab_to_the_holdings(tab, "tab")
+  tab_to(tab, any_holding())
   for _ in 0..4 {
     wait(1s)
     (holding, tip) = (box_of(tab, ".holding:focus"), tab.bounding_box(role(:tooltip)))

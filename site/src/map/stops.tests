@@ -1,6 +1,9 @@
 import test_tabs { BrowserTab, css }
 import ../play/old_saves { OldGame, open_saved, pudton }
-import ../player { after_a_mixed_walk, at, has_one, marker, open_yarnbury, path_of, strike }
+import ../player {
+  after_a_mixed_walk, at, has_one, marker, marker_named, open_yarnbury, path_of, press_on,
+  press_pointer, strike,
+}
 
 with test_tabs
 
@@ -74,16 +77,8 @@ test "a holding that would come back has a tick" {
   tab = after_a_mixed_walk()
   tab.click("Gather the children")
   strike(tab, 0)
-  tab.click(css(".stop[data-tip=\"Drover's Ford\"]"))
+  tab.click(marker_named("Drover's Ford"))
   expect path_of(tab, ".stake{at(443, 143)} .mark") == "M11-15l3 3 5-6"
-}
-
-// Presses the middle of part of a stop's drawing, whatever may lie over it.
-pub fn press_on(tab: BrowserTab, stop: Int, part: Str) {
-  box = tab.bounding_box(css(".stop[data-stop='{stop}'] {part}"))
-  tab.point_at(css("main"), box.x + box.width / 2.0, box.y + box.height / 2.0)
-  tab.pointer_down()
-  tab.pointer_up()
 }
 
 test "on a phone, a press on one landmark's number doesn't strike the landmark below it" {
@@ -126,8 +121,7 @@ test "a landmark's halo lights up under the pointer and while it's in hand, and 
   tab.hover(marker(4))
   expect has_one(tab, ".hovered") and has_one(tab, "{at(681, 122)} .halo.open.hovered")
   tab.point_at(css(".map:not(.overlay)"), 700.0, 115.0)
-  tab.pointer_down()
-  tab.pointer_up()
+  press_pointer(tab)
   expect has_one(tab, ".halo.in-hand") and has_one(tab, "{at(681, 122)} .halo.in-hand")
   expect tab.texts(css(".leaf h2")) == ["Martlet Oak"]
 }

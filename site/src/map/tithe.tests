@@ -1,8 +1,7 @@
 import test_tabs { BrowserTab, css, wait }
 import ../land/land { Land }
 import ../play/old_saves { open_saved, pudton }
-import ../play/stone_cases { next_walk, strike }
-import ../player { at, has_one, open_yarnbury, pass_years, set_stone }
+import ../player { at, has_one, next_walk, open_yarnbury, pass_years, set_stone, strike_named }
 
 with test_tabs
 
@@ -58,10 +57,10 @@ test "in parish 304, the year is clear of Mount Folly and its number" {
 test "in parish 3, the year is clear of a set stone, Weaver's Cot and its number, even at full zoom" {
   set_time_limit(2m)
   tab = open_parish(3)
-  strike(tab, "Raven Stone")
+  strike_named(tab, "Raven Stone")
   set_stone(tab, 440, 34, with_buns: true)
-  strike(tab, "Maiden Elm", with_buns: true)
-  for name in ["Hermit's Oak", "Beggar's Elm", "Gospel Stone"] { strike(tab, name) }
+  strike_named(tab, "Maiden Elm", with_buns: true)
+  for name in ["Hermit's Oak", "Beggar's Elm", "Gospel Stone"] { strike_named(tab, name) }
   next_walk(tab)
   see_the_final_map(tab)
   tab.resize(each(1280, 390), 800)

@@ -1,12 +1,12 @@
 import test_tabs { css, wait }
-import ../player { after_a_mixed_walk, has_one, marker, open_yarnbury }
+import ../player { after_a_mixed_walk, has_one, marker, marker_named, open_yarnbury }
 
 with test_tabs
 
 test "the beadle stops just short of the landmark, with the children in line behind" {
   tab = after_a_mixed_walk()
   tab.click("Gather the children")
-  tab.click(css(".stop[data-tip='Martlet Oak']"))
+  tab.click(marker_named("Martlet Oak"))
   wait(3s)
 
   // They come from 283,136 toward 681,122, and stop 398 along that leg.

@@ -1,5 +1,5 @@
 import test_tabs { becomes_true, css, wait }
-import ../player { open_yarnbury, strike, walk_home }
+import ../player { open_yarnbury, press_pointer, strike, walk_home }
 
 with test_tabs
 
@@ -11,8 +11,7 @@ test "a click that's a moment too late for the last landmark doesn't let the yea
   tab.hover("Strike")
   expect becomes_true(10s, () => not tab.is_visible("Strike"))
   wait(300ms)
-  tab.pointer_down()
-  tab.pointer_up()
+  press_pointer(tab)
   expect tab.is_visible("The walk is done") and tab.is_enabled("Back")
 }
 
@@ -33,10 +32,7 @@ test "a double click near the top of Set out doesn't strike" {
   set_time_limit(2m)
   tab = open_yarnbury()
   tab.point_at("Set out", 40.0, 3.0)
-  for _ in 0..2 {
-    tab.pointer_down()
-    tab.pointer_up()
-  }
+  for _ in 0..2 { press_pointer(tab) }
 
   expect tab.is_visible("8 strikes left")
 }

@@ -1,6 +1,8 @@
 import test_tabs { css }
 import ../play/old_saves { open_before_year, yarnbury }
-import ../player { after_a_mixed_walk, open_yarnbury, pass_years, path_of, strike, walk_home }
+import ../player {
+  after_a_mixed_walk, marker_named, open_yarnbury, pass_years, path_of, strike, walk_home,
+}
 
 with test_tabs
 
@@ -74,7 +76,7 @@ test "a line that would win holdings back marks them so" {
   tab = after_a_mixed_walk()
   tab.click("Gather the children")
   strike(tab, 0)
-  tab.click(css(".stop[data-tip=\"Drover's Ford\"]"))
+  tab.click(marker_named("Drover's Ford"))
 
   // The Warrener's and Cress Well would go back to the neighbours that they were taken from.
   for place in ["443 143", "506 140"] {

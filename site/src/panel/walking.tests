@@ -1,5 +1,5 @@
 import test_tabs { css }
-import ../player { after_a_mixed_walk, has_one, marker, open_yarnbury, strike, walk_home }
+import ../player { after_a_mixed_walk, has_one, marker, open_yarnbury, steer_to, strike, walk_home }
 
 with test_tabs
 
@@ -39,7 +39,7 @@ test "on a phone, all that a stone would do is in view between the map and the b
   tab = open_yarnbury()
   tab.resize(390, 800)
   tab.press("s")
-  player.steer_to(tab, 300, 200)
+  steer_to(tab, 300, 200)
   outlook = tab.bounding_box(css(".outlook"))
   expect outlook.y + outlook.height <= tab.bounding_box(css(".book footer")).y
   expect tab.bounding_box(css(".picker")).y >= 0.0

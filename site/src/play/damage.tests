@@ -1,6 +1,6 @@
 // Saves that can't be read.
 import test_tabs { BrowserTab, css, open_blank_tab, open_tab }
-import ../player { is_warned, start_again, strike }
+import ../player { is_warned, saved, start_again, strike }
 
 with test_tabs
 
@@ -137,7 +137,7 @@ test "damaged text is kept each time, and a move that can't be saved leaves it a
     tab.set_storage_full(true)
     strike(tab, 0)
     expect notices(tab)[0] == parish_notice and is_warned(tab)
-    expect tab.stored(:local, "bounds/6") == damaged
+    expect saved(tab) == damaged
     tab.set_storage_full(false)
     strike(tab, 4)
     expect notices(tab).is_empty() and tab.is_visible("6 strikes left")
@@ -160,7 +160,7 @@ test "an unsaved game doesn't come back over another tab's fresh start that has 
   start_again(open_tab("/"))
   tab.store(:local, "bounds/6", "a mishap")
   strike(tab, 9)
-  expect is_warned(tab) and tab.stored(:local, "bounds/6") == "a mishap"
+  expect is_warned(tab) and saved(tab) == "a mishap"
 }
 
 test "an unsaved game is still saved if the old save that it came from is spoiled or cleared" {

@@ -1,7 +1,9 @@
 // The forecast, on the page in parish 6. The numbered cases are those of the ticket that mended it.
 import test_tabs { BrowserTab, css }
-import ../player { at, has_one, open_after, open_yarnbury, path_of, walk_home, yarnbury }
-import ./stone_cases { choose, next_walk, stop_named, strike }
+import ../player {
+  at, has_one, hold_stone, marker_named, next_walk, open_after, open_yarnbury, path_of,
+  strike_named, walk_home, yarnbury,
+}
 
 with test_tabs
 
@@ -22,11 +24,11 @@ test "case 1: the border before the first strike isn't counted on" {
     "Goose Leys", "Ivy Cottage", "Rose Cottage", "The Bee House", "The Hayward's", "The Malt House",
     "The Old Forge",
   ]
-  tab.click(css(stop_named("Grey Stone")))
+  tab.click(marker_named("Grey Stone"))
   expect marked(tab) == lost
   tab.click("Back")
   for name in ["Grey Stone", "Palmer's Stone", "Badger Elm", "Grey Elm", "Tinker's Elm"] {
-    strike(tab, name)
+    strike_named(tab, name)
     expect forecast(tab) == ("33 of 40", 7) and marked(tab) == lost
     expect path_of(tab, ".closing") == "M229,154L890,376"
   }
@@ -41,9 +43,9 @@ test "case 2: with the eighth strike in hand, the border ahead isn't counted on"
   set_time_limit(2m)
   tab = open_after(List.filled_by(7, stop => :strike(stop, false)))
   expect forecast(tab) == ("40 of 40", 0)
-  tab.click(css(stop_named("Palmer's Stone")))
+  tab.click(marker_named("Palmer's Stone"))
   expect forecast(tab) == ("25 of 40", 15) and path_of(tab, ".closing") == "M543,724L283,136"
-  tab.click(css(stop_named("Lover's Elm")))
+  tab.click(marker_named("Lover's Elm"))
   expect forecast(tab) == ("17 of 40", 23)
   for button in ["Strike", "Take back"] {
     tab.click(button)
@@ -56,22 +58,22 @@ test "case 3: the line follows the border to where that passes the last stop" {
   tab = open_yarnbury()
   steps = [("Weeping Thorn", 40), ("Martlet Oak", 38), ("Grey Stone", 38), ("Grey Elm", 22)]
   for (name, count) in steps {
-    strike(tab, name)
+    strike_named(tab, name)
     expect forecast(tab).0 == "{count} of 40"
   }
 
   next_walk(tab)
-  strike(tab, "Weeping Thorn")
+  strike_named(tab, "Weeping Thorn")
   expect forecast(tab) == ("22 of 40", 0)
   tab.click("Take back")
-  strike(tab, "Grey Stone")
+  strike_named(tab, "Grey Stone")
   expect forecast(tab) == ("16 of 40", 10) and path_of(tab, ".closing") == "M249,172L890,376"
 }
 
 test "a stone that takes the eighth strike gives the forecast that was shown for it" {
   set_time_limit(2m)
   tab = open_after(List.filled_by(7, stop => :strike(stop, false)))
-  choose(tab, 900, 440)
+  hold_stone(tab, 900, 440)
   shown = forecast(tab)
   tab.click("Strike")
   expect tab.is_visible("The walk is done") and forecast(tab) == shown

@@ -1,7 +1,7 @@
 import test_tabs { BrowserTab, becomes_true, css, open_tab, role, wait }
-import ../map/features { tab_to_the_holdings }
 import ../player {
-  has_one, marker, open_yarnbury, open_after, steer_to, stone_place, strike, walk_home,
+  any_holding, has_one, marker, open_after, open_yarnbury, pass_years, press_pointer, saved,
+  steer_to, stone_place, strike, tab_to, walk_home,
 }
 import ../rules/game { Move }
 
@@ -53,20 +53,11 @@ test "a late press of Space doesn't throw away the strikes that are left" {
   expect tab.is_visible("The walk is done")
 }
 
-fn tab_to(tab: BrowserTab, label: Str) {
-  for _ in 0..20 {
-    tab.press("tab")
-    if tab.is_focused(role(:button, label)) { return }
-  }
-
-  panic("Tab never reached {label}")
-}
-
 test "Space on With buns strikes with buns" {
   set_time_limit(2m)
   tab = open_yarnbury()
   tab.click(marker(16))
-  tab_to(tab, "With buns")
+  tab_to(tab, role(:button, "With buns"))
   tab.press("space")
   expect tab.is_visible("7 strikes left") and tab.has_text(css(".purse"), "1 bun")
 }
@@ -105,10 +96,10 @@ test "on every button that Tab reaches during a walk, Space does what Enter does
 test "after Tab, Space strikes again once its button has gone, or after a click or a game's key" {
   set_time_limit(2m)
   tab = open_yarnbury()
-  tab_to(tab, "Set out")
+  tab_to(tab, role(:button, "Set out"))
   tab.press("space")
   if each(false, true) {
-    tab_to(tab, "How to play")
+    tab_to(tab, role(:button, "How to play"))
     if each(false, true) { tab.click("Next") } else { tab.press("right") }
   }
 
@@ -137,7 +128,7 @@ test "on Take back, Enter or Space takes back only one, however long it's held" 
   set_time_limit(2m)
   (tab, key) = (open_yarnbury(), each("enter", "space"))
   for stop in 0..3 { strike(tab, stop) }
-  tab_to(tab, "Take back")
+  tab_to(tab, role(:button, "Take back"))
   tab.key_down(key)
   for _ in 0..2 { tab.key_repeat(key) }
   tab.key_up(key)
@@ -150,8 +141,7 @@ test "the keys still work once a click has left Take back with nothing to take" 
 
   // This moves the test to Chromium, which has its own way with a disabled button's keys.
   tab.point_at("Take back", 40.0, 20.0)
-  tab.pointer_down()
-  tab.pointer_up()
+  press_pointer(tab)
   expect tab.is_disabled("Take back")
   tab.press("space")
   expect tab.is_visible("7 strikes left")
@@ -211,7 +201,7 @@ fn open_at(situation: Situation, browser: Str) -> BrowserTab {
     :third_in_hand | :eighth_in_hand => tab.click("Next")
     :last_stop_in_hand => tab.click(marker(29))
     :home => walk_home(tab)
-    :reckoning => player.pass_years(tab)
+    :reckoning => pass_years(tab)
     :eighth_is_a_stone => {
       tab.press("s")
       steer_to(tab, 160, 540)
@@ -228,7 +218,7 @@ test "at any point of a walk, a key that's held makes just the move that a tap o
   (tapped, held) = (open_at(situation, "tapped"), open_at(situation, "held"))
   tapped.press(key)
   hold(held, key)
-  expect held.stored(:local, "bounds/6") == tapped.stored(:local, "bounds/6")
+  expect saved(held) == saved(tapped)
   expect held.is_visible("Halt") == tapped.is_visible("Halt")
 }
 
@@ -269,10 +259,10 @@ fn expect_space_to_strike(tab: BrowserTab) {
 test "Space strikes after Tab has come to a holding, and presses Take back after Tab has come to that" {
   set_time_limit(2m)
   tab = with_martlet_oak_in_hand(each(1280, 390), 800)
-  tab_to_the_holdings(tab)
+  tab_to(tab, any_holding())
   tab.press("down")
   expect_space_to_strike(tab)
-  tab_to(tab, "Take back")
+  tab_to(tab, role(:button, "Take back"))
   tab.press("space")
   expect tab.is_visible("7 strikes left")
 }

@@ -1,6 +1,7 @@
 import test_tabs { BrowserTab, css, open_tab }
 import ../player {
-  choose_parish, is_warned, marker, open_yarnbury, pass_years, path_of, play, strike, walk_home,
+  choose_parish, hold_stone, is_warned, marker, open_yarnbury, pass_years, path_of, play, saved,
+  start_again, strike, walk_home,
 }
 
 with test_tabs
@@ -101,7 +102,7 @@ test "another tab's save of the parish is left alone even if it's empty, or wasn
   tab.store(:local, "bounds/6", other, is_heard: each(true, false))
   strike(tab, 4)
   expect tab.is_visible("6 strikes left") and is_warned(tab)
-  expect tab.stored(:local, "bounds/6") == other
+  expect saved(tab) == other
 }
 
 test "a warning that's dismissed comes back with the next move that isn't saved" {
@@ -131,7 +132,7 @@ test "a save keeps what another tab has only just saved, and its better score" {
   strike(tab, 29)
   pass_years(tab)
   expect tab.stored(:local, "bounds") == others
-  expect tab.stored(:local, "bounds/6")
+  expect saved(tab)
     == `{"progress":{"moves":[{"strike":[29,false]},"pass_years"],"best":35},"place":0,"revision":1}`
 }
 
@@ -176,9 +177,7 @@ test "starting again isn't undone by finding that another parish was saved meanw
   tab = open_yarnbury()
   strike(tab, 4)
   tab.store(:local, "bounds/3", own_save(`{"moves":[]}`), is_heard: false)
-  tab.click("Parishes")
-  tab.click("Start this one again")
-  tab.click("Start again")
+  start_again(tab)
   expect tab.is_visible("8 strikes left")
 }
 
@@ -196,18 +195,17 @@ test "starting again erases no game but the one that the player was asked about"
   newer = own_save(`{"moves":[{"strike":[0,false]},{"strike":[1,true]}],"best":13}`)
   tab.store(:local, "bounds/6", newer, is_heard: each(false, true))
   if tab.is_visible("Start again") { tab.click("Start again") }
-  expect tab.stored(:local, "bounds/6") == newer
+  expect saved(tab) == newer
   expect tab.has_text(css(".purse"), "6 strikes left")
 }
 
 test "a stone from a tab that has fallen behind only brings it up to date" {
   tab = open_yarnbury()
-  tab.click("Set a stone")
-  player.steer_to(tab, 700, 60)
+  hold_stone(tab, 700, 60)
   elsewhere = own_save(`{"moves":[{"set_stone":[900,440,true]}]}`)
   tab.store(:local, "bounds/6", elsewhere, is_heard: false)
   tab.click("Strike")
-  expect tab.stored(:local, "bounds/6") == elsewhere and tab.is_visible("2 stones")
+  expect saved(tab) == elsewhere and tab.is_visible("2 stones")
   expect tab.attribute(css(".stop.struck"), "transform") == "translate(900 440)"
   expect tab.is_disabled("Set a stone")
 }

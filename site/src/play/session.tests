@@ -1,5 +1,5 @@
 import test_tabs { css, wait }
-import ../player { after_a_mixed_walk, marker, open_yarnbury }
+import ../player { after_a_mixed_walk, marker, open_yarnbury, saved }
 
 with test_tabs
 
@@ -16,8 +16,7 @@ test "a strike that's refused isn't saved" {
   tab = open_yarnbury()
   player.strike(tab, 4)
   tab.press(each("space", "b"))
-  expect tab.stored(:local, "bounds/6")
-    == `{"progress":{"moves":[{"strike":[4,false]}]},"place":1,"revision":0}`
+  expect saved(tab) == `{"progress":{"moves":[{"strike":[4,false]}]},"place":1,"revision":0}`
 }
 
 test "the eighth strike ends the walk" {
@@ -44,8 +43,6 @@ test "starting again goes back to the gathering of 1640, from a reckoning or fro
     tab.click(marker(3))
   }
 
-  tab.click("Parishes")
-  tab.click("Start this one again")
-  tab.click("Start again")
+  player.start_again(tab)
   expect tab.is_visible("Rogation week, 1640") and tab.is_visible("Set out")
 }

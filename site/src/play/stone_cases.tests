@@ -1,48 +1,19 @@
 // The cases of the ticket that brought in the vestry's stones, played on the page in parish 6.
 import test_tabs { BrowserTab, css, open_tab }
-import ../player { at, has_one, open_yarnbury, pass_years, path_of, set_stone, steer_to, walk_home }
+import ../player {
+  at, counts, has_one, hold_stone, next_walk, objections, odds, open_yarnbury, order_and_odds,
+  pass_years, path_of, saved, set_stone, start_again, steer_to, strike, strike_named, walk_home,
+  watching,
+}
 import ./old_saves { OldGame, open_saved, yarnbury }
 
 with test_tabs
 
-pub fn stop_named(name: Str) -> Text { ".stop[data-tip=\"{name}\"]" }
-
-pub fn strike(tab: BrowserTab, name: Str, with_buns: Bool = false) {
-  tab.click(css(stop_named(name)))
-  tab.click(if with_buns { "With buns" } else { "Strike" })
-}
-
-// A stop's place in the walk, counting from 1, and the odds that the map gives for it.
-pub fn order_and_odds(tab: BrowserTab, name: Str) -> (Int, Text) {
-  index = tab.attribute(css(stop_named(name)), "data-stop")?.to_int() else panic("no {name}")
-  (index + 1, tab.texts(css("{stop_named(name)} .odds")).join(""))
-}
-
-// The strikes, buns and stones that are left, and the number of stops.
-pub fn counts(tab: BrowserTab) -> List<Int> {
-  tab.texts(css(".purse > span")).filter_map(text => text.cut(' ').0.to_int())
-    + [tab.count(css(".stop"))]
-}
-
-fn watching(tab: BrowserTab) -> List<Text> { tab.texts(css(".party li:not(.away) b")) }
-pub fn odds(tab: BrowserTab) -> Text { tab.texts(css(".sum dd")).last() else "" }
-pub fn objections(tab: BrowserTab) -> List<Text> { tab.texts(css(".objections p")) }
-
-pub fn choose(tab: BrowserTab, x: Int, y: Int) {
-  tab.click("Set a stone")
-  steer_to(tab, x, y)
-}
-
-pub fn next_walk(tab: BrowserTab) {
-  pass_years(tab)
-  tab.click("Gather the children")
-}
-
 test "case 1: choosing a place shows what it would do, and cancelling costs nothing" {
   tab = open_yarnbury()
-  strike(tab, "Weeping Thorn")
-  saved = tab.stored(:local, "bounds/6")
-  choose(tab, 700, 60)
+  strike_named(tab, "Weeping Thorn")
+  before = saved(tab)
+  hold_stone(tab, 700, 60)
   expect watching(tab) == ["Caleb"] and odds(tab) == "40%"
   expect tab.texts(css(".offer")) == ["40%", "99%"] and tab.is_visible("3 stones")
   expect path_of(tab, ".pencil") == "M283,136L700,60"
@@ -53,7 +24,7 @@ test "case 1: choosing a place shows what it would do, and cancelling costs noth
   tab.click("Cancel")
   for _ in 0..2 {
     expect counts(tab) == [7, 2, 3, 30] and order_and_odds(tab, "Martlet Oak") == (5, "35")
-    expect tab.stored(:local, "bounds/6") == saved
+    expect saved(tab) == before
     tab.reload()
   }
 }
@@ -61,10 +32,10 @@ test "case 1: choosing a place shows what it would do, and cancelling costs noth
 test "case 2: a stone puts off the next stop, is saved and shared, and becomes a corner" {
   set_time_limit(2m)
   (tab, other) = (open_yarnbury(), open_tab("/"))
-  strike(tab, "Weeping Thorn")
+  strike_named(tab, "Weeping Thorn")
   set_stone(tab, 700, 60)
   expect counts(tab) == [6, 2, 2, 31] and counts(other) == [6, 2, 2, 31]
-  expect tab.stored(:local, "bounds/6")
+  expect saved(tab)
     == `{"progress":{"moves":[{"strike":[0,false]},{"set_stone":[700,60,false]}]},"place":1,"revision":1}`
   if each(true, false) { tab.reload() }
   expect counts(tab) == [6, 2, 2, 31]
@@ -73,7 +44,7 @@ test "case 2: a stone puts off the next stop, is saved and shared, and becomes a
   expect watching(tab) == ["Jude", "Ned", "Caleb"]
   tab.press("s")
   expect tab.is_disabled("Set a stone") and not has_one(tab, ".picker")
-  for name in ["Grey Stone", "Grey Elm"] { strike(tab, name) }
+  for name in ["Grey Stone", "Grey Elm"] { strike_named(tab, name) }
   pass_years(tab)
   expect tab.texts(css(".spots li"))[1] == "Vestry Stone of 1640 is remembered by Caleb."
   tab.click("Gather the children")
@@ -90,7 +61,7 @@ test "case 3: one unit past a limit, the page says what's wrong, and won't set t
     (348, 103, "left", "That's too near Starveacre."),
   )
   tab = open_yarnbury()
-  choose(tab, x, y)
+  hold_stone(tab, x, y)
   expect objections(tab) == [] and tab.is_enabled("Strike") and tab.is_enabled("With buns")
   tab.press("shift+{key}")
   expect objections(tab) == [words] and tab.is_disabled("Strike") and tab.is_disabled("With buns")
@@ -101,7 +72,7 @@ test "case 3: one unit past a limit, the page says what's wrong, and won't set t
 test "case 4: a stone can't go behind the last strike, but can be set from the way home" {
   set_time_limit(2m)
   tab = open_yarnbury()
-  strike(tab, "Martlet Oak")
+  strike_named(tab, "Martlet Oak")
   tab.click("Set a stone")
   for (x, y) in [(620, 120), (700, 60)] {
     steer_to(tab, x, y)
@@ -109,9 +80,9 @@ test "case 4: a stone can't go behind the last strike, but can be set from the w
   }
 
   tab.click("Cancel")
-  strike(tab, "Tinker's Elm")
+  strike_named(tab, "Tinker's Elm")
   walk_home(tab)
-  choose(tab, 240, 80)
+  hold_stone(tab, 240, 80)
   expect watching(tab) == ["Hob"] and odds(tab) == "80%"
   tab.click("Strike")
   expect counts(tab) == [5, 2, 2, 31]
@@ -121,16 +92,16 @@ test "case 4: a stone can't go behind the last strike, but can be set from the w
 
 test "case 4: no stone can be set once eight strikes are made" {
   tab = open_yarnbury()
-  for stop in 0..8 { player.strike(tab, stop) }
+  for stop in 0..8 { strike(tab, stop) }
   tab.press("s")
   expect tab.is_disabled("Set a stone") and not has_one(tab, ".picker")
 }
 
 fn walk_of_case_5(with_buns: Bool) -> BrowserTab {
   tab = open_yarnbury()
-  for name in ["Weeping Thorn", "Martlet Oak", "Grey Stone"] { strike(tab, name) }
+  for name in ["Weeping Thorn", "Martlet Oak", "Grey Stone"] { strike_named(tab, name) }
   set_stone(tab, 150, 600, with_buns: with_buns)
-  strike(tab, "Grey Elm")
+  strike_named(tab, "Grey Elm")
   pass_years(tab)
   tab
 }
@@ -152,27 +123,27 @@ test "cases 6 and 7: an elm comes up on a stone, all three become corners, and a
   tab.click("Gather the children")
   expect path_of(tab, ".border") == "M283,136L681,122L890,376L150,600L79,355Z"
   expect tab.texts(css(".timeline b")) == ["40", "30"]
-  for name in ["Weeping Thorn", "Martlet Oak"] { strike(tab, name) }
+  for name in ["Weeping Thorn", "Martlet Oak"] { strike_named(tab, name) }
   set_stone(tab, 860, 329, with_buns: true)
-  strike(tab, "Vestry Stone of 1640", with_buns: true)
-  strike(tab, "Grey Elm")
+  strike_named(tab, "Vestry Stone of 1640", with_buns: true)
+  strike_named(tab, "Grey Elm")
   next_walk(tab)
   expect tab.count(css(".stop{at(860, 329)}")) == 2
   expect order_and_odds(tab, "Vestry Stone of 1665") == (7, "97")
   expect order_and_odds(tab, "New Lover's Elm") == (8, "76")
 
-  strike(tab, "Weeping Thorn")
+  strike_named(tab, "Weeping Thorn")
   set_stone(tab, 700, 60, with_buns: true)
-  strike(tab, "Vestry Stone of 1665")
-  strike(tab, "Vestry Stone of 1640", with_buns: true)
-  strike(tab, "Grey Elm")
+  strike_named(tab, "Vestry Stone of 1665")
+  strike_named(tab, "Vestry Stone of 1640", with_buns: true)
+  strike_named(tab, "Grey Elm")
   next_walk(tab)
   expect path_of(tab, ".border").contains("700,60L860,329L150,600")
   tab.press("s")
   expect tab.is_visible("0 stones")
     and tab.is_disabled("Set a stone")
     and not has_one(tab, ".picker")
-  player.start_again(tab)
+  start_again(tab)
   expect counts(tab) == [8, 2, 3, 30] and tab.count(css(".vestry")) == 0
 }
 
@@ -185,15 +156,15 @@ test "case 8: a game under way gets its stones, and one of them betters its best
   })
 
   expect tab.is_visible("Rogation week, 1815") and tab.is_visible("3 stones")
-  strike(tab, "Hangman's Stone")
-  strike(tab, "Monk's Stone", with_buns: true)
-  for name in ["Pedlar's Stone", "Palmer's Stone", "New Puck's Oak"] { strike(tab, name) }
-  choose(tab, 110, 480)
+  strike_named(tab, "Hangman's Stone")
+  strike_named(tab, "Monk's Stone", with_buns: true)
+  for name in ["Pedlar's Stone", "Palmer's Stone", "New Puck's Oak"] { strike_named(tab, name) }
+  hold_stone(tab, 110, 480)
   expect odds(tab) == "95%" and has_one(tab, ".stake.returning{at(175, 491)}")
   tab.click("Strike")
-  expect tab.stored(:local, "bounds/6")?.contains(`"best":37`) == true
-  strike(tab, "Sexton's Stone")
-  strike(tab, "Lover's Stone", with_buns: true)
+  expect saved(tab)?.contains(`"best":37`) == true
+  strike_named(tab, "Sexton's Stone")
+  strike_named(tab, "Lover's Stone", with_buns: true)
   pass_years(tab)
   expect tab.has_text(css(".changes .returned"), "Pease Close")
   tab.click("See the final map")

@@ -1,16 +1,12 @@
 // Taking back a strike, on the page in parish 6. The numbered cases are the ticket's.
 import test_tabs { BrowserTab, becomes_true, css, open_tab, wait }
 import ../player {
-  at, has_one, open_after, open_yarnbury, pass_years, path_of, set_stone, walk_home,
-}
-import ./stone_cases {
-  choose, counts, next_walk, objections, odds, order_and_odds, stop_named, strike,
+  at, counts, has_one, hold_stone, in_hand, marker_named, next_walk, objections, odds, open_after,
+  open_yarnbury, order_and_odds, pass_years, path_of, saved, set_stone, strike, strike_named,
+  walk_home,
 }
 
 with test_tabs
-
-fn in_hand(tab: BrowserTab) -> Text? { tab.attribute(css(".stop.in-hand"), "data-tip") }
-fn saved(tab: BrowserTab) -> Text? { tab.stored(:local, "bounds/6") }
 
 fn expect_u_does_nothing(tab: BrowserTab) {
   before = (tab.screen(), saved(tab))
@@ -22,29 +18,29 @@ fn expect_u_does_nothing(tab: BrowserTab) {
 test "case 1: a slip on the last stop is taken back, and the whole walk is open again" {
   tab = open_yarnbury()
   expect_u_does_nothing(tab)
-  tab.click(css(stop_named("Tinker's Elm")))
+  tab.click(marker_named("Tinker's Elm"))
   expect_u_does_nothing(tab)
-  tab.click(css(stop_named("Tinker's Elm")))
+  tab.click(marker_named("Tinker's Elm"))
   expect counts(tab) == [7, 2, 3, 30] and tab.count(css(".stop.open")) == 0
   if each(true, false) { tab.click("Take back") } else { tab.press("u") }
   wait(3s)
   expect counts(tab) == [8, 2, 3, 30] and tab.count(css(".stop.open")) == 30
   expect in_hand(tab) == "Tinker's Elm" and odds(tab) == "62%" and tab.is_visible("Walk on")
-  strike(tab, "Weeping Thorn")
+  strike_named(tab, "Weeping Thorn")
   expect counts(tab) == [7, 2, 3, 30] and has_one(tab, ".stop.struck{at(283, 136)}")
 }
 
 test "cases 2 and 7: what's taken back is no part of the border, and a past walk stays as it was" {
   set_time_limit(2m)
   (tab, other) = (open_yarnbury(), open_tab("/"))
-  for name in ["Weeping Thorn", "Martlet Oak", "Martlet Elm"] { strike(tab, name) }
+  for name in ["Weeping Thorn", "Martlet Oak", "Martlet Elm"] { strike_named(tab, name) }
   tab.click("Take back")
   if each(true, false) { tab.reload() }
   for it in [tab, other] {
     expect counts(it) == [6, 2, 3, 30] and in_hand(it) == "Martlet Elm"
   }
 
-  for name in ["Grey Stone", "Grey Elm"] { strike(tab, name) }
+  for name in ["Grey Stone", "Grey Elm"] { strike_named(tab, name) }
   pass_years(tab)
   expect tab.texts(css(".spots b")) == ["Weeping Thorn", "Martlet Oak", "Grey Stone", "Grey Elm"]
   expect_u_does_nothing(tab)
@@ -53,7 +49,7 @@ test "cases 2 and 7: what's taken back is no part of the border, and a past walk
   expect path_of(tab, ".border") == border and tab.texts(css(".timeline b")) == ["40", "22"]
 
   expect_u_does_nothing(tab)
-  strike(tab, "Weeping Thorn")
+  strike_named(tab, "Weeping Thorn")
   tab.press("u")
   expect_u_does_nothing(tab)
   expect tab.attribute(css(".map:not(.overlay)"), "aria-label") == "King's Yarnbury in 1665"
@@ -62,12 +58,15 @@ test "cases 2 and 7: what's taken back is no part of the border, and a past walk
 
 test "case 3: a strike that nobody saw is made afresh with buns" {
   tab = open_yarnbury()
-  for name in ["Weeping Thorn", "Martlet Oak", "Grey Stone", "Palmer's Stone"] { strike(tab, name) }
+  for name in ["Weeping Thorn", "Martlet Oak", "Grey Stone", "Palmer's Stone"] {
+    strike_named(tab, name)
+  }
+
   expect odds(tab) == "0%"
   tab.click("Take back")
   tab.click("With buns")
   expect in_hand(tab) == "Palmer's Stone" and odds(tab) == "99%" and counts(tab) == [4, 1, 3, 30]
-  strike(tab, "Grey Elm")
+  strike_named(tab, "Grey Elm")
   next_walk(tab)
   expect path_of(tab, ".border") == "M283,136L681,122L890,376L543,724L79,355Z"
   expect tab.texts(css(".timeline b")) == ["40", "33"]
@@ -75,8 +74,8 @@ test "case 3: a strike that nobody saw is made afresh with buns" {
 
 test "case 4: each press takes back one strike with its buns, however long it's held" {
   tab = open_yarnbury()
-  for name in ["Weeping Thorn", "Martlet Oak"] { strike(tab, name, with_buns: true) }
-  strike(tab, "Grey Stone")
+  for name in ["Weeping Thorn", "Martlet Oak"] { strike_named(tab, name, with_buns: true) }
+  strike_named(tab, "Grey Stone")
   tab.key_down("u")
   for _ in 0..3 { tab.key_repeat("u") }
   tab.key_up("u")
@@ -90,14 +89,14 @@ test "case 4: each press takes back one strike with its buns, however long it's 
 
 test "case 5: the eighth strike is taken back from home, and they have to go home again" {
   tab = open_yarnbury()
-  for stop in 0..8 { player.strike(tab, stop) }
+  for stop in 0..8 { strike(tab, stop) }
   walk_home(tab)
   expect tab.is_focused("Let 25 years pass")
   if each(true, false) { tab.click("Take back") } else { tab.press("u") }
   wait(5s)
   expect counts(tab) == [1, 2, 3, 30] and in_hand(tab) == "Lover's Elm" and odds(tab) == "73%"
   expect not tab.is_visible("Let 25 years pass")
-  strike(tab, "Grey Elm")
+  strike_named(tab, "Grey Elm")
   wait(800ms)
   expect counts(tab) == [0, 2, 3, 30] and tab.is_disabled("Let 25 years pass")
   expect becomes_true(10s, () => tab.is_focused("Let 25 years pass"))
@@ -106,13 +105,13 @@ test "case 5: the eighth strike is taken back from home, and they have to go hom
 test "case 6: nothing is taken back while choosing, and taking back opens ground for a stone" {
   set_time_limit(2m)
   tab = open_yarnbury()
-  for name in ["Weeping Thorn", "Martlet Oak"] { strike(tab, name) }
-  choose(tab, 700, 60)
+  for name in ["Weeping Thorn", "Martlet Oak"] { strike_named(tab, name) }
+  hold_stone(tab, 700, 60)
   expect objections(tab) == ["That's behind the last strike."]
   expect_u_does_nothing(tab)
   tab.click("Cancel")
   tab.click("Take back")
-  choose(tab, 700, 60)
+  hold_stone(tab, 700, 60)
   expect objections(tab) == [] and odds(tab) == "40%" and tab.is_enabled("Strike")
 }
 

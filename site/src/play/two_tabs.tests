@@ -2,7 +2,7 @@
 // should show. Every game strikes stops 0, 1, 2 and so on, so its number of strikes says it all.
 import random { Rng }
 import test_tabs { BrowserTab, open_tab }
-import ../player { choose_parish, is_warned, open_yarnbury }
+import ../player { choose_parish, is_warned, open_yarnbury, start_again, strike }
 
 with test_tabs
 
@@ -62,7 +62,7 @@ fn take_step(tabs: [BrowserTab], edit model: Model, step: Step) {
   match step {
     :strike(which) => if model.shown(which).strikes < 8 {
       stop = model.shown(which).strikes
-      player.strike(tabs[Int(which)], stop)
+      strike(tabs[Int(which)], stop)
       model.play(which, stop + 1)
     }
     :take_back(which) => {
@@ -70,7 +70,7 @@ fn take_step(tabs: [BrowserTab], edit model: Model, step: Step) {
       if model.shown(which).strikes > 0 { model.play(which, model.shown(which).strikes - 1) }
     }
     :start_again(which) => if model.shown(which).strikes > 0 {
-      player.start_again(tabs[Int(which)])
+      start_again(tabs[Int(which)])
       model.play(which, 0)
     }
     :change_parish(which) => {
