@@ -1,12 +1,12 @@
 import test_tabs { becomes_true, css, open_tab, wait }
 import ./map/paths
-import ./player { marker, open_yarnbury, path_of, strike, watching, yarnbury }
+import ./player { marker, open_yarnbury, path_of, strike, watching, yarnbury_land }
 
 with test_tabs
 
 test "the map shows the ancient border, and every holding in its own parish" {
   tab = open_yarnbury()
-  expect path_of(tab, ".border") == paths.ring(yarnbury().ancient_border)
+  expect path_of(tab, ".border") == paths.ring(yarnbury_land().ancient_border)
   expect tab.count(css(".holding")) == 40
   expect tab.count(css(".holding.in-home")) == 27
   expect tab.count(css(".holding.astray")) == 0

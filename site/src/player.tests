@@ -1,6 +1,6 @@
 // The helpers that page tests share.
 import json
-import test_tabs { BrowserTab, becomes_true, css, open_tab, role }
+import test_tabs { BrowserTab, becomes_true, css, open_blank_tab, role }
 import ./land/land { Land }
 import ./rules/game { Move }
 
@@ -18,21 +18,48 @@ import ./rules/game { Move }
 //   24    Grey Elm       79,355    yes            everyone
 //
 // Jude, Ned and Caleb will remember the walk, and Hob and Ellen won't.
-pub fn yarnbury() -> Land { Land(6) }
+pub fn yarnbury_land() -> Land { Land(6) }
 
-// The sound is off, which lets most tests run in the simulated browser.
-pub fn open_yarnbury(browser: Str = "tab") -> BrowserTab {
-  tab = open_tab("/", browser: browser)
+// A tab that has yet to load the page. The sound is off, which lets most tests run in the simulated
+// browser, and there are few frames, which makes a walk quick.
+fn quiet_tab(browser: Str) -> BrowserTab {
+  tab = open_blank_tab(browser: browser)
   tab.store(:local, "bounds-muted", "true")
   tab.set_frame_rate(10)
   tab
 }
 
+// Parish 6 is the one that an address with no parish gives.
+pub fn open_yarnbury(browser: Str = "tab") -> BrowserTab {
+  tab = quiet_tab(browser)
+  tab.visit("/")
+  tab
+}
+
+pub fn open_parish(parish: Int) -> BrowserTab {
+  tab = quiet_tab("tab")
+  tab.visit("/?parish={parish}")
+  tab
+}
+
+// Opens a parish that has no save of its own, with this as the save that parishes once shared.
+pub fn open_with_shared_save(text: Str, parish: Int, browser: Str = "tab") -> BrowserTab {
+  tab = quiet_tab(browser)
+  tab.store(:local, "bounds", text)
+  tab.store(:local, "bounds/{parish}", none)
+  tab.visit("/?parish={parish}")
+  tab
+}
+
+// What a tab would store as a parish's own save.
+pub fn own_save(progress: Str, revision: Int = 0) -> Text {
+  `{"progress":` + progress + `,"place":1,"revision":` + "{revision}}"
+}
+
 // Opens parish 6 with these moves already saved.
 pub fn open_after(moves: [Move], browser: Str = "tab") -> BrowserTab {
   tab = open_yarnbury(browser: browser)
-  progress = `{"moves":` + json.encode(moves) + "}"
-  tab.store(:local, "bounds/6", `{"progress":` + progress + `,"place":1,"revision":0}`)
+  tab.store(:local, "bounds/6", own_save(`{"moves":` + json.encode(moves) + "}"))
   tab
 }
 

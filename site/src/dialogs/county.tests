@@ -1,5 +1,5 @@
 import test_tabs { BrowserTab, css, role, wait }
-import ../play/old_saves { open_saved, pudton }
+import ../play/old_saves { open_saved, pudton_game }
 import ../player { has_one, open_yarnbury, path_of, play, strike }
 
 with test_tabs
@@ -74,11 +74,11 @@ test "a finished game's score is kept as the best" {
 
 test "a parish's card has its own name, its first and present borders, and its best score" {
   set_time_limit(4m)
-  tab = open_saved(pudton)
+  tab = open_saved(pudton_game)
   tab.click("Parishes")
   card = "a[href='?parish=60'][aria-current]"
   expect tab.texts(css("{card} b, {card} small")) == ["Nether Pudton", "Best: 20 of 40"]
-  expect path_of(tab, "{card} .present-shape") == pudton.borders[7]
+  expect path_of(tab, "{card} .present-shape") == pudton_game.borders[7]
   expect path_of(tab, "{card} .ancient-shape") == path_of(tab, ".ancient")
   expect tab.texts(css("a[href='?parish=6'] b")) == ["King's Yarnbury"]
 }

@@ -1,6 +1,6 @@
 import test_tabs { css }
-import ../play/old_saves { emberton, open_saved }
-import ../player { after_a_mixed_walk, at, has_one, open_yarnbury, path_of, yarnbury }
+import ../play/old_saves { emberton_game, open_saved }
+import ../player { after_a_mixed_walk, at, has_one, open_yarnbury, path_of, yarnbury_land }
 
 with test_tabs
 
@@ -28,14 +28,14 @@ test "a plot is drawn with its own crop, and no other" {
 }
 
 test "the parish's name goes once its church is outside the border" {
-  tab = open_saved(emberton)
+  tab = open_saved(emberton_game)
   expect tab.count(css(".name.in-home")) == 0
   tab.click("Show 1765")
   expect tab.texts(css(".name.in-home")) == ["Cold Emberton"]
 }
 
 test "the washes follow the even-odd rule, on a border that crosses itself" {
-  tab = open_saved(emberton)
+  tab = open_saved(emberton_game)
   border = "M565,61L662,120L776,170L860,237L895,228L785,198L491,126Z"
   expect path_of(tab, ".home-wash[clip-path='url(#inside)']") == border
   expect path_of(tab, "#inside [clip-rule='evenodd']") == border
@@ -58,14 +58,14 @@ test "the neighbours' colours meet on the lines that decide whose a holding is" 
 test "the ancient border is dotted in once it's no longer the border" {
   expect open_yarnbury().count(css(".ancient")) == 0
   tab = after_a_mixed_walk()
-  expect path_of(tab, ".ancient") == paths.ring(yarnbury().ancient_border)
+  expect path_of(tab, ".ancient") == paths.ring(yarnbury_land().ancient_border)
   expect tab.attribute(css("svg.map[role='group']"), "aria-label") == "King's Yarnbury in 1665"
 }
 
 test "the brook runs through every ford that stands, between its banks" {
   tab = after_a_mixed_walk()
   water = path_of(tab, ".water")
-  fords = yarnbury().landmarks.filter(it => it.kind == :ford and it.since <= 1 < it.until)
+  fords = yarnbury_land().landmarks.filter(it => it.kind == :ford and it.since <= 1 < it.until)
   expect fords.all(
     ford => water.contains("{ford.at.x}.0,{ford.at.y}.0")
       or water.starts_with("M{ford.at.x},{ford.at.y}C")

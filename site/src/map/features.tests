@@ -1,15 +1,15 @@
 import test_tabs { BrowserTab, css, role, wait }
 import ../land/land { Land }
-import ../play/old_saves { open_saved, pudton }
+import ../play/old_saves { open_saved, pudton_game }
 import ../player {
-  after_a_mixed_walk, any_holding, at, has_one, open_yarnbury, path_of, tab_to, yarnbury,
+  after_a_mixed_walk, any_holding, at, has_one, open_yarnbury, path_of, tab_to, yarnbury_land,
 }
 
 with test_tabs
 
 test "every holding is drawn at its own place, as what it is" {
   tab = open_yarnbury()
-  for holding in yarnbury().holdings {
+  for holding in yarnbury_land().holdings {
     // Only a cottage has a wall, only a well has a pool, and only a field is tilled.
     drawn = ".holding[data-tip^=\"{holding.name}, a {holding.kind.name} in \"]"
     place = at(holding.at.x, holding.at.y)
@@ -47,7 +47,7 @@ test "the scenery is what stands in that year, and a stump for each tree that ha
   tab = after_a_mixed_walk()
   tab.click("Gather the children")
   var drawn = 0
-  for landmark in yarnbury().landmarks.filter(it => it.kind != :ford) {
+  for landmark in yarnbury_land().landmarks.filter(it => it.kind != :ford) {
     (x, y) = (landmark.at.x, landmark.at.y)
     if landmark.until == 1 {
       expect has_one(tab, ".scenery {at(x, y)} .wood")
@@ -72,9 +72,9 @@ test "the keyboard can find out a holding's name and parish, as the pointer can"
 test "on each of the three maps, the keyboard reaches every holding, and Tab then goes past them" {
   set_time_limit(4m)
   (tab, land) = match each("walk", "reckoning", "tithe map") {
-    "walk" => (open_yarnbury(), yarnbury())
-    "reckoning" => (after_a_mixed_walk(), yarnbury())
-    else => (open_saved(pudton), Land(pudton.parish))
+    "walk" => (open_yarnbury(), yarnbury_land())
+    "reckoning" => (after_a_mixed_walk(), yarnbury_land())
+    else => (open_saved(pudton_game), Land(pudton_game.parish))
   }
 
   tab_to(tab, any_holding())

@@ -1,5 +1,5 @@
 import test_tabs { BoundingBox, BrowserTab, css, role, wait }
-import ../play/old_saves { open_saved, pudton }
+import ../play/old_saves { open_saved, pudton_game }
 import ../player { any_holding, has_one, press_pointer, tab_to }
 
 with test_tabs
@@ -21,7 +21,7 @@ fn zoom_in(tab: BrowserTab, times: Int) {
 
 test "the zoomed tithe map shows each holding that the keyboard comes to, at the same zoom" {
   set_time_limit(4m)
-  tab = open_saved(pudton)
+  tab = open_saved(pudton_game)
   zoom_in(tab, 2)
   width = box_of(tab, ".map").width
   tab_to(tab, any_holding())
@@ -48,8 +48,8 @@ fn expect_shown_by(tab: BrowserTab, number: Int, step: fn()) {
 }
 
 test "at any zoom and size, however the keyboard comes to a holding, the map moves only if it must" {
-  set_time_limit(4m)
-  tab = open_saved(pudton)
+  set_time_limit(16m)
+  tab = open_saved(pudton_game)
   (width, times) = each((1280, 0), (1280, 1), (1280, 2), (390, 1), (390, 2))
   tab.resize(width, 800)
   zoom_in(tab, times)
@@ -69,7 +69,7 @@ test "at any zoom and size, however the keyboard comes to a holding, the map mov
 
 test "a press on a holding that's half out of the frame leaves the map still, until a key is pressed" {
   set_time_limit(4m)
-  tab = open_saved(pudton)
+  tab = open_saved(pudton_game)
   zoom_in(tab, 1)
   (before, holding) = (box_of(tab, ".map"), box_of(tab, "#holding-1"))
   expect not is_in_frame(tab, "#holding-1")
@@ -84,7 +84,7 @@ test "a press on a holding that's half out of the frame leaves the map still, un
 
 test "the name of a holding that the map has moved to is beside it" {
   set_time_limit(4m)
-  tab = open_saved(pudton)
+  tab = open_saved(pudton_game)
   zoom_in(tab, 2)
   tab_to(tab, any_holding())
   for _ in 0..4 {

@@ -1,5 +1,5 @@
 import test_tabs { BrowserTab, css }
-import ../play/old_saves { OldGame, open_saved, pudton }
+import ../play/old_saves { open_in_year, pudton_game }
 import ../player {
   after_a_mixed_walk, at, has_one, marker, marker_named, open_yarnbury, path_of, press_on,
   press_pointer, strike,
@@ -90,15 +90,14 @@ test "on a phone, a press on one landmark's number doesn't strike the landmark b
   expect tab.is_visible("8 strikes left") and tab.texts(css(".leaf h2")) == ["Bishop's Ford"]
 }
 
-// Some of this walk's trees and fords have shifted toward each other.
-fn open_in_pudton_of_1740() -> BrowserTab {
-  walks = pudton.save.split_text(`"pass_years"`).list()[..4]
-  open_saved(OldGame { ..pudton, save: walks.join(`"pass_years"`) + `"pass_years"]}]]}` })
+// On the second of these walks, some trees and fords have shifted toward each other.
+fn open_either_walk(is_first: Bool) -> BrowserTab {
+  if is_first { open_yarnbury() } else { open_in_year(pudton_game, 1740) }
 }
 
 test "a press on any landmark's number goes to that landmark, on a phone or a desktop" {
   set_time_limit(4m)
-  tab = if each(true, false) { open_yarnbury() } else { open_in_pudton_of_1740() }
+  tab = open_either_walk(each(true, false))
   tab.resize(each(390, 1280), 700)
   for stop in 0..tab.count(css(".stop")) {
     press_on(tab, stop, ".odds")
@@ -108,7 +107,7 @@ test "a press on any landmark's number goes to that landmark, on a phone or a de
 
 test "on a phone, the odds are at least 11 pixels high, and no two overlap" {
   set_time_limit(2m)
-  tab = if each(true, false) { open_yarnbury() } else { open_in_pudton_of_1740() }
+  tab = open_either_walk(each(true, false))
   tab.resize(390, 800)
   boxes = tab.bounding_boxes(css(".odds text"))
   expect boxes.size == tab.count(css(".stop")) and boxes.all(box => box.height >= 11.0)

@@ -1,5 +1,5 @@
 import test_tabs { css }
-import ../play/old_saves { open_saved, pudton }
+import ../play/old_saves { open_saved, pudton_game }
 import ../player { after_a_mixed_walk }
 
 with test_tabs
@@ -14,7 +14,7 @@ test "the row of years marks the one that's being played, and has no scores beyo
 }
 
 test "at the end, it marks the year that the map shows" {
-  tab = open_saved(pudton)
+  tab = open_saved(pudton_game)
   expect tab.texts(css(".timeline [aria-current] span")) == ["1840"]
   tab.click("Show 1715")
   expect tab.texts(css(".timeline [aria-current] span")) == ["1715"]

@@ -1,33 +1,27 @@
 import test_tabs { BrowserTab, css, wait }
 import ../land/land { Land }
-import ../play/old_saves { open_saved, pudton }
-import ../player { at, has_one, next_walk, open_yarnbury, pass_years, set_stone, strike_named }
+import ../play/old_saves { open_saved, pudton_game }
+import ../player { at, has_one, next_walk, open_parish, pass_years, set_stone, strike_named }
 
 with test_tabs
 
 test "each holding that moved has its own number on it, which is pale if it came back" {
-  tab = open_saved(pudton)
-  for holding in Land(pudton.parish).holdings {
+  tab = open_saved(pudton_game)
+  for holding in Land(pudton_game.parish).holdings {
     (tag, number) = (".tag{at(holding.at.x, holding.at.y)}", holding.number)
-    has_moved = pudton.astray.has(number) or pudton.returned.has(number)
+    has_moved = pudton_game.astray.has(number) or pudton_game.returned.has(number)
     expect tab.texts(css(tag)).join("") == if has_moved { "{number}" } else { "" }
-    expect has_one(tab, "{tag}.returned") == pudton.returned.has(number)
+    expect has_one(tab, "{tag}.returned") == pudton_game.returned.has(number)
   }
 }
 
 test "the borders before the year that's shown are drawn faintly, and none after it" {
-  tab = open_saved(pudton)
+  tab = open_saved(pudton_game)
   expect tab.count(css(".earlier")) == 7
   tab.click("Show 1715")
   expect tab.count(css(".earlier")) == 2
-  for border in pudton.borders[..2] { expect has_one(tab, ".earlier[d='{border}']") }
-  expect has_one(tab, ".changed-hands[fill-rule='evenodd'][d$='{pudton.borders[2]}']")
-}
-
-fn open_parish(parish: Int) -> BrowserTab {
-  tab = open_yarnbury()
-  tab.visit("/?parish={parish}")
-  tab
+  for border in pudton_game.borders[..2] { expect has_one(tab, ".earlier[d='{border}']") }
+  expect has_one(tab, ".changed-hands[fill-rule='evenodd'][d$='{pudton_game.borders[2]}']")
 }
 
 fn see_the_final_map(tab: BrowserTab) {
@@ -84,7 +78,7 @@ test "in parish 3, the year is clear of a set stone, Weaver's Cot and its number
 // A holding or a stone can be almost anywhere, and the zoomed map moves, so no place on it is safe.
 test "in any window and at any zoom, the year is large, in view, and outside the map's frame" {
   set_time_limit(2m)
-  tab = open_saved(pudton)
+  tab = open_saved(pudton_game)
   (width, height) = each((1280, 800), (1920, 700), (390, 800), (844, 390), (800, 1200))
   tab.resize(width, height)
   for _ in 0..2 {

@@ -1,7 +1,7 @@
 import test_tabs { BrowserTab, css, role, wait }
 import ../map/paths
-import ../play/old_saves { open_saved, pudton }
-import ../player { open_yarnbury, path_of, play, yarnbury }
+import ../play/old_saves { open_saved, pudton_game }
+import ../player { open_yarnbury, path_of, play, yarnbury_land }
 import ../rules/game { replay }
 import ../rules/geometry { Point, encloses }
 import ../rules/players { careful_strikes, careless_strikes, play_out }
@@ -18,7 +18,7 @@ fn drawn_border(tab: BrowserTab) -> List<Point> {
 
 test "the final map and its list agree with the borders that were drawn on the way" {
   set_time_limit(12m)
-  (tab, land) = (open_yarnbury(), yarnbury())
+  (tab, land) = (open_yarnbury(), yarnbury_land())
 
   // A careless first walk leaves the later ones something to win back.
   moves = play_out(land, walk => {
@@ -55,7 +55,7 @@ test "the final map and its list agree with the borders that were drawn on the w
 
 test "each line of the list has the holding, its story, and the parish that it ended in" {
   set_time_limit(4m)
-  tab = open_saved(pudton)
+  tab = open_saved(pudton_game)
   expect tab.texts(css(".leaf h3, .leaf h2")) == ["The tithe map of 1840", "A stranger to itself"]
   lines = [
     (0, "1", "Pudding Bag", "A field of Nether Pudton: left 1765.", "Cranwick", "north_west"),
@@ -113,7 +113,7 @@ test "the two centuries can be watched, until a year is picked" {
   tab = after_losing_the_parish()
   tab.click("Watch 200 years")
   expect tab.texts(css(".cartouche")) == ["1640"]
-  expect path_of(tab, ".border") == paths.ring(yarnbury().ancient_border)
+  expect path_of(tab, ".border") == paths.ring(yarnbury_land().ancient_border)
   wait(1s)
   expect tab.texts(css(".cartouche")) == ["1665"]
   tab.click("Show 1790")
@@ -134,11 +134,13 @@ test "trying again starts from the ancient border, and ends at 1840 again" {
 
 test "trying again asks first, and a no keeps the finished game" {
   set_time_limit(4m)
-  tab = open_saved(pudton)
+  tab = open_saved(pudton_game)
   tab.click("Try again")
-  expect tab.stored(:local, "bounds") == pudton.save and tab.stored(:local, "bounds/60") is none
+  expect tab.stored(:local, "bounds") == pudton_game.save
+    and tab.stored(:local, "bounds/60") is none
   expect tab.has_text(role(:dialog), "Start Nether Pudton again?")
   tab.click("Cancel")
-  expect tab.stored(:local, "bounds") == pudton.save and tab.stored(:local, "bounds/60") is none
+  expect tab.stored(:local, "bounds") == pudton_game.save
+    and tab.stored(:local, "bounds/60") is none
   expect tab.texts(css(".cartouche")) == ["1840"]
 }

@@ -1,5 +1,5 @@
 import test_tabs { css }
-import ../play/old_saves { open_before_year, yarnbury }
+import ../play/old_saves { open_before_year, yarnbury_game }
 import ../player {
   after_a_mixed_walk, marker_named, open_yarnbury, pass_years, path_of, strike, walk_home,
 }
@@ -106,13 +106,13 @@ test "a second reckoning lists only what has changed since the first" {
 // The old save's borders of 1790 and 1815 are the same.
 test "a reckoning says so when nothing has changed, and the eighth leads to the final map" {
   set_time_limit(4m)
-  tab = open_before_year(yarnbury, 1815)
+  tab = open_before_year(yarnbury_game, 1815)
   pass_years(tab)
   expect tab.texts(css(".changes li")) == ["Nothing has changed parishes."]
   expect tab.is_visible("Gather the children")
   tab.close()
 
-  last = open_before_year(yarnbury, 1840)
+  last = open_before_year(yarnbury_game, 1840)
   pass_years(last)
   expect last.texts(css(".leaf h2")) == ["1840: 7 of 8 spots remembered"]
   expect last.is_visible("See the final map") and last.count(css("p.lost")) == 0

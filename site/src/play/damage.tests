@@ -1,6 +1,6 @@
 // Saves that can't be read.
-import test_tabs { BrowserTab, css, open_blank_tab, open_tab }
-import ../player { is_warned, saved, start_again, strike }
+import test_tabs { BrowserTab, css, open_tab }
+import ../player { is_warned, open_with_shared_save, saved, start_again, strike }
 
 with test_tabs
 
@@ -9,15 +9,6 @@ const general_notice = "Some saved games couldn't be read, so their parishes sta
 
 const yarnbury_entry = `[6,{"moves":[{"strike":[0,false]},{"strike":[4,true]}],"best":37}]`
 const save_d = `{"parishes":[` + yarnbury_entry + `,[3,{"moves":["pass_yeers"],"best":20}]]}`
-
-fn open_with(shared_save: Str, parish: Int) -> BrowserTab {
-  tab = open_blank_tab()
-  tab.store(:local, "bounds-muted", "true")
-  tab.store(:local, "bounds", shared_save)
-  tab.visit("/?parish={parish}")
-  tab.set_frame_rate(10)
-  tab
-}
 
 fn notices(tab: BrowserTab) -> List<Text> { tab.texts(css(".save-notice")) }
 
@@ -41,13 +32,13 @@ fn expect_yarnbury_intact(tab: BrowserTab) {
 }
 
 test "a damaged entry in an old save doesn't cost another parish its game or its best" {
-  tab = open_with(save_d, 6)
+  tab = open_with_shared_save(save_d, 6)
   expect_yarnbury_intact(tab)
   expect notices(tab).is_empty()
 }
 
 test "the damaged parish starts afresh, and says so until a move has been saved there" {
-  tab = open_with(save_d, 3)
+  tab = open_with_shared_save(save_d, 3)
   expect tab.is_visible("Rogation week, 1640") and tab.is_visible("8 strikes left")
   expect notices(tab) == [parish_notice] and card(tab, 3) == ["Not yet walked"]
   strike(tab, 2)
@@ -60,7 +51,7 @@ test "the damaged parish starts afresh, and says so until a move has been saved 
 }
 
 test "an old game that's started again stays so, and keeps its best" {
-  tab = open_with(save_d, 6)
+  tab = open_with_shared_save(save_d, 6)
   start_again(tab)
   tab.reload()
   expect tab.is_visible("8 strikes left") and tab.has_text(css(".purse"), "2 buns")
@@ -68,7 +59,7 @@ test "an old game that's started again stays so, and keeps its best" {
 }
 
 test "an old save that isn't JSON gets a notice, until a move has been saved" {
-  tab = open_with("not JSON", 6)
+  tab = open_with_shared_save("not JSON", 6)
   expect tab.is_visible("8 strikes left") and notices(tab) == [general_notice]
   strike(tab, 0)
   tab.reload()
@@ -106,14 +97,17 @@ test "whatever is wrong with an entry of an old save, it costs just that parish,
   set_time_limit(2m)
   (word, mishap) = each(mishaps)
   damaged = "[3,{sound_progress.replace(word, mishap)}]"
-  expect_only_one_lost(open_with(`{"parishes":[` + damaged + ",{yarnbury_entry}]}", 3), damaged)
+  expect_only_one_lost(
+    open_with_shared_save(`{"parishes":[` + damaged + ",{yarnbury_entry}]}", 3),
+    damaged,
+  )
 }
 
 test "so it is with a parish's own save, and the old game that it replaced doesn't come back" {
   set_time_limit(2m)
   sound = `{"progress":` + sound_progress + `,"place":0,"revision":0}`
   damaged = each(mishaps.map(it => sound.replace(it.0, it.1)) + [sound[..30], "not JSON", ""])
-  tab = open_with(save_d.replace(`"pass_yeers"`, `{"strike":[5,false]}`), 3)
+  tab = open_with_shared_save(save_d.replace(`"pass_yeers"`, `{"strike":[5,false]}`), 3)
   tab.store(:local, "bounds/3", damaged)
   tab.reload()
   expect_only_one_lost(tab, damaged)
@@ -122,7 +116,7 @@ test "so it is with a parish's own save, and the old game that it replaced doesn
 test "text that's nobody's entry gets the general notice, and costs no parish that can be read" {
   set_time_limit(2m)
   stray = each("7", "[]", "[\"3\",{sound_progress}]", "[0,{sound_progress}]", sound_progress)
-  tab = open_with(`{"parishes":[` + stray + ",{yarnbury_entry}]}", 3)
+  tab = open_with_shared_save(`{"parishes":[` + stray + ",{yarnbury_entry}]}", 3)
   expect tab.is_visible("8 strikes left") and notices(tab) == [general_notice]
   strike(tab, 2)
   expect_yarnbury_intact(tab)
@@ -131,7 +125,7 @@ test "text that's nobody's entry gets the general notice, and costs no parish th
 
 test "damaged text is kept each time, and a move that can't be saved leaves it and its notice" {
   set_time_limit(2m)
-  tab = open_with(save_d, 6)
+  tab = open_with_shared_save(save_d, 6)
   for damaged in ["first mishap", "second mishap"] {
     tab.store(:local, "bounds/6", damaged)
     tab.set_storage_full(true)
@@ -147,7 +141,7 @@ test "damaged text is kept each time, and a move that can't be saved leaves it a
 }
 
 fn after_a_failed_save() -> BrowserTab {
-  tab = open_with(save_d, 6)
+  tab = open_with_shared_save(save_d, 6)
   tab.set_storage_full(true)
   strike(tab, 8)
   tab.set_storage_full(false)
@@ -173,7 +167,7 @@ test "an unsaved game is still saved if the old save that it came from is spoile
 }
 
 test "the general notice is given even if moves were saved before the damage, which spares them" {
-  tab = open_with(save_d, 6)
+  tab = open_with_shared_save(save_d, 6)
   strike(tab, 8)
   tab.store(:local, "bounds", "not JSON")
   tab.reload()
@@ -184,6 +178,6 @@ test "the general notice is given even if moves were saved before the damage, wh
 }
 
 test "a move that's readable but not allowed is passed over with no notice" {
-  tab = open_with(save_d.replace("[0,false]", "[500,false]"), 6)
+  tab = open_with_shared_save(save_d.replace("[0,false]", "[500,false]"), 6)
   expect tab.is_visible("7 strikes left") and notices(tab).is_empty()
 }

@@ -2,7 +2,7 @@
 import test_tabs { BrowserTab, css }
 import ../player {
   at, has_one, hold_stone, marker_named, next_walk, open_after, open_yarnbury, path_of,
-  strike_named, walk_home, yarnbury,
+  strike_named, walk_home, yarnbury_land,
 }
 
 with test_tabs
@@ -13,7 +13,7 @@ fn forecast(tab: BrowserTab) -> (Text, Int) {
 }
 
 fn marked(tab: BrowserTab) -> List<Text> {
-  holdings = yarnbury().holdings.filter(it => has_one(tab, ".stake{at(it.at.x, it.at.y)}"))
+  holdings = yarnbury_land().holdings.filter(it => has_one(tab, ".stake{at(it.at.x, it.at.y)}"))
   holdings.map(it => it.name).sorted()
 }
 

@@ -1,4 +1,4 @@
-import test_tabs { BrowserTab, becomes_true, css, open_tab, role, wait }
+import test_tabs { BrowserTab, becomes_true, css, role, wait }
 import ../player {
   any_holding, has_one, marker, open_after, open_yarnbury, pass_years, press_pointer, saved,
   steer_to, stone_place, strike, tab_to, walk_home,
@@ -64,12 +64,8 @@ test "Space on With buns strikes with buns" {
 
 // Tabs to the page's nth button and presses a key, in a browser of its own. Gives what then shows.
 fn after_pressing(key: Str, nth: Int, is_home: Bool) -> Text {
-  tab = open_tab("/", browser: key)
-  tab.store(:local, "bounds-muted", "true")
-  tab.set_frame_rate(10)
-
   // A saved strike near the end saves a long walk.
-  tab.store(:local, "bounds", `{"parishes":[[6,{"moves":[{"strike":[27,false]}]}]]}`)
+  tab = open_after([:strike(27, false)], browser: key)
   tab.click(marker(29))
   if is_home {
     tab.click("Next")

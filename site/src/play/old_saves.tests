@@ -4,14 +4,16 @@
 // The borders and scores were worked out by a separate program, in exact fractions, from each
 // parish's landmarks, holdings and children.
 import codec
+import json
 import sha256 { sha256 }
-import test_tabs { BrowserTab, css, open_tab }
+import test_tabs { BrowserTab, css }
 import ../land/land { Land }
 import ../map/paths
-import ../player { pass_years, path_of }
-import ../rules/game { Game, replay }
+import ../player { open_with_shared_save, pass_years, path_of }
+import ../rules/game { Game, Move, replay }
 import ../rules/survey { survey }
-import ./saves { read_shared }
+import ./ledger { Progress }
+import ./saves { SharedSave, read_shared }
 
 // `borders` are those of 1665 to 1840, and `in_place` starts in 1640. `astray` and `returned` are
 // the numbers of the holdings that moved, and that didn't or did come back.
@@ -29,7 +31,7 @@ const save_60: Str = embed "old_saves/60.json"
 const save_90: Str = embed "old_saves/90.json"
 
 // A careful game, in the parish that every visitor starts in.
-pub const yarnbury = OldGame {
+pub const yarnbury_game = OldGame {
   parish: 6,
   save: save_6,
   borders: [
@@ -49,7 +51,7 @@ pub const yarnbury = OldGame {
 
 // In 1740 it strikes two landmarks at one corner, and in 1765 it walks a border that crosses
 // itself.
-pub const pudton = OldGame {
+pub const pudton_game = OldGame {
   parish: 60,
   save: save_60,
   borders: [
@@ -68,7 +70,7 @@ pub const pudton = OldGame {
 }
 
 // It strikes two landmarks at one corner on three walks, and its last border crosses itself.
-pub const emberton = OldGame {
+pub const emberton_game = OldGame {
   parish: 90,
   save: save_90,
   borders: [
@@ -88,45 +90,56 @@ pub const emberton = OldGame {
   returned: [3],
 }
 
-pub fn open_saved(saved: OldGame) -> BrowserTab {
-  tab = open_tab("/?parish={saved.parish}")
-  tab.store(:local, "bounds-muted", "true")
-  tab.store(:local, "bounds", saved.save)
+pub fn open_saved(game: OldGame) -> BrowserTab { open_with_shared_save(game.save, game.parish) }
 
-  // A move that the test made earlier would hide the old game.
-  tab.store(:local, "bounds/{saved.parish}", none)
-  tab.set_frame_rate(10)
-  tab.reload()
-  tab
+// The moves that bring a game to a year, the last of which lets the years pass.
+fn moves_until(game: OldGame, year: Int) -> List<Move> {
+  shared = read_shared(game.save) else panic("the save can't be read")
+  var moves = List<Move>()
+  for move in shared.parishes[game.parish].moves {
+    if 1640 + 25 * moves.count(it => it == :pass_years) < year { moves.push(move) }
+  }
+
+  moves
+}
+
+fn open_unfinished(parish: Int, moves: [Move], best: Int?) -> BrowserTab {
+  save = SharedSave { parishes: Map.of([parish], it => (it, Progress { moves, best })) }
+  open_with_shared_save(json.encode(save), parish)
+}
+
+// Opens a game as it was when that year's walk was about to set out.
+pub fn open_in_year(game: OldGame, year: Int, best: Int? = none) -> BrowserTab {
+  open_unfinished(game.parish, moves_until(game, year), best)
 }
 
 // Opens a game as it was just before the years passed to this one, with no best score yet.
-pub fn open_before_year(saved: OldGame, year: Int) -> BrowserTab {
-  walks = saved.save.split_text(`,"pass_years"`).list()[..(year - 1640) / 25]
-  open_saved(OldGame { ..saved, save: walks.join(`,"pass_years"`) + "]}]]}" })
+pub fn open_before_year(game: OldGame, year: Int) -> BrowserTab {
+  moves = moves_until(game, year)
+  open_unfinished(game.parish, moves[..moves.size - 1], none)
 }
 
 test "an old save of eight walks gives the same borders, and the same survey" {
-  saved = each(yarnbury, pudton, emberton)
-  land = Land(saved.parish)
-  played = replay(land, (try read_shared(saved.save)).parishes[saved.parish].moves)
+  old_game = each(yarnbury_game, pudton_game, emberton_game)
+  land = Land(old_game.parish)
+  played = replay(land, (try read_shared(old_game.save)).parishes[old_game.parish].moves)
   expect played.past.map(walk => walk.strikes.size) == List.filled(8, 8)
-  expect List.filled_by(8, index => paths.ring(played.border_in(index + 1))) == saved.borders
+  expect List.filled_by(8, index => paths.ring(played.border_in(index + 1))) == old_game.borders
   entries = survey(played, land.holdings)
-  expect entries.filter(it => it.is_astray()).map(it => it.holding.number) == saved.astray
-  expect entries.filter(it => not it.is_astray()).map(it => it.holding.number) == saved.returned
+  expect entries.filter(it => it.is_astray()).map(it => it.holding.number) == old_game.astray
+  expect entries.filter(it => not it.is_astray()).map(it => it.holding.number) == old_game.returned
 }
 
 // The page runs as JavaScript, whose floats have to give the same land as a native test's.
 test "the page opens an old save of eight walks at the same 1840" with test_tabs {
   set_time_limit(4m)
-  saved = each(yarnbury, pudton, emberton)
-  tab = open_saved(saved)
+  old_game = each(yarnbury_game, pudton_game, emberton_game)
+  tab = open_saved(old_game)
   expect tab.texts(css(".cartouche")) == ["1840"]
-  expect tab.texts(css(".timeline b")) == saved.in_place.map(count => "{count}")
-  expect tab.texts(css("table .tag:not(.returned)")) == saved.astray.map(number => "{number}")
-  expect tab.texts(css("table .tag.returned")) == saved.returned.map(number => "{number}")
-  for index, border in saved.borders {
+  expect tab.texts(css(".timeline b")) == old_game.in_place.map(count => "{count}")
+  expect tab.texts(css("table .tag:not(.returned)")) == old_game.astray.map(number => "{number}")
+  expect tab.texts(css("table .tag.returned")) == old_game.returned.map(number => "{number}")
+  for index, border in old_game.borders {
     tab.click("Show {1665 + 25 * index}")
     expect path_of(tab, ".border") == border
   }
@@ -135,10 +148,10 @@ test "the page opens an old save of eight walks at the same 1840" with test_tabs
 test "finishing an old game saves the moves and the score that the first release did"
     with test_tabs {
   set_time_limit(4m)
-  tab = open_before_year(pudton, 1840)
+  tab = open_before_year(pudton_game, 1840)
   expect tab.texts(css(".timeline b")).size == 8
   pass_years(tab)
-  progress = pudton.save.trim().replace(`{"parishes":[[60,`, "").replace("]]}", "")
+  progress = pudton_game.save.trim().replace(`{"parishes":[[60,`, "").replace("]]}", "")
   expect tab.stored(:local, "bounds/60") == `{"progress":` + progress + `,"place":0,"revision":0}`
 }
 

@@ -1,13 +1,10 @@
 import test_tabs { BrowserTab, css, open_tab }
 import ../player {
-  choose_parish, hold_stone, is_warned, marker, open_yarnbury, pass_years, path_of, play, saved,
-  start_again, strike, walk_home,
+  choose_parish, hold_stone, is_warned, marker, open_yarnbury, own_save, pass_years, path_of, play,
+  saved, start_again, strike, walk_home,
 }
 
 with test_tabs
-
-// What another tab would store as a parish's own save.
-fn own_save(progress: Str) -> Text { `{"progress":` + progress + `,"place":1,"revision":0}` }
 
 test "a reload takes up the walk at its last strike" {
   tab = open_yarnbury()
@@ -31,15 +28,15 @@ test "a second tab follows the first, even into another generation" {
 }
 
 test "two tabs in different parishes leave each other alone" {
-  (yarnbury, other) = (open_yarnbury(), open_tab("/?parish=3"))
-  yarnbury.click(marker(9))
+  (tab, other) = (open_yarnbury(), open_tab("/?parish=3"))
+  tab.click(marker(9))
   strike(other, 2)
-  expect yarnbury.texts(css(".leaf h2")) == ["Martlet Elm"]
-  yarnbury.click("Strike")
+  expect tab.texts(css(".leaf h2")) == ["Martlet Elm"]
+  tab.click("Strike")
   strike(other, 5)
-  yarnbury.reload()
+  tab.reload()
   other.reload()
-  expect yarnbury.is_visible("7 strikes left") and other.is_visible("6 strikes left")
+  expect tab.is_visible("7 strikes left") and other.is_visible("6 strikes left")
 }
 
 test "the game goes on when nothing can be saved" {

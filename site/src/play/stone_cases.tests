@@ -5,7 +5,7 @@ import ../player {
   pass_years, path_of, saved, set_stone, start_again, steer_to, strike, strike_named, walk_home,
   watching,
 }
-import ./old_saves { OldGame, open_saved, yarnbury }
+import ./old_saves { open_in_year, yarnbury_game }
 
 with test_tabs
 
@@ -149,12 +149,7 @@ test "cases 6 and 7: an elm comes up on a stone, all three become corners, and a
 
 test "case 8: a game under way gets its stones, and one of them betters its best" {
   set_time_limit(4m)
-  walks = yarnbury.save.split_text(`"pass_years"`).list()[..7]
-  tab = open_saved(OldGame {
-    ..yarnbury,
-    save: walks.join(`"pass_years"`) + `"pass_years"],"best":37}]]}`,
-  })
-
+  tab = open_in_year(yarnbury_game, 1815, best: 37)
   expect tab.is_visible("Rogation week, 1815") and tab.is_visible("3 stones")
   strike_named(tab, "Hangman's Stone")
   strike_named(tab, "Monk's Stone", with_buns: true)

@@ -2,8 +2,8 @@
 import test_tabs { BrowserTab, becomes_true, css, open_tab, wait }
 import ../player {
   at, counts, has_one, hold_stone, in_hand, marker_named, next_walk, objections, odds, open_after,
-  open_yarnbury, order_and_odds, pass_years, path_of, saved, set_stone, strike, strike_named,
-  walk_home,
+  open_yarnbury, order_and_odds, own_save, pass_years, path_of, saved, set_stone, strike,
+  strike_named, walk_home,
 }
 
 with test_tabs
@@ -168,7 +168,7 @@ test "in a tab that has fallen behind, a press only brings it up to date" {
     (`{"strike":[8,false]},{"strike":[24,false]},"pass_years",{"strike":[0,false]}`, [7, 2, 3, 16]),
   )
   moves = `[{"strike":[0,false]},{"strike":[4,false]},` + since + "]"
-  newer = `{"progress":{"moves":` + moves + `},"place":1,"revision":1}`
+  newer = own_save(`{"moves":` + moves + "}", revision: 1)
   tab.store(:local, "bounds/6", newer, is_heard: false)
   tab.press("u")
   expect saved(tab) == newer and counts(tab) == now
@@ -177,7 +177,7 @@ test "in a tab that has fallen behind, a press only brings it up to date" {
 test "a tab that missed a taking back can't let the years pass with that strike" {
   tab = open_after([:strike(29, false)])
   walk_home(tab)
-  newer = `{"progress":{"moves":[{"strike":[29,false]},"take_back"]},"place":1,"revision":1}`
+  newer = own_save(`{"moves":[{"strike":[29,false]},"take_back"]}`, revision: 1)
   tab.store(:local, "bounds/6", newer, is_heard: false)
   tab.click("Let 25 years pass")
   expect saved(tab) == newer and counts(tab) == [8, 2, 3, 30] and in_hand(tab) == "Tinker's Elm"

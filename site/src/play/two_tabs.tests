@@ -1,8 +1,8 @@
 // Two tabs play in two parishes while storage fills and empties, beside a plain model of what each
 // should show. Every game strikes stops 0, 1, 2 and so on, so its number of strikes says it all.
 import random { Rng }
-import test_tabs { BrowserTab, open_tab }
-import ../player { choose_parish, is_warned, open_yarnbury, start_again, strike }
+import test_tabs { BrowserTab }
+import ../player { choose_parish, is_warned, open_parish, open_yarnbury, start_again, strike }
 
 with test_tabs
 
@@ -95,8 +95,7 @@ fn shows(tab: BrowserTab, game: ModelGame) -> Bool {
 
 // The first tab starts in parish 6, and the second in parish 3.
 fn expect_as_modelled(steps: [Step]) {
-  tabs = [open_yarnbury(), open_tab("/?parish=3")]
-  tabs[1].set_frame_rate(10)
+  tabs = [open_yarnbury(), open_parish(3)]
   var model = Model { tabs: parishes.map(parish => ModelTab { parish }) }
   for step in steps {
     take_step(tabs, edit model, step)
