@@ -77,7 +77,7 @@ test "on a phone, the number of a stone that's being tried doesn't hide the oak 
   expect overlap(badge, layout.symbol_claim(first_walk.stops[4].landmark).area) == 0.0
 }
 
-// In the ticket's case 8, a thorn comes up beside this stone in 1840.
+// A thorn comes up beside this stone in 1840.
 test "a stone is drawn in its place if its new neighbour's drawing barely touches it" {
   land = Land(6)
   stone = Landmark { ..stone_at(land, replay(land, []).walk, Point { x: 110, y: 480 }), since: 7 }

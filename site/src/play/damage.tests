@@ -8,7 +8,10 @@ const parish_notice = "This parish's saved game couldn't be read, so it starts a
 const general_notice = "Some saved games couldn't be read, so their parishes start afresh."
 
 const yarnbury_entry = `[6,{"moves":[{"strike":[0,false]},{"strike":[4,true]}],"best":37}]`
-const save_d = `{"parishes":[` + yarnbury_entry + `,[3,{"moves":["pass_yeers"],"best":20}]]}`
+
+// Parish 6's entry is sound, and parish 3's has a misspelled move.
+const half_damaged_save =
+  `{"parishes":[` + yarnbury_entry + `,[3,{"moves":["pass_yeers"],"best":20}]]}`
 
 fn notices(tab: BrowserTab) -> List<Text> { tab.texts(css(".save-notice")) }
 
@@ -32,13 +35,13 @@ fn expect_yarnbury_intact(tab: BrowserTab) {
 }
 
 test "a damaged entry in an old save doesn't cost another parish its game or its best" {
-  tab = open_with_shared_save(save_d, 6)
+  tab = open_with_shared_save(half_damaged_save, 6)
   expect_yarnbury_intact(tab)
   expect notices(tab).is_empty()
 }
 
 test "the damaged parish starts afresh, and says so until a move has been saved there" {
-  tab = open_with_shared_save(save_d, 3)
+  tab = open_with_shared_save(half_damaged_save, 3)
   expect tab.is_visible("Rogation week, 1640") and tab.is_visible("8 strikes left")
   expect notices(tab) == [parish_notice] and card(tab, 3) == ["Not yet walked"]
   strike(tab, 2)
@@ -51,7 +54,7 @@ test "the damaged parish starts afresh, and says so until a move has been saved 
 }
 
 test "an old game that's started again stays so, and keeps its best" {
-  tab = open_with_shared_save(save_d, 6)
+  tab = open_with_shared_save(half_damaged_save, 6)
   start_again(tab)
   tab.reload()
   expect tab.is_visible("8 strikes left") and tab.has_text(css(".purse"), "2 buns")
@@ -103,11 +106,11 @@ test "whatever is wrong with an entry of an old save, it costs just that parish,
   )
 }
 
-test "so it is with a parish's own save, and the old game that it replaced doesn't come back" {
+test "damage to a parish's own save costs just that parish, and its older game doesn't come back" {
   set_time_limit(2m)
   sound = `{"progress":` + sound_progress + `,"place":0,"revision":0}`
   damaged = each(mishaps.map(it => sound.replace(it.0, it.1)) + [sound[..30], "not JSON", ""])
-  tab = open_with_shared_save(save_d.replace(`"pass_yeers"`, `{"strike":[5,false]}`), 3)
+  tab = open_with_shared_save(half_damaged_save.replace(`"pass_yeers"`, `{"strike":[5,false]}`), 3)
   tab.store(:local, "bounds/3", damaged)
   tab.reload()
   expect_only_one_lost(tab, damaged)
@@ -125,7 +128,7 @@ test "text that's nobody's entry gets the general notice, and costs no parish th
 
 test "damaged text is kept each time, and a move that can't be saved leaves it and its notice" {
   set_time_limit(2m)
-  tab = open_with_shared_save(save_d, 6)
+  tab = open_with_shared_save(half_damaged_save, 6)
   for damaged in ["first mishap", "second mishap"] {
     tab.store(:local, "bounds/6", damaged)
     tab.set_storage_full(true)
@@ -141,7 +144,7 @@ test "damaged text is kept each time, and a move that can't be saved leaves it a
 }
 
 fn after_a_failed_save() -> BrowserTab {
-  tab = open_with_shared_save(save_d, 6)
+  tab = open_with_shared_save(half_damaged_save, 6)
   tab.set_storage_full(true)
   strike(tab, 8)
   tab.set_storage_full(false)
@@ -167,7 +170,7 @@ test "an unsaved game is still saved if the old save that it came from is spoile
 }
 
 test "the general notice is given even if moves were saved before the damage, which spares them" {
-  tab = open_with_shared_save(save_d, 6)
+  tab = open_with_shared_save(half_damaged_save, 6)
   strike(tab, 8)
   tab.store(:local, "bounds", "not JSON")
   tab.reload()
@@ -178,6 +181,6 @@ test "the general notice is given even if moves were saved before the damage, wh
 }
 
 test "a move that's readable but not allowed is passed over with no notice" {
-  tab = open_with_shared_save(save_d.replace("[0,false]", "[500,false]"), 6)
+  tab = open_with_shared_save(half_damaged_save.replace("[0,false]", "[500,false]"), 6)
   expect tab.is_visible("7 strikes left") and notices(tab).is_empty()
 }

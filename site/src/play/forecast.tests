@@ -1,4 +1,4 @@
-// The forecast, on the page in parish 6. The numbered cases are those of the ticket that mended it.
+// The forecast, on the page in parish 6.
 import test_tabs { BrowserTab, css }
 import ../player {
   at, has_one, hold_stone, marker_named, next_walk, open_after, open_yarnbury, path_of,
@@ -17,7 +17,7 @@ fn marked(tab: BrowserTab) -> List<Text> {
   holdings.map(it => it.name).sorted()
 }
 
-test "case 1: the border before the first strike isn't counted on" {
+test "the border before the first strike isn't counted on" {
   set_time_limit(2m)
   tab = open_yarnbury()
   lost: List<Text> = [
@@ -39,7 +39,7 @@ test "case 1: the border before the first strike isn't counted on" {
   expect not has_one(tab, ".closing")
 }
 
-test "case 2: with the eighth strike in hand, the border ahead isn't counted on" {
+test "with the eighth strike in hand, the border ahead isn't counted on" {
   set_time_limit(2m)
   tab = open_after(List.filled_by(7, stop => :strike(stop, false)))
   expect forecast(tab) == ("40 of 40", 0)
@@ -53,7 +53,7 @@ test "case 2: with the eighth strike in hand, the border ahead isn't counted on"
   }
 }
 
-test "case 3: the line follows the border to where that passes the last stop" {
+test "the line follows the border to where that passes the last stop" {
   set_time_limit(2m)
   tab = open_yarnbury()
   steps = [("Weeping Thorn", 40), ("Martlet Oak", 38), ("Grey Stone", 38), ("Grey Elm", 22)]

@@ -1,4 +1,4 @@
-// Taking back a strike, on the page in parish 6. The numbered cases are the ticket's.
+// Taking back a strike, on the page in parish 6.
 import test_tabs { BrowserTab, becomes_true, css, open_tab, wait }
 import ../player {
   at, counts, has_one, hold_stone, in_hand, marker_named, next_walk, objections, odds, open_after,
@@ -15,7 +15,7 @@ fn expect_u_does_nothing(tab: BrowserTab) {
   expect not tab.is_visible("Take back") or tab.is_disabled("Take back")
 }
 
-test "case 1: a slip on the last stop is taken back, and the whole walk is open again" {
+test "a slip on the last stop is taken back, and the whole walk is open again" {
   tab = open_yarnbury()
   expect_u_does_nothing(tab)
   tab.click(marker_named("Tinker's Elm"))
@@ -30,7 +30,7 @@ test "case 1: a slip on the last stop is taken back, and the whole walk is open 
   expect counts(tab) == [7, 2, 3, 30] and has_one(tab, ".stop.struck{at(283, 136)}")
 }
 
-test "cases 2 and 7: what's taken back is no part of the border, and a past walk stays as it was" {
+test "what's taken back is no part of the border, and a past walk stays as it was" {
   set_time_limit(2m)
   (tab, other) = (open_yarnbury(), open_tab("/"))
   for name in ["Weeping Thorn", "Martlet Oak", "Martlet Elm"] { strike_named(tab, name) }
@@ -56,7 +56,7 @@ test "cases 2 and 7: what's taken back is no part of the border, and a past walk
   expect path_of(tab, ".border") == border and counts(tab) == [8, 2, 3, 16]
 }
 
-test "case 3: a strike that nobody saw is made afresh with buns" {
+test "a strike that nobody saw is made afresh with buns" {
   tab = open_yarnbury()
   for name in ["Weeping Thorn", "Martlet Oak", "Grey Stone", "Palmer's Stone"] {
     strike_named(tab, name)
@@ -72,7 +72,7 @@ test "case 3: a strike that nobody saw is made afresh with buns" {
   expect tab.texts(css(".timeline b")) == ["40", "33"]
 }
 
-test "case 4: each press takes back one strike with its buns, however long it's held" {
+test "each press takes back one strike with its buns, however long it's held" {
   tab = open_yarnbury()
   for name in ["Weeping Thorn", "Martlet Oak"] { strike_named(tab, name, with_buns: true) }
   strike_named(tab, "Grey Stone")
@@ -87,7 +87,7 @@ test "case 4: each press takes back one strike with its buns, however long it's 
   expect_u_does_nothing(tab)
 }
 
-test "case 5: the eighth strike is taken back from home, and they have to go home again" {
+test "the eighth strike is taken back from home, and they have to go home again" {
   tab = open_yarnbury()
   for stop in 0..8 { strike(tab, stop) }
   walk_home(tab)
@@ -102,7 +102,7 @@ test "case 5: the eighth strike is taken back from home, and they have to go hom
   expect becomes_true(10s, () => tab.is_focused("Let 25 years pass"))
 }
 
-test "case 6: nothing is taken back while choosing, and taking back opens ground for a stone" {
+test "nothing is taken back while choosing, and taking back opens ground for a stone" {
   set_time_limit(2m)
   tab = open_yarnbury()
   for name in ["Weeping Thorn", "Martlet Oak"] { strike_named(tab, name) }
@@ -115,7 +115,7 @@ test "case 6: nothing is taken back while choosing, and taking back opens ground
   expect objections(tab) == [] and odds(tab) == "40%" and tab.is_enabled("Strike")
 }
 
-test "case 8: it's the strike that counted that's taken back, and not one that was passed over" {
+test "it's the strike that counted that's taken back, and not one that was passed over" {
   tab = open_after([:strike(4, false), :strike(2, false)])
   expect order_and_odds(tab, "Crooked Thorn").0 == 3 and counts(tab) == [7, 2, 3, 30]
   tab.click("Take back")

@@ -9,7 +9,7 @@ fn objections_after(moves: [Move], x: Int, y: Int) -> List<Objection> {
 
 fn first_objections(x: Int, y: Int) -> List<Objection> { objections_after([], x, y) }
 
-// The first eight are the ticket's case 3.
+// Each pair is a place that's just within a limit, and one that's a unit past it.
 test first_objections {
   498, 312 => []
   498, 313 => [:too_far]
@@ -88,7 +88,7 @@ test "a place that's exactly 120 from a slanting leg is near enough" {
   }
 }
 
-// A walk's stops, worked out afresh from the ticket's words, as their ids and how far along.
+// A walk's stops, worked out afresh from the rules in README.md, as their ids and how far along.
 fn model_stops(land: Land, outing: Walk) -> List<(Int, Int)> {
   var ranked = List<(Int, Int, Int, Int)>()
   for it in land.landmarks + outing.stones {

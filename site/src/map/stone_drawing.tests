@@ -35,7 +35,7 @@ test "a saved stone with any whole numbers at all for its place is passed over, 
   expect tab.count(css(".map .vestry, .save-notice")) == 0
 }
 
-// The ticket's case 6. In 1690, stop 6 is the stone at 860,329, and stop 7 is an elm there too.
+// In 1690, stop 6 is the stone at 860,329, and stop 7 is an elm there too.
 const elm_on_a_stone: List<Move> = [
   :strike(0, false), :strike(4, false), :strike(8, false), :set_stone(150, 600, true),
   :strike(25, false), :pass_years, :strike(0, false), :strike(3, false), :set_stone(860, 329, true),

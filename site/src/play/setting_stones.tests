@@ -1,4 +1,4 @@
-// The cases of the ticket that brought in the vestry's stones, played on the page in parish 6.
+// Setting the vestry's stones, and what becomes of them, on the page in parish 6.
 import test_tabs { BrowserTab, css, open_tab }
 import ../player {
   at, counts, has_one, hold_stone, next_walk, objections, odds, open_yarnbury, order_and_odds,
@@ -9,7 +9,7 @@ import ./old_saves { open_in_year, yarnbury_game }
 
 with test_tabs
 
-test "case 1: choosing a place shows what it would do, and cancelling costs nothing" {
+test "choosing a place shows what it would do, and cancelling costs nothing" {
   tab = open_yarnbury()
   strike_named(tab, "Weeping Thorn")
   before = saved(tab)
@@ -29,7 +29,7 @@ test "case 1: choosing a place shows what it would do, and cancelling costs noth
   }
 }
 
-test "case 2: a stone puts off the next stop, is saved and shared, and becomes a corner" {
+test "a stone puts off the next stop, is saved and shared, and becomes a corner" {
   set_time_limit(2m)
   (tab, other) = (open_yarnbury(), open_tab("/"))
   strike_named(tab, "Weeping Thorn")
@@ -53,7 +53,7 @@ test "case 2: a stone puts off the next stop, is saved and shared, and becomes a
   expect counts(tab) == [8, 2, 2, 18] and order_and_odds(tab, "Vestry Stone of 1640") == (5, "70")
 }
 
-test "case 3: one unit past a limit, the page says what's wrong, and won't set the stone" {
+test "one unit past a limit, the page says what's wrong, and won't set the stone" {
   (x, y, key, words) = each(
     (498, 312, "down", "That's too far from the border."),
     (681, 34, "up", "That's too near the edge of the map."),
@@ -69,7 +69,7 @@ test "case 3: one unit past a limit, the page says what's wrong, and won't set t
   expect counts(tab) == [8, 2, 3, 30]
 }
 
-test "case 4: a stone can't go behind the last strike, but can be set from the way home" {
+test "a stone can't go behind the last strike, but can be set from the way home" {
   set_time_limit(2m)
   tab = open_yarnbury()
   strike_named(tab, "Martlet Oak")
@@ -90,14 +90,15 @@ test "case 4: a stone can't go behind the last strike, but can be set from the w
   expect tab.texts(css(".spots b")) == ["Martlet Oak", "Tinker's Elm", "Vestry Stone of 1640"]
 }
 
-test "case 4: no stone can be set once eight strikes are made" {
+test "no stone can be set once eight strikes are made" {
   tab = open_yarnbury()
   for stop in 0..8 { strike(tab, stop) }
   tab.press("s")
   expect tab.is_disabled("Set a stone") and not has_one(tab, ".picker")
 }
 
-fn walk_of_case_5(with_buns: Bool) -> BrowserTab {
+// Only Hob sees this stone struck, unless it has buns, and he forgets it.
+fn after_a_walk_with_a_stone(with_buns: Bool = false) -> BrowserTab {
   tab = open_yarnbury()
   for name in ["Weeping Thorn", "Martlet Oak", "Grey Stone"] { strike_named(tab, name) }
   set_stone(tab, 150, 600, with_buns: with_buns)
@@ -106,9 +107,9 @@ fn walk_of_case_5(with_buns: Bool) -> BrowserTab {
   tab
 }
 
-test "case 5: a forgotten stone stays standing, and isn't given back" {
+test "a forgotten stone stays standing, and isn't given back" {
   set_time_limit(2m)
-  tab = walk_of_case_5(false)
+  tab = after_a_walk_with_a_stone()
   expect tab.texts(css(".spots li"))[3]
     == "Vestry Stone of 1640 is forgotten, as only Hob saw it struck."
   tab.click("Gather the children")
@@ -117,9 +118,9 @@ test "case 5: a forgotten stone stays standing, and isn't given back" {
   expect has_one(tab, ".set-stone{at(150, 600)}") and tab.count(css(".stop .vestry")) == 0
 }
 
-test "cases 6 and 7: an elm comes up on a stone, all three become corners, and a fresh start clears them" {
+test "an elm comes up on a stone, all three become corners, and a fresh start clears them" {
   set_time_limit(4m)
-  tab = walk_of_case_5(true)
+  tab = after_a_walk_with_a_stone(with_buns: true)
   tab.click("Gather the children")
   expect path_of(tab, ".border") == "M283,136L681,122L890,376L150,600L79,355Z"
   expect tab.texts(css(".timeline b")) == ["40", "30"]
@@ -147,7 +148,7 @@ test "cases 6 and 7: an elm comes up on a stone, all three become corners, and a
   expect counts(tab) == [8, 2, 3, 30] and tab.count(css(".vestry")) == 0
 }
 
-test "case 8: a game under way gets its stones, and one of them betters its best" {
+test "a game under way gets its stones, and one of them betters its best" {
   set_time_limit(4m)
   tab = open_in_year(yarnbury_game, 1815, best: 37)
   expect tab.is_visible("Rogation week, 1815") and tab.is_visible("3 stones")
