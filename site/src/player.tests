@@ -164,6 +164,15 @@ pub fn at(x: Int, y: Int) -> Text { "[transform='translate({x} {y})']" }
 
 pub fn has_one(tab: BrowserTab, selector: Str) -> Bool { tab.count(css(selector)) == 1 }
 
+// Whether something is wholly inside the tithe map's frame.
+pub fn is_in_frame(tab: BrowserTab, selector: Str) -> Bool {
+  (box, frame) = (tab.bounding_box(css(selector)), tab.bounding_box(css(".zoomable-frame")))
+  frame.x <= box.x
+    and box.x + box.width <= frame.x + frame.width
+    and frame.y <= box.y
+    and box.y + box.height <= frame.y + frame.height
+}
+
 // Goes to another parish by the list, with no reload.
 pub fn choose_parish(tab: BrowserTab, parish: Int) {
   tab.click("Parishes")

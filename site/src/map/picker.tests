@@ -1,7 +1,7 @@
 import test_tabs { BrowserTab, becomes_true, css, open_tab, wait }
 import ../player {
-  after_a_mixed_walk, at, choose_parish, has_one, marker, open_after, open_yarnbury, saved,
-  start_again, steer_to, stone_place, strike, walk_home,
+  after_a_mixed_walk, at, choose_parish, has_one, hold_stone, marker, odds, open_after, open_parish,
+  open_yarnbury, saved, start_again, steer_to, stone_place, strike, strike_named, walk_home,
 }
 
 with test_tabs
@@ -76,6 +76,21 @@ test "Space sets the stone after Tab has come back to the map, which isn't a but
   expect tab.is_visible("2 stones")
 }
 
+test "a stone starts where the procession stands, and Cancel forgets its place and Fine" {
+  tab = open_yarnbury()
+  strike_named(tab, "Martlet Oak")
+  for button in ["Set a stone", "Move north"] { tab.click(button) }
+  expect stone_place(tab) == "at 681,122"
+  for button in ["Fine", "Move north"] { tab.click(button) }
+  expect stone_place(tab) == "at 681,121" and tab.attribute("Fine", "aria-pressed") == "true"
+  for button in ["Cancel", "Set a stone"] { tab.click(button) }
+  expect stone_place(tab) == "" and tab.attribute("Fine", "aria-pressed") == "false"
+  for place in ["at 681,122", "at 681,112"] {
+    tab.click("Move north")
+    expect stone_place(tab) == place
+  }
+}
+
 test "the stone can't be steered off the map" {
   tab = open_yarnbury()
   tab.press("s")
@@ -130,6 +145,20 @@ test "a choice ends when another tab moves, the parish changes, or the game star
   }
 
   expect not has_one(tab, ".picker") and not has_one(tab, ".vestry") and tab.is_visible("3 stones")
+}
+
+test "a choice outlasts another tab's move in another parish, and both games are saved" {
+  set_time_limit(2m)
+  tab = open_yarnbury()
+  strike_named(tab, "Weeping Thorn")
+  hold_stone(tab, 700, 60)
+  other = open_parish(3)
+  strike_named(other, "Raven Stone")
+  expect stone_place(tab) == "at 700,60" and odds(tab) == "40%"
+  tab.click("Strike")
+  for it in [tab, other] { it.reload() }
+  expect tab.is_visible("6 strikes left") and tab.is_visible("2 stones")
+  expect other.is_visible("7 strikes left") and other.is_visible("3 stones")
 }
 
 test "S does nothing in a reckoning" {

@@ -1,18 +1,10 @@
 import test_tabs { BoundingBox, BrowserTab, css, role, wait }
 import ../play/old_saves { open_saved, pudton_game }
-import ../player { any_holding, has_one, press_pointer, tab_to }
+import ../player { any_holding, has_one, is_in_frame, press_pointer, tab_to }
 
 with test_tabs
 
 fn box_of(tab: BrowserTab, selector: Str) -> BoundingBox { tab.bounding_box(css(selector)) }
-
-fn is_in_frame(tab: BrowserTab, holding: Str) -> Bool {
-  (box, frame) = (box_of(tab, holding), box_of(tab, ".zoomable-frame"))
-  frame.x <= box.x
-    and box.x + box.width <= frame.x + frame.width
-    and frame.y <= box.y
-    and box.y + box.height <= frame.y + frame.height
-}
 
 fn zoom_in(tab: BrowserTab, times: Int) {
   for _ in 0..times { tab.click("Zoom in") }

@@ -1,7 +1,9 @@
 import test_tabs { BrowserTab, css, wait }
 import ../land/land { Land }
 import ../play/old_saves { open_saved, pudton_game }
-import ../player { at, has_one, next_walk, open_parish, pass_years, set_stone, strike_named }
+import ../player {
+  at, has_one, is_in_frame, next_walk, open_parish, pass_years, set_stone, strike_named,
+}
 
 with test_tabs
 
@@ -48,8 +50,8 @@ test "in parish 304, the year is clear of Mount Folly and its number" {
   for index, tag in tags { expect not tags[..index].any(other => other.overlaps(tag)) }
 }
 
-test "in parish 3, the year is clear of a set stone, Weaver's Cot and its number, even at full zoom" {
-  set_time_limit(2m)
+// The final map of a game in parish 3, whose stone is as far north as one can be.
+fn with_a_stone_at_the_top() -> BrowserTab {
   tab = open_parish(3)
   strike_named(tab, "Raven Stone")
   set_stone(tab, 440, 34, with_buns: true)
@@ -57,6 +59,12 @@ test "in parish 3, the year is clear of a set stone, Weaver's Cot and its number
   for name in ["Hermit's Oak", "Beggar's Elm", "Gospel Stone"] { strike_named(tab, name) }
   next_walk(tab)
   see_the_final_map(tab)
+  tab
+}
+
+test "in parish 3, the year is clear of a set stone, Weaver's Cot and its number, even at full zoom" {
+  set_time_limit(2m)
+  tab = with_a_stone_at_the_top()
   tab.resize(each(1280, 390), 800)
   tab.click("Show 1665")
   expect tab.texts(css(".summary b")) == ["13 of 40"]
@@ -73,6 +81,13 @@ test "in parish 3, the year is clear of a set stone, Weaver's Cot and its number
     expect is_clear_of_the_year(tab, part)
     expect tab.bounding_box(css(part)).overlaps(tab.bounding_box(css(".zoomable-frame")))
   }
+}
+
+test "on a phone, a stone at the very top is wholly inside the frame, with its tip" {
+  set_time_limit(2m)
+  tab = with_a_stone_at_the_top()
+  tab.resize(390, 800)
+  expect is_in_frame(tab, ".set-stone")
 }
 
 // A holding or a stone can be almost anywhere, and the zoomed map moves, so no place on it is safe.

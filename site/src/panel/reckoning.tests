@@ -1,7 +1,8 @@
 import test_tabs { css }
 import ../play/old_saves { open_before_year, yarnbury_game }
 import ../player {
-  after_a_mixed_walk, marker_named, open_yarnbury, pass_years, path_of, strike, walk_home,
+  after_a_mixed_walk, marker_named, open_yarnbury, pass_years, path_of, strike, strike_named,
+  walk_home,
 }
 
 with test_tabs
@@ -25,6 +26,18 @@ test "the reckoning says what became of each spot and each child" {
     == ["Jude took over the farm.", "Ned remembers it like a song.", "Caleb never did leave."]
   expect tab.texts(css(".spots .forgotten b")) == ["Palmer's Stone", "Badger Stone"]
   expect tab.count(css("p.lost")) == 0
+}
+
+// README.md gives this walk as its example.
+test "a walk whose five spots are all remembered keeps 31 holdings in place" {
+  tab = open_yarnbury()
+  for name in ["Weeping Thorn", "Martlet Oak", "Grey Stone", "Cuckoo Elm", "Grey Elm"] {
+    strike_named(tab, name)
+  }
+
+  pass_years(tab)
+  expect tab.texts(css(".leaf h2")) == ["1665: 5 of 5 spots remembered"]
+  expect tab.texts(css(".timeline b")) == ["40", "31"]
 }
 
 test "the next border joins just the remembered spots, and is the one that's walked next" {

@@ -1,8 +1,8 @@
 // The forecast, on the page in parish 6.
 import test_tabs { BrowserTab, css }
 import ../player {
-  at, has_one, hold_stone, marker_named, next_walk, open_after, open_yarnbury, path_of,
-  strike_named, walk_home, yarnbury_land,
+  at, has_one, hold_stone, marker_named, next_walk, objections, open_after, open_yarnbury, path_of,
+  steer_to, strike_named, walk_home, yarnbury_land,
 }
 
 with test_tabs
@@ -77,6 +77,22 @@ test "a stone that takes the eighth strike gives the forecast that was shown for
   shown = forecast(tab)
   tab.click("Strike")
   expect tab.is_visible("The walk is done") and forecast(tab) == shown
+}
+
+test "a held stone counts wherever it could be set, even as the last stop, and not otherwise" {
+  set_time_limit(2m)
+  tab = open_yarnbury()
+  for name in ["Weeping Thorn", "Martlet Oak", "Grey Stone", "Grey Elm"] { strike_named(tab, name) }
+
+  // Here it would put off Tinker's Elm, which is the last stop.
+  hold_stone(tab, 195, 150)
+  expect forecast(tab) == ("21 of 40", 19) and path_of(tab, ".closing") == "M229,154L283,136"
+  steer_to(tab, 240, 80)
+  expect forecast(tab) == ("20 of 40", 20) and path_of(tab, ".closing") == "M240,80L283,136"
+  steer_to(tab, 700, 60)
+  expect objections(tab) == ["That's behind the last strike."] and forecast(tab) == ("", 18)
+  tab.click("Cancel")
+  expect forecast(tab) == ("22 of 40", 18)
 }
 
 test "with no spot at all, nothing is pencilled or marked" {

@@ -26,6 +26,22 @@ test "a walk can be played with the keys alone" {
   expect tab.is_visible("Rogation week, 1665")
 }
 
+test "before setting out, only S and Space do anything, and a cancelled stone saves nothing" {
+  tab = open_yarnbury()
+  for key in ["b", "h", "right", "left", "u", "escape"] {
+    tab.press(key)
+    expect tab.is_visible("Rogation week, 1640")
+  }
+
+  for key in ["s", "up"] { tab.press(key) }
+  expect stone_place(tab) == "at 283,136"
+  tab.press("escape")
+  expect tab.is_visible("Rogation week, 1640") and tab.is_focused("Set out")
+  tab.press("space")
+  expect tab.is_visible("Halt") and tab.is_visible("8 strikes left")
+  expect tab.stored_keys(:local) == ["bounds-muted"]
+}
+
 test "Space strikes, and doesn't also press the button that was last clicked" {
   set_time_limit(2m)
   tab = open_yarnbury()

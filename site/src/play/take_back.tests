@@ -153,6 +153,22 @@ test "a stone whose strike is taken back stays, in hand, and the strikes before 
   expect counts(tab) == [8, 2, 2, 31] and in_hand(tab) == "Weeping Thorn"
 }
 
+// Without the stone, reckoning.tests finds all five remembered, and 31 in place.
+test "a stone whose strike is taken back still puts off the next stop, which can lose that spot" {
+  set_time_limit(2m)
+  tab = open_yarnbury()
+  for name in ["Weeping Thorn", "Martlet Oak", "Grey Stone"] { strike_named(tab, name) }
+  expect order_and_odds(tab, "Cuckoo Elm").1 == "69"
+  set_stone(tab, 626, 725)
+  tab.click("Take back")
+  expect order_and_odds(tab, "Cuckoo Elm").1 == "62" and counts(tab) == [5, 2, 2, 31]
+  for name in ["Cuckoo Elm", "Grey Elm"] { strike_named(tab, name) }
+  pass_years(tab)
+  expect tab.texts(css(".leaf h2")) == ["1665: 4 of 5 spots remembered"]
+  expect tab.texts(css(".spots li"))[3] == "Cuckoo Elm is forgotten, as only Hob saw it struck."
+  expect tab.texts(css(".timeline b")) == ["40", "22"]
+}
+
 test "U does nothing on the tithe map" {
   tab = open_after([:strike(0, false), :pass_years])
   expect has_one(tab, ".summary")
