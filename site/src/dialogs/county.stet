@@ -4,6 +4,7 @@ import router
 import widgets/dialog
 import ../land/land { Land, holding_count }
 import ../map/paths
+import ../play/current
 import ../play/ledger { county, highest_parish }
 import ../play/saving
 import ../play/session
@@ -44,7 +45,7 @@ pub view County(on.close) {
       if @others.size > @most_others {
         <button on.click={@most_others += others_at_a_time}>"Older parishes"</button>
       }
-      <button disabled={not session.has_moves} on.click={await start_again()}>
+      <button disabled={current.moves.is_empty()} on.click={await start_again()}>
         <Icon name={icons.rotate_ccw}/>"Start this one again"
       </button>
       <button on.click={visit_at_random()}><Icon name={icons.dices}/>"A parish at random"</button>
@@ -53,20 +54,20 @@ pub view County(on.close) {
 }
 
 view ParishCard(number: Int, on.choose) {
-  live country = Land(number)
+  live land = Land(number)
   live progress = saving.records.progress(number)
-  live played = replay(@country, @progress.moves)
+  live played = replay(@land, @progress.moves)
 
   <a
     href="?parish={number}"
-    aria-current={if number == session.country.number { "page" }}
+    aria-current={if number == current.parish { "page" }}
     on.click={on.choose()}
   >
     <svg viewBox="0 0 {map_width} {map_height}" aria-hidden="true">
-      <path class="ancient-shape" d={paths.ring(@country.ancient_border)}/>
+      <path class="ancient-shape" d={paths.ring(@land.ancient_border)}/>
       <path class="present-shape" d={paths.ring(@played.walk.border)}/>
     </svg>
-    <b>{@country.name_of(:home)}</b>
+    <b>{@land.name_of(:home)}</b>
     if not @progress.moves.is_empty() and not @played.is_over() {
       <small>"Under way, in {year_of(@played.walk.generation)}"</small>
     } else if @progress.best is none {

@@ -3,6 +3,7 @@ import browser
 import viewport
 import extra/zoomable { Zoomable }
 import extra/zoomable/zoom { Zoom }
+import ../play/current
 import ../play/hindsight
 import ../play/session
 import ../rules/geometry { Point, map_height, map_width }
@@ -21,10 +22,10 @@ import ./walkers { Walkers }
 const view_box = "0 0 {map_width} {map_height}"
 
 live scales = scales_for(viewport.width, viewport.height)
-live set_stones = session.history.walk.stones
+live set_stones = current.walk.stones
 
 fn arrange(generation: Int, numbered: [Landmark]) -> Layout {
-  Layout(session.country, generation, @set_stones, numbered, @scales)
+  Layout(current.land, generation, @set_stones, numbered, @scales)
 }
 
 view Sheet(children: view(), ...div) {
@@ -33,32 +34,30 @@ view Sheet(children: view(), ...div) {
 
 // The children draw the landmarks that are named in `featured`.
 view Map(generation: Int, featured: [Int], layout: Layout, children: view()) {
-  live country = session.country
-
   // The last spot or two of a lost parish aren't drawn after the generation that remembered them.
-  live border: List<Point> = if generation > session.outing.generation {
+  live border: List<Point> = if generation > current.walk.generation {
     []
   } else {
-    session.history.border_in(generation)
+    current.game.border_in(generation)
   }
 
   <svg
     class="map"
     viewBox={view_box}
     role="group"
-    aria-label="{@country.name_of(:home)} in {year_of(generation)}"
+    aria-label="{current.land.name_of(:home)} in {year_of(generation)}"
   >
     <g aria-hidden="true">
-      <Countryside land={@country} generation={generation} border={@border}/>
+      <Countryside land={current.land} generation={generation} border={@border}/>
       if session.is_choosing {
-        <StoneGround land={@country} walk={session.history.walk}/>
+        <StoneGround land={current.land} walk={current.walk}/>
       }
-      <Scenery land={@country} generation={generation} except={featured}/>
+      <Scenery land={current.land} generation={generation} except={featured}/>
 
       // A border can begin right by a holding, so the flag goes under them too.
       if session.stage == :walking { <StartFlag layout={layout}/> }
     </g>
-    <Holdings land={@country} border={@border}/>
+    <Holdings land={current.land} border={@border}/>
     <g aria-hidden="true">
       <SetStones stones={@set_stones} generation={generation} except={featured} layout={layout}/>
       children()
@@ -68,8 +67,8 @@ view Map(generation: Int, featured: [Int], layout: Layout, children: view()) {
 
 pub view WalkMap() {
   // This leaves out a stone that's only being tried, so that the rest keeps still as it's moved.
-  live stops = session.history.walk.stops.map(stop => stop.landmark)
-  live generation = session.history.walk.generation
+  live stops = current.walk.stops.map(stop => stop.landmark)
+  live generation = current.walk.generation
   live arranged = arrange(@generation, @stops)
 
   <Sheet>
@@ -88,7 +87,7 @@ pub view WalkMap() {
 }
 
 pub view ReckoningMap() {
-  walk = session.history.past.last() else return
+  walk = current.game.past.last() else return
   struck = walk.strikes.map(strike => walk.spot(strike).landmark)
   arranged = arrange(walk.generation + 1, struck)
 

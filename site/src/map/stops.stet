@@ -1,5 +1,6 @@
 // What the map shows during a walk: the landmarks within reach, and the line between the strikes.
 import ../play/chronicle
+import ../play/current
 import ../play/outlook
 import ../play/procession { can_visit }
 import ../play/session
@@ -41,7 +42,7 @@ pub view Stops(layout: Layout) {
 
 // Arrows show which way the walk goes.
 view Waymarks() {
-  live border = session.outing.border
+  live border = current.walk.border
   live arrow_count = (route.length(@border) / arrow_spacing).to_int_clamped(0, 100)
 
   for index in 0..@arrow_count {
@@ -58,8 +59,8 @@ view Waymarks() {
 
 // Shows where the walk begins.
 pub view StartFlag(layout: Layout) {
-  live foot = route.position(session.outing.border, -16.0)
-  live flag = layout.flag(session.country, @foot)
+  live foot = route.position(current.walk.border, -16.0)
+  live flag = layout.flag(current.land, @foot)
   live (tip, bottom) = @flag.cloth()
 
   <path
@@ -105,7 +106,7 @@ view Halo(index: Int, stop: Stop, layout: Layout, is_hovered: Bool) {
 }
 
 view StopMarker(index: Int, stop: Stop, layout: Layout, ...g) {
-  live order = session.outing.strikes.find_where(strike => strike.stop == index)
+  live order = current.walk.strikes.find_where(strike => strike.stop == index)
   live odds = session.outing.spot(Strike { stop: index }).odds()
   live is_open = can_visit(session.outing, index)
 
@@ -151,9 +152,9 @@ pub table rating(odds: Int) -> Literal {
 
 // Marks the holdings that the pencilled line would send astray, or bring back.
 view Stakes() {
-  live land = session.country
+  live land = current.land
 
-  for transfer in transfers(@land.holdings, session.outing.border, session.hoped_for_border)
+  for transfer in transfers(@land.holdings, current.walk.border, session.hoped_for_border)
       key transfer.holding.number {
     is_return = chronicle.is_return(@land, transfer)
     <g class="stake" class.returning={is_return} transform={paths.moved_to(transfer.holding.at)}>

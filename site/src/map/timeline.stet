@@ -1,5 +1,6 @@
 // The generations, with how many holdings each has had in their old parishes.
 import ../land/land { holding_count }
+import ../play/current
 import ../play/hindsight
 import ../play/session
 import ../rules/landmarks { last_generation, year_of }
@@ -21,9 +22,9 @@ pub view Timeline() {
             </button>
           </li>
         } else {
-          <li aria-current={if generation == session.outing.generation { "step" }}>
+          <li aria-current={if generation == current.walk.generation { "step" }}>
             <div>
-              <Tally generation={generation} is_known={generation <= session.outing.generation}/>
+              <Tally generation={generation} is_known={generation <= current.walk.generation}/>
             </div>
           </li>
         }
@@ -35,7 +36,7 @@ pub view Timeline() {
 view Tally(generation: Int, is_known: Bool) {
   <span>{year_of(generation)}</span>
   if is_known {
-    <b>{count_in_place(session.country, session.history.border_in(generation))}</b>
+    <b>{count_in_place(current.land, current.game.border_in(generation))}</b>
   } else {
     <i aria-hidden="true">"·"</i>
   }

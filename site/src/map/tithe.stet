@@ -1,14 +1,14 @@
 // What the final map adds: the land that changed hands, the borders on the way, and a number on
 // each holding that moved.
+import ../play/current
 import ../play/hindsight
-import ../play/session
 import ../rules/landmarks { year_of }
 import ./paths
 
 pub view Tithe() {
   live shown = hindsight.generation
   live outlines =
-    paths.ring(session.country.ancient_border) + paths.ring(session.history.border_in(@shown))
+    paths.ring(current.land.ancient_border) + paths.ring(current.game.border_in(@shown))
 
   <defs>
     <pattern
@@ -24,8 +24,8 @@ pub view Tithe() {
 
   // The even-odd rule fills what's inside just one of the two borders.
   <path class="changed-hands" fill="url(#hatching)" fill-rule="evenodd" d={@outlines}/>
-  for generation in 1..min(@shown, session.outing.generation) {
-    <path class="earlier" d={paths.ring(session.history.border_in(generation))}/>
+  for generation in 1..min(@shown, current.walk.generation) {
+    <path class="earlier" d={paths.ring(current.game.border_in(generation))}/>
   }
   for entry in hindsight.entries key entry.holding.number {
     <g

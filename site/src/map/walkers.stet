@@ -1,4 +1,5 @@
 // The beadle and the children, as they go round the map.
+import ../play/current
 import ../play/session
 import ../rules/children { Child }
 import ../rules/route
@@ -26,7 +27,7 @@ pub view BeadleFigure() {
 }
 
 pub view Walkers() {
-  for index, child in session.outing.children {
+  for index, child in current.walk.children {
     <Follower child={child} place={index} is_away={session.is_away(child)}/>
   }
   <g class="beadle" transform="translate({paths.pair(position_behind(17.0))})">
@@ -35,7 +36,7 @@ pub view Walkers() {
 }
 
 fn position_behind(distance: F64) -> route.Vector {
-  route.position(session.outing.border, session.party.along - distance)
+  route.position(current.walk.border, session.party.along - distance)
 }
 
 view Follower(child: Child, place: Int, is_away: Bool) {

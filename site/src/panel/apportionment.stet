@@ -4,6 +4,7 @@ import icons { Icon }
 import extra/data_table
 import ../land/land { holding_count }
 import ../play/chronicle { verdict, wanderings }
+import ../play/current
 import ../play/hindsight
 import ../play/session
 import ../rules/landmarks { last_generation, year_of }
@@ -17,26 +18,26 @@ fn line_for(entry: Entry) -> Line {
   Line {
     number: entry.holding.number,
     name: entry.holding.name,
-    now_in: session.country.name_of(entry.last_parish()),
+    now_in: current.land.name_of(entry.last_parish()),
     parish: entry.last_parish(),
-    story: wanderings(session.country, entry),
+    story: wanderings(current.land, entry),
     is_astray: entry.is_astray(),
   }
 }
 
 pub view SurveyPanel(on.move_on) {
-  live in_place = count_in_place(session.country, session.outing.border)
+  live in_place = count_in_place(current.land, current.walk.border)
   live returned = hindsight.entries.count(entry => not entry.is_astray())
 
   <div class="leaf" tabindex="0">
     <h3>"The tithe map of {year_of(last_generation)}"</h3>
-    <h2>{verdict(session.history.is_lost(), @in_place)}</h2>
+    <h2>{verdict(current.game.is_lost(), @in_place)}</h2>
     <p class="summary">
       <b>"{@in_place} of {holding_count}"</b>
       " holdings are in the parish that they began in"
       if @returned > 0 { ", counting {@returned} that strayed and came back." } else { "." }
-      if session.history.is_lost() {
-        " {session.country.name_of(:home)} was last walked in {year_of(session.outing.generation - 1)}."
+      if current.game.is_lost() {
+        " {current.land.name_of(:home)} was last walked in {year_of(current.walk.generation - 1)}."
       }
     </p>
     <Apportionment/>

@@ -1,5 +1,6 @@
 // The buttons for a walk, and what's left to spend on it.
 import icons { Icon }
+import ../play/current
 import ../play/session
 import ../rules/landmarks { generation_years }
 import ../rules/walk { Strike, most_buns, most_stones, most_strikes }
@@ -21,8 +22,8 @@ pub view Controls() {
 }
 
 view Purse() {
-  live (strikes, buns) = (session.outing.strikes_left(), session.outing.buns_left())
-  live stones = session.history.walk.stones_left()
+  live (strikes, buns) = (current.walk.strikes_left(), current.walk.buns_left())
+  live stones = current.walk.stones_left()
 
   <p class="purse">
     <span>

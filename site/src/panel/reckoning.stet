@@ -1,18 +1,19 @@
 // The panel that tells what became of a walk's spots, its children and the holdings.
 import ../play/chronicle { fate_in_words, life_in_words, passages }
+import ../play/current
 import ../play/session
 import ../rules/landmarks { year_of }
 import ../rules/parishes { transfers }
 import ../rules/walk { Walk }
 
 pub view ReckoningPanel() {
-  past = session.history.past.last() else return
+  past = current.game.past.last() else return
 
   <div class="leaf" tabindex="0">
     <h2>
-      "{year_of(past.generation + 1)}: {session.outing.border.size} of {past.strikes.size.with_noun("spot", "spots")} remembered"
+      "{year_of(past.generation + 1)}: {current.walk.border.size} of {past.strikes.size.with_noun("spot", "spots")} remembered"
     </h2>
-    if session.history.is_lost() {
+    if current.game.is_lost() {
       <p class="lost">
         "That's too few to enclose any land, so the neighbours share out the parish."
       </p>
@@ -30,7 +31,7 @@ pub view ReckoningPanel() {
   </div>
   <footer>
     <button class="primary big" autofocus on.click={session.close_reckoning()}>
-      if session.history.is_over() { "See the final map" } else { "Gather the children" }
+      if current.game.is_over() { "See the final map" } else { "Gather the children" }
     </button>
   </footer>
 }
@@ -47,10 +48,10 @@ view Spots(walk: Walk) {
 }
 
 view Changes(walk: Walk) {
-  live changes = transfers(session.country.holdings, walk.border, session.outing.border)
+  live changes = transfers(current.land.holdings, walk.border, current.walk.border)
 
   <ul class="changes">
-    for passage in passages(session.country, @changes) {
+    for passage in passages(current.land, @changes) {
       <li class.returned={passage.is_return}><b>"{passage.heading}: "</b>"{passage.holdings}."</li>
     }
     if @changes.is_empty() { <li>"Nothing has changed parishes."</li> }

@@ -1,6 +1,6 @@
 // What has gone wrong with the saves, at the top of the parish book.
+import ../play/current
 import ../play/saving
-import ../play/session
 
 pub view SaveNotices() {
   if saving.records.has_new_loss() {
@@ -9,7 +9,7 @@ pub view SaveNotices() {
     </p>
   }
 
-  if saving.records.is_damaged(session.country.number) {
+  if saving.records.is_damaged(current.parish) {
     <p class="save-notice" role="status">
       "This parish's saved game couldn't be read, so it starts afresh."
     </p>

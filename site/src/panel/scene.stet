@@ -1,10 +1,11 @@
 // A close view of the procession: the landmark in hand, and the children who are there to see it.
 import ../map/symbols { ChurchSymbol, LandmarkSymbol }
 import ../map/walkers { BeadleFigure, ChildFigure }
+import ../play/current
 import ../play/session
 
 pub view Scene() {
-  live is_struck = session.strike_in_hand is some(strike) and session.outing.strikes.has(strike)
+  live is_struck = session.strike_in_hand is some(strike) and current.walk.strikes.has(strike)
 
   <svg
     class="scene"
@@ -23,7 +24,7 @@ pub view Scene() {
     } else {
       <g transform="translate(276 112) scale(1.8)"><ChurchSymbol/></g>
     }
-    for place, child in session.outing.children {
+    for place, child in current.walk.children {
       <g transform="translate({158 - 32 * place} {118 + place % 2 * 4}) scale(2.7)">
         <g class="onlooker child-{child.prospect.name}" class.strayed={session.is_away(child)}>
           <g class="hop" style.animation-delay="{150 + place * 60}ms">

@@ -2,6 +2,7 @@
 import ../land/land { holding_count }
 import ../map/stops { rating }
 import ../play/chronicle { objection_in_words }
+import ../play/current
 import ../play/session
 import ../rules/geometry { fewest_corners }
 import ../rules/landmarks { last_generation, year_of }
@@ -22,7 +23,7 @@ pub view WalkPanel() {
       <Odds spot={spot}/>
       <LateStart/>
       <Party/>
-      if session.outing.strikes.is_empty() { <Hint/> } else { <Outlook/> }
+      if current.walk.strikes.is_empty() { <Hint/> } else { <Outlook/> }
     } else if session.is_homeward {
       <Homecoming/>
     } else {
@@ -35,10 +36,10 @@ pub view WalkPanel() {
 }
 
 view Gathering() {
-  <h2>"Rogation week, {year_of(session.outing.generation)}"</h2>
-  if session.outing.generation == 0 {
+  <h2>"Rogation week, {year_of(current.walk.generation)}"</h2>
+  if current.walk.generation == 0 {
     <p>
-      "{session.country.name_of(:home)} has no map, so its children are walked round the border to learn it. "
+      "{current.land.name_of(:home)} has no map, so its children are walked round the border to learn it. "
       <b>"Strike up to {most_strikes} landmarks"</b>
       " as you pass. The next generation will draw the border straight between those that it remembers."
     </p>
@@ -61,14 +62,14 @@ view Gathering() {
 
 view Choosing() {
   <header class="choosing">
-    <h2>{stone_name(session.outing.generation)}</h2>
+    <h2>{stone_name(current.walk.generation)}</h2>
     <span role="status">
       if session.stone_place is some(at) { "at {at.x},{at.y}" }
     </span>
   </header>
   <div class="objections warning-text" role="status">
     if session.stone_place is some(at) {
-      for index, objection in objections(session.country, session.history.walk, at) key index {
+      for index, objection in objections(current.land, current.walk, at) key index {
         <p>{objection_in_words(objection)}</p>
       }
     }
@@ -88,7 +89,7 @@ view Choosing() {
 }
 
 view Homecoming() {
-  live struck = session.outing.strikes.size
+  live struck = current.walk.strikes.size
 
   <h2>"The walk is done"</h2>
   <p>"You struck {@struck.with_noun("spot", "spots")}."</p>
@@ -106,7 +107,7 @@ view Homecoming() {
 view LateStart() {
   live passed = session.in_hand else 0
 
-  if session.outing.strikes.is_empty() and @passed > session.outing.stops.size / 2 {
+  if current.walk.strikes.is_empty() and @passed > session.outing.stops.size / 2 {
     <p class="warning-text">
       "A first strike here gives up the {@passed} landmarks before it. The walk begins at the flag."
     </p>
@@ -120,7 +121,7 @@ view Hint() {
 }
 
 view Outlook() {
-  live count = count_in_place(session.country, session.hoped_for_border)
+  live count = count_in_place(current.land, session.hoped_for_border)
 
   <p class="outlook">
     "If the pencilled line holds, "
@@ -141,7 +142,7 @@ view Party() {
   live along = session.outing.stops.get(session.in_hand else -1)?.along else 0
 
   <ul class="party" aria-label="The children, and the chance that each will remember">
-    for child in session.outing.children {
+    for child in current.walk.children {
       pastime = if session.is_away(child) { child.pastime_at(@along) } else { none }
       <li class="child-{child.prospect.name}" class.away={pastime is not none}>
         <b>{child.name}</b>

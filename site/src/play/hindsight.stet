@@ -1,12 +1,13 @@
 // Looking back over a finished game.
 import ../rules/landmarks { last_generation }
 import ../rules/survey { survey }
+import ./current
 import ./session
 
 // The generation that the final map shows.
 pub var generation: Int = last_generation
 
-pub live entries = survey(session.history, session.country.holdings)
+pub live entries = survey(current.game, current.land.holdings)
 
 pub fn show(chosen: Int) {
   run_through.stop()
@@ -23,7 +24,7 @@ pub action run_through() {
 }
 
 task begin_at_the_end {
-  restart on session.stage, session.country.number
+  restart on session.stage, current.parish
 
   show(last_generation)
 }

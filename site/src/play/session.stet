@@ -1,16 +1,13 @@
 // The game that's being played, and all that the player can do to it.
-import router
 import storage
 import widgets/dialog
-import ../land/land { Land }
 import ../rules/children { Child }
-import ../rules/game { Move, replay }
+import ../rules/game { Move }
 import ../rules/geometry { Point, map_height, map_width }
 import ../rules/route
 import ../rules/stones
-import ../rules/survey { final_score }
 import ../rules/walk { Strike }
-import ./ledger { parish_in }
+import ./current
 import ./outlook
 import ./procession { Procession }
 import ./saves
@@ -26,13 +23,6 @@ table stage_for(is_reckoning: Bool, is_over: Bool) -> Stage {
 }
 
 live other_tabs = storage.watch(saves.shared_key, on.outside_change: follow_other_tab())
-live wanted_parish = parish_in(router.query("parish"))
-
-var parish = @wanted_parish
-var moves: List<Move> = saving.records.progress(@parish).moves
-
-// The game on the screen is the ledger's.
-tested claim saving.records.progress(@parish).moves == @moves
 
 // After the years pass, the page dwells on what became of the last walk until the player goes on.
 var is_reckoning = false
@@ -45,35 +35,31 @@ pub const coarse_step = 10
 
 var choice: Choice? = none
 
-pub live country = Land(@parish)
-pub live history = replay(@country, @moves)
-
 pub live is_choosing = @choice is not none
 pub live is_fine = @choice?.is_fine == true
 pub live stone_place = @choice?.place
 
 live trial = if @stone_place is some(at) {
-  stones.try_stone(@country, @history.walk, at)
+  stones.try_stone(current.land, current.walk, at)
 } else {
   none
 }
 
 // The walk that's shown. If a stone could go where it's being held, this has it as a stop.
-pub live outing = @trial?.walk else @history.walk
+pub live outing = @trial?.walk else current.walk
 
 pub var party = resumed_party()
 
-pub live stage = stage_for(@is_reckoning, @history.is_over())
+pub live stage = stage_for(@is_reckoning, current.game.is_over())
 
 pub live in_hand = if @is_choosing { @trial?.stop } else { @party.stop_in_hand(@outing) }
 pub live has_begun = @party.heading != :gathering or @is_choosing
-pub live has_moves = not @moves.is_empty()
 pub live is_strolling = @party.heading == :strolling
 pub live is_homeward = @party.heading == :homeward and not @is_choosing
 pub live is_home = @party.is_home(@outing)
 pub live can_go_back = procession.can_visit(@outing, @party.previous_stop(@outing))
 pub live is_past_striking = @is_homeward and not @can_go_back
-pub live can_set_stone = @stage == :walking and @history.walk.can_set_stone()
+pub live can_set_stone = @stage == :walking and current.walk.can_set_stone()
 pub live can_take_back = @stage == :walking and not @is_choosing and not @outing.strikes.is_empty()
 pub live hoped_for_border = outlook.hoped_for_border(@outing, @in_hand, @is_homeward)
 
@@ -90,32 +76,27 @@ pub fn is_away(child: Child) -> Bool {
 }
 
 task follow_address {
-  restart on @wanted_parish
+  restart on current.parish_in_address
 
-  if @wanted_parish != @parish { take_up(@wanted_parish) }
+  if current.parish_in_address != current.parish { take_up(current.parish_in_address) }
 }
 
 fn follow_other_tab() {
   saving.catch_up()
-  if saving.records.progress(@parish).moves != @moves { take_up(@parish) }
+  if saving.records.progress(current.parish).moves != current.moves { take_up(current.parish) }
 }
 
 // Goes on with a parish's game from wherever it was left.
 fn take_up(number: Int) {
   @choice = none
-  @parish = number
-  @moves = saving.records.progress(number).moves
+  current.load(number)
   @party = resumed_party()
   @is_reckoning = false
 }
 
 // Where the game's last move leaves the procession. If that took back a strike, it's at that stop.
 fn resumed_party() -> Procession {
-  if @moves.last() == :take_back
-      and replay(@country, @moves[..@moves.size - 1]).walk.strikes.last() is some(taken) {
-    return procession.halted_at(@outing, taken.stop)
-  }
-
+  if current.stop_taken_back() is some(stop) { return procession.halted_at(@outing, stop) }
   Procession(@outing)
 }
 
@@ -123,12 +104,12 @@ fn resumed_party() -> Procession {
 // on from `seen` elsewhere, this only catches up with it, and returns false.
 fn save(seen: [Move], made: [Move]) -> Bool {
   @choice = none
-  is_accepted = saving.record(@parish, seen, made, final_score(@country, replay(@country, made)))
-  if is_accepted { @moves = made } else { take_up(@parish) }
+  is_accepted = current.record(seen, made)
+  if not is_accepted { take_up(current.parish) }
   is_accepted
 }
 
-fn make(move: Move) -> Bool { save(@moves, @moves + [move]) }
+fn make(move: Move) -> Bool { save(current.moves, current.moves + [move]) }
 
 task keep_walking {
   run while not @is_choosing and @party.is_moving(@outing)
@@ -220,8 +201,8 @@ pub fn close_reckoning() { @is_reckoning = false }
 
 // Returns false if the player thought better of it, or the game has since gone on in another tab.
 pub fn start_again() -> ignorable Bool {
-  seen = @moves
-  question = "Start {@country.name_of(:home)} again?"
+  seen = current.moves
+  question = "Start {current.land.name_of(:home)} again?"
   detail = "This game's walks will be forgotten."
   is_sure =
     await dialog.confirm(question, detail: detail, accept: "Start again", is_destructive: true)
