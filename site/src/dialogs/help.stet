@@ -4,7 +4,7 @@ import widgets/dialog
 import widgets/shortcuts
 import ../panel/lifespans { Lifespans }
 import ../play/keys
-import ../play/session { coarse_step }
+import ../play/placing { coarse_step }
 import ../rules/geometry { fewest_corners }
 import ../rules/landmarks { generation_years }
 import ../rules/stones { clearance, edge_margin, furthest_from_border }

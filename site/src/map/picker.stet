@@ -1,4 +1,5 @@
 // The layer over the map on which a stone's place is picked. It takes every press meanwhile.
+import ../play/placing
 import ../play/session
 import ../rules/geometry { map_height, map_width }
 import ./paths
@@ -10,7 +11,7 @@ pub view Picker() {
   fn follow(event: PointerEvent) {
     scale = F64(map_width) / event.width
     (x, y) = ((event.x * scale).round(), (event.y * scale).round())
-    session.hold_stone_at(x.to_int_clamped(), y.to_int_clamped())
+    placing.move_to(x.to_int_clamped(), y.to_int_clamped())
   }
 
   <svg
@@ -28,7 +29,7 @@ pub view Picker() {
     on.pointerup={@is_dragging = false}
     on.pointercancel={@is_dragging = false}
   >
-    if session.stone_place is some(at) {
+    if placing.place is some(at) {
       // An allowed stone is among the stops too, but a neighbour's number could hide it there.
       is_refused = session.in_hand is none
       <g class="sights" class.refused={is_refused} transform={paths.moved_to(at)}>

@@ -5,6 +5,7 @@ import extra/zoomable { Zoomable }
 import extra/zoomable/zoom { Zoom }
 import ../play/current
 import ../play/hindsight
+import ../play/placing
 import ../play/session
 import ../rules/geometry { Point, map_height, map_width }
 import ../rules/landmarks { Landmark, year_of }
@@ -49,7 +50,7 @@ view Map(generation: Int, featured: [Int], layout: Layout, children: view()) {
   >
     <g aria-hidden="true">
       <Countryside land={current.land} generation={generation} border={@border}/>
-      if session.is_choosing {
+      if placing.is_choosing {
         <StoneGround land={current.land} walk={current.walk}/>
       }
       <Scenery land={current.land} generation={generation} except={featured}/>
@@ -82,7 +83,7 @@ pub view WalkMap() {
 
     // The walkers have a layer of their own, so that the map isn't painted again at every frame.
     <svg class="map overlay" viewBox={view_box} aria-hidden="true"><Walkers/></svg>
-    if session.is_choosing { <Picker/> }
+    if placing.is_choosing { <Picker/> }
   </Sheet>
 }
 

@@ -1,6 +1,7 @@
 // The buttons for a walk, and what's left to spend on it.
 import icons { Icon }
 import ../play/current
+import ../play/placing
 import ../play/session
 import ../rules/landmarks { generation_years }
 import ../rules/walk { Strike, most_buns, most_stones, most_strikes }
@@ -8,7 +9,7 @@ import ../rules/walk { Strike, most_buns, most_stones, most_strikes }
 pub view Controls() {
   <div class="spending">
     <Purse/>
-    if session.has_begun and not session.is_choosing { <TakeBack/> }
+    if session.has_begun and not placing.is_choosing { <TakeBack/> }
   </div>
   if not session.has_begun {
     <div class="setting-out">
@@ -17,7 +18,7 @@ pub view Controls() {
     </div>
   } else {
     <Strikes/>
-    if session.is_choosing { <Nudges/> } else { <Paces/> }
+    if placing.is_choosing { <Nudges/> } else { <Paces/> }
   }
 }
 
@@ -81,7 +82,7 @@ view StrikeButton(label: Str, key_name: Str, with_buns: Bool) {
     class.primary={not with_buns}
     aria-label={label}
     disabled={not @is_allowed}
-    on.click={session.strike(with_buns)}
+    on.click={session.strike_or_set_stone(with_buns)}
   >
     <span>
       {label}
@@ -128,11 +129,11 @@ view Nudges() {
     <Nudge way="north" east={0} south={-1}><Icon name={icons.arrow_up}/></Nudge>
     <Nudge way="south" east={0} south={1}><Icon name={icons.arrow_down}/></Nudge>
     <Nudge way="east" east={1} south={0}><Icon name={icons.arrow_right}/></Nudge>
-    <button aria-pressed={session.is_fine} on.click={session.toggle_fine()}>"Fine"</button>
-    <button on.click={session.cancel_stone()}>"Cancel"</button>
+    <button aria-pressed={placing.is_fine} on.click={placing.toggle_fine()}>"Fine"</button>
+    <button on.click={placing.end()}>"Cancel"</button>
   </div>
 }
 
 view Nudge(way: Str, east: Int, south: Int, children: view()) {
-  <button aria-label="Move {way}" on.click={session.nudge_stone(east, south)}>children()</button>
+  <button aria-label="Move {way}" on.click={placing.nudge(east, south)}>children()</button>
 }

@@ -3,6 +3,7 @@ import ../land/land { holding_count }
 import ../map/stops { rating }
 import ../play/chronicle { objection_in_words }
 import ../play/current
+import ../play/placing
 import ../play/session
 import ../rules/geometry { fewest_corners }
 import ../rules/landmarks { last_generation, year_of }
@@ -16,7 +17,7 @@ import ./scene { Scene }
 pub view WalkPanel() {
   <div class="leaf" class.opening={not session.has_begun}>
     <Scene/>
-    if session.is_choosing {
+    if placing.is_choosing {
       <Choosing/>
     } else if session.spot_in_hand is some(spot) {
       <h2>{spot.landmark.name}</h2>
@@ -64,11 +65,11 @@ view Choosing() {
   <header class="choosing">
     <h2>{stone_name(current.walk.generation)}</h2>
     <span role="status">
-      if session.stone_place is some(at) { "at {at.x},{at.y}" }
+      if placing.place is some(at) { "at {at.x},{at.y}" }
     </span>
   </header>
   <div class="objections warning-text" role="status">
-    if session.stone_place is some(at) {
+    if placing.place is some(at) {
       for index, objection in objections(current.land, current.walk, at) key index {
         <p>{objection_in_words(objection)}</p>
       }

@@ -1,6 +1,7 @@
 // The keys that work during a walk.
 import browser
 import widgets/shortcuts { Command }
+import ./placing
 import ./session
 
 pub type Order =
@@ -47,7 +48,7 @@ const choosing_commands = strike_commands + [
 ]
 
 fn commands_now() -> List<Command<Order>> {
-  if session.is_choosing { return choosing_commands }
+  if placing.is_choosing { return choosing_commands }
 
   // Space is left to "Set out" and "Let 25 years pass" when they take the focus. On the way home, a
   // click may have left that on "Take back", which a doubled Space mustn't press.
@@ -86,14 +87,14 @@ pub fn press(event: KeyEvent) {
   // Only the arrows repeat.
   if event.repeat and order is not :next | :back | :nudge(_, _) { return }
   match order {
-    :strike => session.strike(false)
-    :strike_with_buns => session.strike(true)
+    :strike => session.strike_or_set_stone(false)
+    :strike_with_buns => session.strike_or_set_stone(true)
     :halt_or_walk_on => session.halt_or_walk_on()
     :next => session.go_to_next()
     :back => session.go_back()
     :take_back => session.take_back()
     :set_stone => session.choose_stone()
-    :nudge(east, south) => session.nudge_stone(east, south, finely: event.shift)
-    :cancel => session.cancel_stone()
+    :nudge(east, south) => placing.nudge(east, south, finely: event.shift)
+    :cancel => placing.end()
   }
 }

@@ -3,12 +3,12 @@ import storage
 import widgets/dialog
 import ../rules/children { Child }
 import ../rules/game { Move }
-import ../rules/geometry { Point, map_height, map_width }
+import ../rules/geometry { Point }
 import ../rules/route
-import ../rules/stones
 import ../rules/walk { Strike }
 import ./current
 import ./outlook
+import ./placing
 import ./procession { Procession }
 import ./saves
 import ./saving
@@ -27,40 +27,30 @@ live other_tabs = storage.watch(saves.shared_key, on.outside_change: follow_othe
 // After the years pass, the page dwells on what became of the last walk until the player goes on.
 var is_reckoning = false
 
-// A stone that's being placed. It has no place until the player picks one.
-data Choice { place: Point? = none, is_fine: Bool = false }
-
-// How far an arrow moves a stone, unless it's being placed finely.
-pub const coarse_step = 10
-
-var choice: Choice? = none
-
-pub live is_choosing = @choice is not none
-pub live is_fine = @choice?.is_fine == true
-pub live stone_place = @choice?.place
-
-live trial = if @stone_place is some(at) {
-  stones.try_stone(current.land, current.walk, at)
-} else {
-  none
-}
-
 // The walk that's shown. If a stone could go where it's being held, this has it as a stop.
-pub live outing = @trial?.walk else current.walk
+pub live outing = placing.trial?.walk else current.walk
 
 pub var party = resumed_party()
 
 pub live stage = stage_for(@is_reckoning, current.game.is_over())
 
-pub live in_hand = if @is_choosing { @trial?.stop } else { @party.stop_in_hand(@outing) }
-pub live has_begun = @party.heading != :gathering or @is_choosing
+pub live in_hand = if placing.is_choosing {
+  placing.trial?.stop
+} else {
+  @party.stop_in_hand(@outing)
+}
+
+pub live has_begun = @party.heading != :gathering or placing.is_choosing
 pub live is_strolling = @party.heading == :strolling
-pub live is_homeward = @party.heading == :homeward and not @is_choosing
+pub live is_homeward = @party.heading == :homeward and not placing.is_choosing
 pub live is_home = @party.is_home(@outing)
 pub live can_go_back = procession.can_visit(@outing, @party.previous_stop(@outing))
 pub live is_past_striking = @is_homeward and not @can_go_back
 pub live can_set_stone = @stage == :walking and current.walk.can_set_stone()
-pub live can_take_back = @stage == :walking and not @is_choosing and not @outing.strikes.is_empty()
+
+pub live can_take_back =
+  @stage == :walking and not placing.is_choosing and not @outing.strikes.is_empty()
+
 pub live hoped_for_border = outlook.hoped_for_border(@outing, @in_hand, @is_homeward)
 
 // The strike that was made at the stop in hand, or else a plain one that might be.
@@ -88,7 +78,7 @@ fn follow_other_tab() {
 
 // Goes on with a parish's game from wherever it was left.
 fn take_up(number: Int) {
-  @choice = none
+  placing.end()
   current.load(number)
   @party = resumed_party()
   @is_reckoning = false
@@ -103,7 +93,6 @@ fn resumed_party() -> Procession {
 // Makes `made` the game's moves. A frozen tab misses what the others save, so if the game has gone
 // on from `seen` elsewhere, this only catches up with it, and returns false.
 fn save(seen: [Move], made: [Move]) -> Bool {
-  @choice = none
   is_accepted = current.record(seen, made)
   if not is_accepted { take_up(current.parish) }
   is_accepted
@@ -112,7 +101,7 @@ fn save(seen: [Move], made: [Move]) -> Bool {
 fn make(move: Move) -> Bool { save(current.moves, current.moves + [move]) }
 
 task keep_walking {
-  run while not @is_choosing and @party.is_moving(@outing)
+  run while not placing.is_choosing and @party.is_moving(@outing)
 
   var last_frame = await Window.next_frame()
   loop {
@@ -128,17 +117,23 @@ pub fn can_strike(with_buns: Bool) -> Bool {
   @outing.allows(Strike { stop: @in_hand else return false, with_buns })
 }
 
-pub fn strike(with_buns: Bool) {
+// Strikes whatever is in hand. If that's a held stone, the same move sets it.
+pub fn strike_or_set_stone(with_buns: Bool) {
   stop = @in_hand else return
   if not can_strike(with_buns) { return }
-  if @stone_place is some(at) {
-    if not make(:set_stone(at.x, at.y, with_buns)) { return }
-    @party = Procession(@outing)
-  } else {
-    if not make(:strike(stop, with_buns)) { return }
-    @party.follow_strike(@outing)
-  }
+  if placing.place is some(at) { set_stone(at, with_buns) } else { strike(stop, with_buns) }
+}
 
+fn strike(stop: Int, with_buns: Bool) {
+  if not make(:strike(stop, with_buns)) { return }
+  @party.follow_strike(@outing)
+  sounds.thwack()
+}
+
+fn set_stone(at: Point, with_buns: Bool) {
+  placing.end()
+  if not make(:set_stone(at.x, at.y, with_buns)) { return }
+  @party = resumed_party()
   sounds.thwack()
 }
 
@@ -149,36 +144,13 @@ pub fn take_back() {
 pub fn choose_stone() {
   if not @can_set_stone { return }
   @party.wait_for_stone()
-  @choice = Choice {}
-}
-
-pub fn cancel_stone() { @choice = none }
-
-pub fn hold_stone_at(x: Int, y: Int) {
-  if edit @choice is some(held) {
-    held.place = Point { x: x.clamp(0, map_width), y: y.clamp(0, map_height) }
-  }
-}
-
-pub fn toggle_fine() {
-  if edit @choice is some(held) { held.is_fine = not held.is_fine }
-}
-
-// Moves the stone by a step. If it has no place yet, this puts it where the procession stands.
-pub fn nudge_stone(east: Int, south: Int, finely: Bool = false) {
-  if @stone_place is some(at) {
-    step = if finely or @is_fine { 1 } else { coarse_step }
-    hold_stone_at(at.x + east * step, at.y + south * step)
-  } else {
-    start = route.position(@outing.border, max(@party.along, 0.0)).rounded()
-    hold_stone_at(start.x, start.y)
-  }
+  placing.begin(route.position(current.walk.border, max(@party.along, 0.0)).rounded())
 }
 
 // The first press on a landmark sends the procession there, and the second strikes it.
 pub fn press_stop(stop: Int) {
-  if @is_choosing { return }
-  if @in_hand == stop and not @is_strolling { return strike(false) }
+  if placing.is_choosing { return }
+  if @in_hand == stop and not @is_strolling { return strike_or_set_stone(false) }
   @party.make_for(@outing, stop)
 }
 
@@ -207,7 +179,6 @@ pub fn start_again() -> ignorable Bool {
   is_sure =
     await dialog.confirm(question, detail: detail, accept: "Start again", is_destructive: true)
   if not is_sure or not save(seen, []) { return false }
-  @party = Procession {}
-  @is_reckoning = false
+  take_up(current.parish)
   true
 }
