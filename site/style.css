@@ -131,8 +131,8 @@ footer button:not(.primary, :disabled):hover { background: #e2d4aa }
 }
 :where(.leaf > *) { flex: none }
 
-.party { margin: 0; padding: 0; list-style: none; font-size: 0.95rem }
-.party li {
+.children { margin: 0; padding: 0; list-style: none; font-size: 0.95rem }
+.children li {
   display: flex;
   align-items: baseline;
   gap: 0.45rem;
@@ -140,7 +140,7 @@ footer button:not(.primary, :disabled):hover { background: #e2d4aa }
   padding: 0.16rem 0;
   border-top: 1px dotted var(--rule);
 }
-.party li::before {
+.children li::before {
   content: "";
   flex: none;
   width: 0.7rem;
@@ -149,10 +149,10 @@ footer button:not(.primary, :disabled):hover { background: #e2d4aa }
   border-radius: 50%;
   background: var(--smock);
 }
-.party .away { color: var(--faded-ink); font-style: italic }
-.party .away::before { background: none }
-.party .away b { font-weight: normal }
-.party .chance { margin-left: auto }
+.children .away { color: var(--faded-ink); font-style: italic }
+.children .away::before { background: none }
+.children .away b { font-weight: normal }
+.children .chance { margin-left: auto }
 
 dialog { color: var(--ink); background: var(--paper) }
 dialog > header { display: flex; align-items: center; justify-content: space-between }

@@ -11,6 +11,7 @@ import ./panel/save_notices { SaveNotices }
 import ./panel/walking { WalkPanel }
 import ./play/keys
 import ./play/ledger { Ledger, goes_on_from }
+import ./play/marching
 import ./play/saves
 import ./play/session
 import ./play/sounds
@@ -27,7 +28,7 @@ type Topic = parishes | help
 var open_dialog: Topic? = none
 
 fn ask_about(topic: Topic) {
-  session.halt()
+  marching.halt()
   @open_dialog = topic
 }
 

@@ -31,7 +31,7 @@ test "a landmark's card says who is watching, and how its odds come about" {
   tab.click(marker(9))
   expect tab.texts(css(".leaf h2")) == ["Martlet Elm"]
   expect watching(tab) == ["Hob", "Caleb"]
-  expect tab.texts(css(".party .chance")) == ["away", "80%", "away", "away", "40%"]
+  expect tab.texts(css(".children .chance")) == ["away", "80%", "away", "away", "40%"]
   expect tab.count(css(".follower.away")) == 3 and tab.count(css(".onlooker.strayed")) == 3
 
   // Both forget with a chance of 0.2 × 0.6.

@@ -110,7 +110,7 @@ pub fn press_on(tab: BrowserTab, stop: Int, part: Str) {
 // The name of the stop in hand, its odds, and the children who would see it struck.
 pub fn in_hand(tab: BrowserTab) -> Text? { tab.attribute(css(".stop.in-hand"), "data-tip") }
 pub fn odds(tab: BrowserTab) -> Text { tab.texts(css(".sum dd")).last() else "" }
-pub fn watching(tab: BrowserTab) -> List<Text> { tab.texts(css(".party li:not(.away) b")) }
+pub fn watching(tab: BrowserTab) -> List<Text> { tab.texts(css(".children li:not(.away) b")) }
 
 // A stop's place in the walk, counting from 1, and the odds that the map gives for it.
 pub fn order_and_odds(tab: BrowserTab, name: Str) -> (Int, Text) {

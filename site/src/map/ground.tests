@@ -8,14 +8,14 @@ test "the tiles cover what's behind the last strike, and what's ahead only along
   later: List<Move> = [
     :strike(0, true), :strike(8, false), :strike(16, false), :strike(24, true), :pass_years,
   ]
-  outing = replay(land, each([], later) + [Move.strike(each(0, 4, 12), false)]).walk
-  tiles = tiles_behind(outing)
+  walk = replay(land, each([], later) + [Move.strike(each(0, 4, 12), false)]).walk
+  tiles = tiles_behind(walk)
   for y in edge_margin..map_height - edge_margin by 11 {
     for x in edge_margin..map_width - edge_margin by 11 {
-      if route.closest_approach(outing.border, Point { x, y }).gap > 120.0 { continue }
+      if route.closest_approach(walk.border, Point { x, y }).gap > 120.0 { continue }
       is_shaded = tiles.any(it => it.x <= x < it.x + it.size and it.y <= y < it.y + it.size)
       expect [(0, 0), (-2, -2), (2, -2), (-2, 2), (2, 2)].any(((east, south)) => {
-        outing.lies_ahead(Point { x: x + east, y: y + south }) != is_shaded
+        walk.lies_ahead(Point { x: x + east, y: y + south }) != is_shaded
       })
     }
   }

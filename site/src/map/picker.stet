@@ -1,6 +1,6 @@
 // The layer over the map on which a stone's place is picked. It takes every press meanwhile.
 import ../play/placing
-import ../play/session
+import ../play/preview
 import ../rules/geometry { map_height, map_width }
 import ./paths
 import ./symbols { LandmarkSymbol }
@@ -31,7 +31,7 @@ pub view Picker() {
   >
     if placing.place is some(at) {
       // An allowed stone is among the stops too, but a neighbour's number could hide it there.
-      is_refused = session.in_hand is none
+      is_refused = preview.stop_in_hand is none
       <g class="sights" class.refused={is_refused} transform={paths.moved_to(at)}>
         <g class="enlarged">
           <g class="held"><LandmarkSymbol kind={:stone} is_set={true}/></g>

@@ -6,6 +6,7 @@ import extra/zoomable/zoom { Zoom }
 import ../play/current
 import ../play/hindsight
 import ../play/placing
+import ../play/preview
 import ../play/session
 import ../rules/geometry { Point, map_height, map_width }
 import ../rules/landmarks { Landmark, year_of }
@@ -75,7 +76,7 @@ pub view WalkMap() {
   <Sheet>
     <Map
       generation={@generation}
-      featured={session.outing.stops.map(it => it.landmark.id)}
+      featured={preview.walk.stops.map(it => it.landmark.id)}
       layout={@arranged}
     >
       <Stops layout={@arranged}/>

@@ -1,7 +1,9 @@
 // What the map shows during a walk: the landmarks within reach, and the line between the strikes.
 import ../play/chronicle
 import ../play/current
+import ../play/marching
 import ../play/outlook
+import ../play/preview
 import ../play/procession { can_visit }
 import ../play/session
 import ../rules/parishes { transfers }
@@ -16,7 +18,7 @@ const arrow_spacing = 170.0
 // The keyboard reaches a stop by the panel's Back and Next, so these are only for the pointer.
 pub view Stops(layout: Layout) {
   var hovered: Int? = none
-  live stops = session.outing.stops
+  live stops = preview.walk.stops
   live south_to_north =
     List.filled_by(@stops.size, index => index).sorted_by(index => -@stops[index].landmark.at.y)
 
@@ -71,15 +73,13 @@ pub view StartFlag(layout: Layout) {
 }
 
 view Pencil() {
-  live spots = outlook.chosen_spots(session.outing, session.in_hand)
+  live spots = outlook.chosen_spots(preview.walk, preview.stop_in_hand)
+  live is_homeward = marching.phase is :homeward(_)
 
-  <path
-    class="pencil"
-    d={if session.is_homeward { paths.ring(@spots) } else { paths.line(@spots) }}
-  />
-  if not session.is_homeward
+  <path class="pencil" d={if @is_homeward { paths.ring(@spots) } else { paths.line(@spots) }}/>
+  if not @is_homeward
       and @spots.first() is some(first)
-      and session.hoped_for_border.last() is some(last) {
+      and preview.hoped_for_border.last() is some(last) {
     <path class="closing" d={paths.line([last, first])}/>
   }
 }
@@ -95,9 +95,9 @@ view Halo(index: Int, stop: Stop, layout: Layout, is_hovered: Bool) {
     <g transform={paths.moved_by(layout.aside(stop.landmark.id))}>
       <circle
         class="halo enlarged"
-        class.open={can_visit(session.outing, index)}
+        class.open={can_visit(preview.walk, index)}
         class.hovered={is_hovered}
-        class.in-hand={session.in_hand == index}
+        class.in-hand={preview.stop_in_hand == index}
         cy="-7"
         r="23"
       />
@@ -107,15 +107,15 @@ view Halo(index: Int, stop: Stop, layout: Layout, is_hovered: Bool) {
 
 view StopMarker(index: Int, stop: Stop, layout: Layout, ...g) {
   live order = current.walk.strikes.find_where(strike => strike.stop == index)
-  live odds = session.outing.spot(Strike { stop: index }).odds()
-  live is_open = can_visit(session.outing, index)
+  live odds = preview.walk.spot(Strike { stop: index }).odds()
+  live is_open = can_visit(preview.walk, index)
 
   <g
     role="presentation"
     class="stop"
     class.open={@is_open}
     class.struck={@order is not none}
-    class.in-hand={session.in_hand == index}
+    class.in-hand={preview.stop_in_hand == index}
     transform={paths.moved_to(stop.landmark.at)}
     data-stop={index}
     data-tip={stop.landmark.name}
@@ -154,7 +154,7 @@ pub table rating(odds: Int) -> Literal {
 view Stakes() {
   live land = current.land
 
-  for transfer in transfers(@land.holdings, current.walk.border, session.hoped_for_border)
+  for transfer in transfers(@land.holdings, current.walk.border, preview.hoped_for_border)
       key transfer.holding.number {
     is_return = chronicle.is_return(@land, transfer)
     <g class="stake" class.returning={is_return} transform={paths.moved_to(transfer.holding.at)}>

@@ -1,6 +1,7 @@
 // The beadle and the children, as they go round the map.
 import ../play/current
-import ../play/session
+import ../play/marching
+import ../play/preview
 import ../rules/children { Child }
 import ../rules/route
 import ./paths
@@ -28,7 +29,7 @@ pub view BeadleFigure() {
 
 pub view Walkers() {
   for index, child in current.walk.children {
-    <Follower child={child} place={index} is_away={session.is_away(child)}/>
+    <Follower child={child} place={index} is_away={preview.is_away(child)}/>
   }
   <g class="beadle" transform="translate({paths.pair(position_behind(17.0))})">
     <g class="enlarged"><BeadleFigure/></g>
@@ -36,7 +37,7 @@ pub view Walkers() {
 }
 
 fn position_behind(distance: F64) -> route.Vector {
-  route.position(current.walk.border, session.party.along - distance)
+  route.position(current.walk.border, marching.procession.along - distance)
 }
 
 view Follower(child: Child, place: Int, is_away: Bool) {

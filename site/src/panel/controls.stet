@@ -1,7 +1,9 @@
 // The buttons for a walk, and what's left to spend on it.
 import icons { Icon }
 import ../play/current
+import ../play/marching
 import ../play/placing
+import ../play/preview
 import ../play/session
 import ../rules/landmarks { generation_years }
 import ../rules/walk { Strike, most_buns, most_stones, most_strikes }
@@ -9,11 +11,11 @@ import ../rules/walk { Strike, most_buns, most_stones, most_strikes }
 pub view Controls() {
   <div class="spending">
     <Purse/>
-    if session.has_begun and not placing.is_choosing { <TakeBack/> }
+    if marching.phase is :among_the_stops | :homeward(_) { <TakeBack/> }
   </div>
-  if not session.has_begun {
+  if marching.phase == :gathering {
     <div class="setting-out">
-      <button class="primary big" autofocus on.click={session.halt_or_walk_on()}>"Set out"</button>
+      <button class="primary big" autofocus on.click={marching.halt_or_walk_on()}>"Set out"</button>
       <StoneButton/>
     </div>
   } else {
@@ -55,13 +57,13 @@ view TakeBack() {
 }
 
 view Strikes() {
-  if session.is_homeward {
+  if marching.phase is :homeward(has_arrived) {
     // While a strike could still be made, a key that was meant for another button mustn't press
     // this.
     <button
       class="primary big"
-      autofocus={session.is_home and session.is_past_striking}
-      disabled={not session.is_home}
+      autofocus={marching.is_waiting}
+      disabled={not has_arrived}
       on.click={session.pass_years()}
     >
       "Let {generation_years} years pass"
@@ -75,7 +77,7 @@ view Strikes() {
 }
 
 view StrikeButton(label: Str, key_name: Str, with_buns: Bool) {
-  live is_allowed = session.can_strike(with_buns)
+  live is_allowed = preview.can_strike(with_buns)
 
   <button
     class="big"
@@ -86,8 +88,8 @@ view StrikeButton(label: Str, key_name: Str, with_buns: Bool) {
   >
     <span>
       {label}
-      if @is_allowed and session.in_hand is some(stop) {
-        <span class="offer">" {session.outing.spot(Strike { stop, with_buns }).odds()}%"</span>
+      if @is_allowed and preview.stop_in_hand is some(stop) {
+        <span class="offer">" {preview.walk.spot(Strike { stop, with_buns }).odds()}%"</span>
       }
     </span>
     <small>{key_name}</small>
@@ -95,18 +97,20 @@ view StrikeButton(label: Str, key_name: Str, with_buns: Bool) {
 }
 
 view Paces() {
+  live is_homeward = marching.phase is :homeward(_)
+
   <div class="paces">
-    <button disabled={not session.can_go_back} on.click={session.go_back()}>
+    <button disabled={not marching.can_go_back} on.click={marching.go_back()}>
       <Icon name={icons.chevron_left}/>"Back"
     </button>
-    <button disabled={session.is_homeward} on.click={session.halt_or_walk_on()}>
-      if session.is_strolling {
+    <button disabled={@is_homeward} on.click={marching.halt_or_walk_on()}>
+      if marching.is_strolling {
         <Icon name={icons.pause}/>"Halt"
       } else {
         <Icon name={icons.play}/>"Walk on"
       }
     </button>
-    <button disabled={session.is_homeward} on.click={session.go_to_next()}>
+    <button disabled={@is_homeward} on.click={marching.go_to_next()}>
       "Next"<Icon name={icons.chevron_right}/>
     </button>
     <StoneButton/>

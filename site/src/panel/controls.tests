@@ -71,7 +71,7 @@ test "on a phone, Take back is big, far from Back, keeps still, and hides none o
   (button, back) = (tab.bounding_box("Take back"), tab.bounding_box("Back"))
   expect button.width >= 88.0 and button.height >= 44.0 and button.y + button.height <= 800.0
   expect button.x > back.x + back.width + 100.0 and button.y + button.height + 44.0 < back.y
-  children = tab.bounding_box(css(".party"))
+  children = tab.bounding_box(css(".children"))
   expect children.y + children.height <= tab.bounding_box(css(".book footer")).y
   expect not tab.overflows_horizontally(css("html"))
   walk_home(tab)

@@ -2,10 +2,10 @@
 import ../map/symbols { ChurchSymbol, LandmarkSymbol }
 import ../map/walkers { BeadleFigure, ChildFigure }
 import ../play/current
-import ../play/session
+import ../play/preview
 
 pub view Scene() {
-  live is_struck = session.strike_in_hand is some(strike) and current.walk.strikes.has(strike)
+  live is_struck = preview.strike is some(strike) and current.walk.strikes.has(strike)
 
   <svg
     class="scene"
@@ -15,7 +15,7 @@ pub view Scene() {
     aria-hidden="true"
   >
     <Backdrop/>
-    if session.spot_in_hand is some(spot) {
+    if preview.spot is some(spot) {
       <g key={spot.landmark.id} transform="translate(262 114) scale(3)">
         <g class="subject">
           <LandmarkSymbol kind={spot.landmark.kind} is_set={spot.landmark.is_set}/>
@@ -26,10 +26,10 @@ pub view Scene() {
     }
     for place, child in current.walk.children {
       <g transform="translate({158 - 32 * place} {118 + place % 2 * 4}) scale(2.7)">
-        <g class="onlooker child-{child.prospect.name}" class.strayed={session.is_away(child)}>
+        <g class="onlooker child-{child.prospect.name}" class.strayed={preview.is_away(child)}>
           <g class="hop" style.animation-delay="{150 + place * 60}ms">
             <ChildFigure/>
-            if session.strike_in_hand?.with_buns == true {
+            if preview.strike?.with_buns == true {
               <path class="bun" d="M2-7a2.2 2.2 0 0 1 4.4 0Z"/>
             }
           </g>

@@ -31,6 +31,6 @@
 /* On a phone, the first page has to fit between the map and the buttons, as do the five children. */
 @media (max-width: 40rem) {
   .leaf { gap: 0.35rem; padding-top: 0.55rem }
-  .party li { padding-block: 0.1rem }
+  .children li { padding-block: 0.1rem }
   .opening { font-size: 0.92rem; line-height: 1.27 }
 }

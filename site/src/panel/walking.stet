@@ -3,8 +3,9 @@ import ../land/land { holding_count }
 import ../map/stops { rating }
 import ../play/chronicle { objection_in_words }
 import ../play/current
+import ../play/marching
 import ../play/placing
-import ../play/session
+import ../play/preview
 import ../rules/geometry { fewest_corners }
 import ../rules/landmarks { last_generation, year_of }
 import ../rules/stones { furthest_from_border, objections, stone_name }
@@ -15,17 +16,17 @@ import ./lifespans { Lifespans }
 import ./scene { Scene }
 
 pub view WalkPanel() {
-  <div class="leaf" class.opening={not session.has_begun}>
+  <div class="leaf" class.opening={marching.phase == :gathering}>
     <Scene/>
     if placing.is_choosing {
       <Choosing/>
-    } else if session.spot_in_hand is some(spot) {
+    } else if preview.spot is some(spot) {
       <h2>{spot.landmark.name}</h2>
       <Odds spot={spot}/>
       <LateStart/>
-      <Party/>
+      <Children/>
       if current.walk.strikes.is_empty() { <Hint/> } else { <Outlook/> }
-    } else if session.is_homeward {
+    } else if marching.phase is :homeward(_) {
       <Homecoming/>
     } else {
       <Gathering/>
@@ -57,7 +58,7 @@ view Gathering() {
     <p>
       "These children know nothing of the old spots. Whatever isn't struck again will be forgotten."
     </p>
-    <Party/>
+    <Children/>
   }
 }
 
@@ -75,10 +76,10 @@ view Choosing() {
       }
     }
   </div>
-  if session.spot_in_hand is some(spot) {
+  if preview.spot is some(spot) {
     <Odds spot={spot}/>
     <LateStart/>
-    <Party/>
+    <Children/>
     <Outlook/>
   } else {
     <p>
@@ -97,7 +98,7 @@ view Homecoming() {
   if @struck < fewest_corners {
     <p class="warning-text">
       "With fewer than {fewest_corners}, the neighbours will share out the parish."
-      if session.can_go_back { " You can still go back and strike more." }
+      if marching.can_go_back { " You can still go back and strike more." }
     </p>
   } else {
     <Outlook/>
@@ -106,9 +107,9 @@ view Homecoming() {
 
 // The last landmarks of a walk lie just behind its start, and are easily mistaken for the first.
 view LateStart() {
-  live passed = session.in_hand else 0
+  live passed = preview.stop_in_hand else 0
 
-  if current.walk.strikes.is_empty() and @passed > session.outing.stops.size / 2 {
+  if current.walk.strikes.is_empty() and @passed > preview.walk.stops.size / 2 {
     <p class="warning-text">
       "A first strike here gives up the {@passed} landmarks before it. The walk begins at the flag."
     </p>
@@ -122,7 +123,7 @@ view Hint() {
 }
 
 view Outlook() {
-  live count = count_in_place(current.land, session.hoped_for_border)
+  live count = count_in_place(current.land, preview.hoped_for_border)
 
   <p class="outlook">
     "If the pencilled line holds, "
@@ -139,12 +140,12 @@ view Odds(spot: Spot) {
   </dl>
 }
 
-view Party() {
-  live along = session.outing.stops.get(session.in_hand else -1)?.along else 0
+view Children() {
+  live along = preview.walk.stops.get(preview.stop_in_hand else -1)?.along else 0
 
-  <ul class="party" aria-label="The children, and the chance that each will remember">
+  <ul class="children" aria-label="The children, and the chance that each will remember">
     for child in current.walk.children {
-      pastime = if session.is_away(child) { child.pastime_at(@along) } else { none }
+      pastime = if preview.is_away(child) { child.pastime_at(@along) } else { none }
       <li class="child-{child.prospect.name}" class.away={pastime is not none}>
         <b>{child.name}</b>
         <span>{pastime?.label else child.prospect.label}</span>

@@ -48,22 +48,22 @@ test "on a phone, all that a stone would do is in view between the map and the b
 test "each child is listed with a prospect and its odds, or with what they've gone off to do" {
   tab = open_yarnbury()
   tab.click(marker(9))
-  expect tab.texts(css(".party b")) == ["Jude", "Hob", "Ellen", "Ned", "Caleb"]
-  expect tab.texts(css(".party span:not(.chance)")) == [
+  expect tab.texts(css(".children b")) == ["Jude", "Hob", "Ellen", "Ned", "Caleb"]
+  expect tab.texts(css(".children span:not(.chance)")) == [
     "chasing a hare", "bound to the smith", "birds'-nesting", "stuck in the mud",
     "talks of the sea",
   ]
-  expect tab.texts(css(".party .child-rover b")) == ["Caleb"]
+  expect tab.texts(css(".children .child-rover b")) == ["Caleb"]
   tab.click(marker(24))
-  expect tab.texts(css(".party .chance")) == ["90%", "80%", "70%", "50%", "40%"]
+  expect tab.texts(css(".children .chance")) == ["90%", "80%", "70%", "50%", "40%"]
 }
 
 test "a later walk begins by showing its own children, with nobody away" {
   tab = after_a_mixed_walk()
   tab.click("Gather the children")
-  expect tab.texts(css(".party b")) == ["Hob", "Wat", "Grace", "Noll", "Perkin"]
+  expect tab.texts(css(".children b")) == ["Hob", "Wat", "Grace", "Noll", "Perkin"]
   expect tab.count(css(".away, .strayed")) == 0 and tab.count(css(".onlooker .figure")) == 5
-  expect tab.texts(css(".party .chance")) == ["90%", "80%", "70%", "50%", "40%"]
+  expect tab.texts(css(".children .chance")) == ["90%", "80%", "70%", "50%", "40%"]
 }
 
 test "the card is coloured for the spot's odds, and not for the landmark's or the children's" {

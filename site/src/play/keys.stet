@@ -1,6 +1,7 @@
 // The keys that work during a walk.
 import browser
 import widgets/shortcuts { Command }
+import ./marching
 import ./placing
 import ./session
 
@@ -52,8 +53,7 @@ fn commands_now() -> List<Command<Order>> {
 
   // Space is left to "Set out" and "Let 25 years pass" when they take the focus. On the way home, a
   // click may have left that on "Take back", which a doubled Space mustn't press.
-  is_space_left = not session.has_begun or (session.is_past_striking and session.is_home)
-  if is_space_left { standing_commands } else { commands }
+  if marching.is_waiting { standing_commands } else { commands }
 }
 
 var listener = shortcuts.Listener()
@@ -89,9 +89,9 @@ pub fn press(event: KeyEvent) {
   match order {
     :strike => session.strike_or_set_stone(false)
     :strike_with_buns => session.strike_or_set_stone(true)
-    :halt_or_walk_on => session.halt_or_walk_on()
-    :next => session.go_to_next()
-    :back => session.go_back()
+    :halt_or_walk_on => marching.halt_or_walk_on()
+    :next => marching.go_to_next()
+    :back => marching.go_back()
     :take_back => session.take_back()
     :set_stone => session.choose_stone()
     :nudge(east, south) => placing.nudge(east, south, finely: event.shift)

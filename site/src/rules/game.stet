@@ -52,8 +52,8 @@ fn set_out(
   claim has_right_stops(result, land.landmarks) and result.stones == stones
 
   var rng = random.stream(land.number, generation + 1)
-  party = draw_children(edit rng, route.length(border).to_int_clamped(0, 100_000))
-  Walk(generation, border, land.landmarks, party, stones: stones)
+  children = draw_children(edit rng, route.length(border).to_int_clamped(0, 100_000))
+  Walk(generation, border, land.landmarks, children, stones: stones)
 }
 
 // With too few corners there's no border to walk, and the neighbours share out the parish.
