@@ -84,7 +84,7 @@ test "the pencil joins the strikes to the landmark in hand, and marks what it wo
   expect path_of(tab, ".pencil") == "M283,136L854,261"
 
   // The Malt House and Rose Cottage are north of that line. Goose Leys, at 563,198, is just south.
-  expect tab.count(css(".stake")) == 2 and tab.texts(css(".outlook b")) == ["38 of 40"]
+  expect tab.count(css(".stake")) == 2 and tab.texts(css(".forecast b")) == ["38 of 40"]
   for place in ["628 189", "695 188"] {
     expect tab.count(css(".stake:not(.returning)[transform='translate({place})']")) == 1
   }

@@ -1,4 +1,4 @@
-.hoped-for {
+.struck-line {
   fill: none;
   stroke: var(--ink);
   stroke-width: 1.4;

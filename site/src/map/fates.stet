@@ -1,13 +1,14 @@
 // The spots of a past walk, as the next generation finds them.
 import ../play/chronicle { fate_in_words }
-import ../play/outlook
 import ../rules/walk { Walk }
 import ./layout { Layout }
 import ./paths
 import ./symbols { LandmarkSymbol, RemainsSymbol }
 
 pub view Fates(walk: Walk, layout: Layout) {
-  <path class="hoped-for" d={paths.ring(outlook.chosen_spots(walk, none))}/>
+  live struck = walk.strikes.map(strike => walk.stops[strike.stop].landmark.at)
+
+  <path class="struck-line" d={paths.ring(@struck)}/>
   for order, strike in walk.strikes {
     (landmark, fate) = (walk.spot(strike).landmark, walk.fate(strike))
     <g

@@ -25,7 +25,7 @@ test "each spot is drawn where it was struck, and is crossed out unless it's rem
   expect tab.count(css(".scenery [transform^='translate(681 122)']")) == 0
 }
 
-test "the line that was hoped for joins every strike, whatever became of it" {
-  expect path_of(after_a_mixed_walk(), ".hoped-for")
+test "a faint line joins every strike, whatever became of it" {
+  expect path_of(after_a_mixed_walk(), ".struck-line")
     == "M283,136L681,122L854,261L890,376L543,724L220,556L133,509Z"
 }

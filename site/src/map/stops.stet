@@ -1,8 +1,6 @@
 // What the map shows during a walk: the landmarks within reach, and the line between the strikes.
 import ../play/chronicle
 import ../play/current
-import ../play/marching
-import ../play/outlook
 import ../play/preview
 import ../play/procession { can_visit }
 import ../play/session
@@ -72,16 +70,13 @@ pub view StartFlag(layout: Layout) {
   />
 }
 
+// The forecast's line, but for any part that follows the border.
 view Pencil() {
-  live spots = outlook.chosen_spots(preview.walk, preview.stop_in_hand)
-  live is_homeward = marching.phase is :homeward(_)
+  live spots = preview.forecast.spots
+  live closing = preview.forecast.closing
 
-  <path class="pencil" d={if @is_homeward { paths.ring(@spots) } else { paths.line(@spots) }}/>
-  if not @is_homeward
-      and @spots.first() is some(first)
-      and preview.hoped_for_border.last() is some(last) {
-    <path class="closing" d={paths.line([last, first])}/>
-  }
+  <path class="pencil" d={if @closing is none { paths.ring(@spots) } else { paths.line(@spots) }}/>
+  if @closing is some(closing) { <path class="closing" d={paths.line(closing)}/> }
 }
 
 // The ground round a landmark, which is easier to press than the landmark is.
@@ -150,11 +145,11 @@ pub table rating(odds: Int) -> Literal {
   else     => "poor"
 }
 
-// Marks the holdings that the pencilled line would send astray, or bring back.
+// Marks the holdings that the forecast's line would send astray, or bring back.
 view Stakes() {
   live land = current.land
 
-  for transfer in transfers(@land.holdings, current.walk.border, preview.hoped_for_border)
+  for transfer in transfers(@land.holdings, current.walk.border, preview.forecast.line)
       key transfer.holding.number {
     is_return = chronicle.is_return(@land, transfer)
     <g class="stake" class.returning={is_return} transform={paths.moved_to(transfer.holding.at)}>

@@ -19,7 +19,7 @@
 .sum dt { font-size: 0.82rem; font-weight: normal; color: var(--faded-ink) }
 
 .hint { font-size: 0.92rem; font-style: italic; color: var(--faded-ink) }
-.outlook { font-size: 0.95rem }
+.forecast { font-size: 0.95rem }
 .warning-text { color: var(--madder) }
 
 .choosing { display: flex; align-items: baseline; justify-content: space-between; white-space: nowrap }

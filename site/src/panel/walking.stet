@@ -25,7 +25,7 @@ pub view WalkPanel() {
       <Odds spot={spot}/>
       <LateStart/>
       <Children/>
-      if current.walk.strikes.is_empty() { <Hint/> } else { <Outlook/> }
+      if current.walk.strikes.is_empty() { <Hint/> } else { <Forecast/> }
     } else if marching.phase is :homeward(_) {
       <Homecoming/>
     } else {
@@ -80,7 +80,7 @@ view Choosing() {
     <Odds spot={spot}/>
     <LateStart/>
     <Children/>
-    <Outlook/>
+    <Forecast/>
   } else {
     <p>
       "A stone can go on the lit ground, up to {furthest_from_border} units from the border. "
@@ -101,7 +101,7 @@ view Homecoming() {
       if marching.can_go_back { " You can still go back and strike more." }
     </p>
   } else {
-    <Outlook/>
+    <Forecast/>
   }
 }
 
@@ -122,10 +122,10 @@ view Hint() {
   </p>
 }
 
-view Outlook() {
-  live count = count_in_place(current.land, preview.hoped_for_border)
+view Forecast() {
+  live count = count_in_place(current.land, preview.forecast.line)
 
-  <p class="outlook">
+  <p class="forecast">
     "If the pencilled line holds, "
     <b>"{@count} of {holding_count}"</b>
     " will be in their old parishes."

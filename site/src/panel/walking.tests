@@ -40,8 +40,8 @@ test "on a phone, all that a stone would do is in view between the map and the b
   tab.resize(390, 800)
   tab.press("s")
   steer_to(tab, 300, 200)
-  outlook = tab.bounding_box(css(".outlook"))
-  expect outlook.y + outlook.height <= tab.bounding_box(css(".book footer")).y
+  forecast = tab.bounding_box(css(".forecast"))
+  expect forecast.y + forecast.height <= tab.bounding_box(css(".book footer")).y
   expect tab.bounding_box(css(".picker")).y >= 0.0
 }
 
@@ -95,17 +95,17 @@ test "the purse shows what has been spent, and a struck landmark has no offer" {
   expect tab.is_disabled("Strike") and tab.count(css(".offer")) == 0
 }
 
-test "the hint gives way to the outlook, which ends by counting just the struck spots" {
+test "the hint gives way to the forecast, which ends by counting just the struck spots" {
   tab = open_yarnbury()
   tab.click(marker(0))
-  expect has_one(tab, ".hint") and not has_one(tab, ".outlook")
+  expect has_one(tab, ".hint") and not has_one(tab, ".forecast")
   tab.click("Strike")
   for stop in [4, 8, 21] { strike(tab, stop) }
-  expect has_one(tab, ".outlook") and not has_one(tab, ".hint")
+  expect has_one(tab, ".forecast") and not has_one(tab, ".hint")
 
   // These are the four that reckoning.tests finds to leave 16 astray.
   walk_home(tab)
-  expect tab.is_visible("You struck 4 spots.") and tab.texts(css(".outlook b")) == ["24 of 40"]
+  expect tab.is_visible("You struck 4 spots.") and tab.texts(css(".forecast b")) == ["24 of 40"]
   expect tab.is_disabled("Next") and tab.is_disabled("Walk on") and tab.is_enabled("Back")
 }
 

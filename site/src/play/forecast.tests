@@ -1,115 +1,85 @@
-// The forecast, on the page in parish 6.
-import test_tabs { BrowserTab, css }
-import ../player {
-  at, has_one, hold_stone, marker_named, next_walk, objections, open_after, open_yarnbury, path_of,
-  steer_to, strike_named, walk_home, yarnbury_land,
+import random
+import ../land/land { Land }
+import ../rules/game { Game }
+import ../rules/landmarks { Landmark }
+
+fn points(pairs: [(Int, Int)]) -> List<Point> { pairs.map(((x, y)) => Point { x, y }) }
+
+fn square_walk() -> Walk {
+  landmarks = points([(200, 0), (400, 200), (200, 400), (0, 200)]).map(at => {
+    Landmark { id: at.x + 2 * at.y, kind: :stone, name: "Stone", at, since: 0, until: 9 }
+  })
+
+  Walk(0, points([(0, 0), (400, 0), (400, 400), (0, 400)]), landmarks, [])
 }
 
-with test_tabs
-
-// The figure, and how many holdings are marked.
-fn forecast(tab: BrowserTab) -> (Text, Int) {
-  (tab.texts(css(".outlook b")).join(""), tab.count(css(".stake")))
+test "the corners that have been walked past are cut off, and so are those beyond the last stop" {
+  var walk = square_walk()
+  expect Forecast(walk, none, false).line == walk.border
+  expect walk.strike(Strike { stop: 0 })
+  expect Forecast(walk, 1, false).line
+    == points([(200, 0), (400, 200), (400, 400), (0, 400), (0, 200)])
+  expect Forecast(walk, 0, false).line
+    == points([(200, 0), (400, 0), (400, 400), (0, 400), (0, 200)])
 }
 
-fn marked(tab: BrowserTab) -> List<Text> {
-  holdings = yarnbury_land().holdings.filter(it => has_one(tab, ".stake{at(it.at.x, it.at.y)}"))
-  holdings.map(it => it.name).sorted()
+test "at the end of the walk, it joins just the struck spots" {
+  var walk = square_walk()
+  for stop in 1..4 { expect walk.strike(Strike { stop }) }
+  expect Forecast(walk, none, true).line == points([(400, 200), (200, 400), (0, 200)])
 }
 
-test "the border before the first strike isn't counted on" {
-  set_time_limit(2m)
-  tab = open_yarnbury()
-  lost: List<Text> = [
-    "Goose Leys", "Ivy Cottage", "Rose Cottage", "The Bee House", "The Hayward's", "The Malt House",
-    "The Old Forge",
-  ]
-  tab.click(marker_named("Grey Stone"))
-  expect marked(tab) == lost
-  tab.click("Back")
-  for name in ["Grey Stone", "Palmer's Stone", "Badger Elm", "Grey Elm", "Tinker's Elm"] {
-    strike_named(tab, name)
-    expect forecast(tab) == ("33 of 40", 7) and marked(tab) == lost
-    expect path_of(tab, ".closing") == "M229,154L890,376"
+// Checks that the line has the chosen spots, and then only the border that's still to be struck.
+fn expect_within_reach(walk: Walk, in_hand: Int) {
+  var chosen = walk
+  _ = chosen.strike(Strike { stop: in_hand })
+  spots = chosen.strikes.map(it => walk.stops[it.stop].landmark.at)
+  line = Forecast(walk, in_hand, false).line
+  expect line[..spots.size] == spots
+  ahead = line[spots.size..]
+  expect ahead.is_empty() == not chosen.allows(Strike { stop: walk.stops.size - 1 })
+  end = ahead.last() else return
+
+  // It leaves the border where that's nearest the last stop, give or take the rounding.
+  last = walk.stops[walk.stops.size - 1].landmark.at
+  passed = route.closest_approach(walk.border, last)
+  expect (route.position(walk.border, passed.along) - route.Vector.of(end)).length() < 1.3
+
+  // On the way there, it turns at each corner that the procession has yet to come to.
+  var corners = List<Point>(), walked = 0.0
+  for index, from in walk.border {
+    to = walk.border[(index + 1) % walk.border.size]
+    walked += route.distance(from, to)
+    if F64(walk.stops[chosen.first_open_stop() - 1].along) < walked < passed.along.round() {
+      corners.push(to)
+    }
   }
 
-  walk_home(tab)
-  expect forecast(tab) == ("33 of 40", 7) and marked(tab) == lost
-  expect path_of(tab, ".pencil") == "M890,376L543,724L133,509L79,355L229,154Z"
-  expect not has_one(tab, ".closing")
+  expect ahead == corners + [end]
 }
 
-test "with the eighth strike in hand, the border ahead isn't counted on" {
+test "in any game, the line counts on all the border that can still be struck, and on no more" (
+  seed: u32,
+) {
   set_time_limit(2m)
-  tab = open_after(List.filled_by(7, stop => :strike(stop, false)))
-  expect forecast(tab) == ("40 of 40", 0)
-  tab.click(marker_named("Palmer's Stone"))
-  expect forecast(tab) == ("25 of 40", 15) and path_of(tab, ".closing") == "M543,724L283,136"
-  tab.click(marker_named("Lover's Elm"))
-  expect forecast(tab) == ("17 of 40", 23)
-  for button in ["Strike", "Take back"] {
-    tab.click(button)
-    expect forecast(tab) == ("17 of 40", 23)
-  }
-}
+  var rng = random.new(seed)
+  land = Land(1 + rng.below(200))
+  var played = Game(land)
+  while not played.is_over() {
+    for _ in 0..10 {
+      walk = played.walk
+      stop = min(walk.first_open_stop() + rng.below(4), walk.stops.size - 1)
+      expect_within_reach(walk, stop)
+      expect_within_reach(walk, max(stop, rng.below(walk.stops.size)))
+      near = walk.stops[stop].landmark.at
+      (x, y) = (near.x + rng.between(-90, 90), near.y + rng.between(-90, 90))
+      _ = played.play(
+        land,
+        if rng.chance(0.1) { :set_stone(x, y, false) } else { :strike(stop, true) },
+      )
+      _ = played.play(land, if rng.chance(0.1) { :take_back } else { :strike(stop, false) })
+    }
 
-test "the line follows the border to where that passes the last stop" {
-  set_time_limit(2m)
-  tab = open_yarnbury()
-  steps = [("Weeping Thorn", 40), ("Martlet Oak", 38), ("Grey Stone", 38), ("Grey Elm", 22)]
-  for (name, count) in steps {
-    strike_named(tab, name)
-    expect forecast(tab).0 == "{count} of 40"
-  }
-
-  next_walk(tab)
-  strike_named(tab, "Weeping Thorn")
-  expect forecast(tab) == ("22 of 40", 0)
-  tab.click("Take back")
-  strike_named(tab, "Grey Stone")
-  expect forecast(tab) == ("16 of 40", 10) and path_of(tab, ".closing") == "M249,172L890,376"
-}
-
-test "a stone that takes the eighth strike gives the forecast that was shown for it" {
-  set_time_limit(2m)
-  tab = open_after(List.filled_by(7, stop => :strike(stop, false)))
-  hold_stone(tab, 900, 440)
-  shown = forecast(tab)
-  tab.click("Strike")
-  expect tab.is_visible("The walk is done") and forecast(tab) == shown
-}
-
-test "a held stone counts wherever it could be set, even as the last stop, and not otherwise" {
-  set_time_limit(2m)
-  tab = open_yarnbury()
-  for name in ["Weeping Thorn", "Martlet Oak", "Grey Stone", "Grey Elm"] { strike_named(tab, name) }
-
-  // Here it would put off Tinker's Elm, which is the last stop.
-  hold_stone(tab, 195, 150)
-  expect forecast(tab) == ("21 of 40", 19) and path_of(tab, ".closing") == "M229,154L283,136"
-  steer_to(tab, 240, 80)
-  expect forecast(tab) == ("20 of 40", 20) and path_of(tab, ".closing") == "M240,80L283,136"
-  steer_to(tab, 700, 60)
-  expect objections(tab) == ["That's behind the last strike."] and forecast(tab) == ("", 18)
-  tab.click("Cancel")
-  expect forecast(tab) == ("22 of 40", 18)
-}
-
-test "with no spot at all, nothing is pencilled or marked" {
-  tab = open_yarnbury()
-  expect path_of(tab, ".pencil") == "" and not has_one(tab, ".closing")
-  expect tab.count(css(".stake")) == 0
-}
-
-test "the closing stretch doesn't keep the pointer from a holding that it crosses" {
-  set_time_limit(2m)
-  tab = open_after([:strike(8, false)])
-
-  // The stretch runs from 229,154 to 890,376. It crosses a field here, and these steps span a dash
-  // and a gap.
-  for step in 0..5 {
-    x = 372.0 + 3.0 * F64(step)
-    tab.point_at(css(".map:not(.overlay)"), x, 154.0 + (x - 229.0) * 222.0 / 661.0)
-    expect has_one(tab, ".holding:hover")
+    expect played.play(land, :pass_years)
   }
 }

@@ -2,8 +2,8 @@
 import ../rules/children { Child }
 import ../rules/walk { Strike }
 import ./current
+import ./forecast { Forecast }
 import ./marching
-import ./outlook
 import ./placing
 
 // This walk, with the held stone among its stops if it could be set where it is. That renumbers the
@@ -24,8 +24,7 @@ pub live strike = @stop_in_hand.map(stop => {
 
 pub live spot = @strike.map(it => @walk.spot(it))
 
-pub live hoped_for_border =
-  outlook.hoped_for_border(@walk, @stop_in_hand, marching.phase is :homeward(_))
+pub live forecast = Forecast(@walk, @stop_in_hand, marching.phase is :homeward(_))
 
 pub fn can_strike(with_buns: Bool) -> Bool {
   @walk.allows(Strike { stop: @stop_in_hand else return false, with_buns })

@@ -20,7 +20,7 @@ test "choosing a place shows what it would do, and cancelling costs nothing" {
 
   // That line takes in two of the neighbours' holdings.
   expect tab.count(css(".stake")) == 2 and has_one(tab, ".stake{at(443, 143)}")
-  expect tab.texts(css(".outlook b")) == ["38 of 40"]
+  expect tab.texts(css(".forecast b")) == ["38 of 40"]
   tab.click("Cancel")
   for _ in 0..2 {
     expect counts(tab) == [7, 2, 3, 30] and order_and_odds(tab, "Martlet Oak") == (5, "35")

@@ -134,7 +134,7 @@ test "taking back halts a stroll, and the pencil, the stakes and the odds follow
   tab.press("u")
   wait(5s)
   expect in_hand(tab) == "Bishop's Ford" and path_of(tab, ".pencil") == "M283,136L854,261"
-  expect tab.count(css(".stake")) == 2 and tab.texts(css(".outlook b")) == ["38 of 40"]
+  expect tab.count(css(".stake")) == 2 and tab.texts(css(".forecast b")) == ["38 of 40"]
   expect order_and_odds(tab, "Martlet Oak") == (5, "35") and tab.count(css(".stop.open")) == 29
   tab.press("u")
   expect path_of(tab, ".pencil") == "M283,136" and tab.count(css(".stake")) == 0

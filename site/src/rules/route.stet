@@ -46,13 +46,12 @@ pub fn position(border: [Point], along: F64) -> Vector {
   Vector.of(first)
 }
 
-// The corners that a walker passes between two distances, which may run on into a second lap.
+// The corners that a walker comes to between two distances. The last is the first corner again.
 pub fn corners_between(border: [Point], from: F64, to: F64) -> List<Point> {
   var passed = List<Point>(), walked = 0.0
-  for count in 0..2 * border.size {
-    index = count % border.size
-    if from < walked < to { passed.push(border[index]) }
+  for index in 0..border.size {
     walked += leg(border, index).1.length()
+    if from < walked < to { passed.push(border[(index + 1) % border.size]) }
   }
 
   passed

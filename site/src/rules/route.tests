@@ -47,7 +47,7 @@ test "the closest approach agrees with trigonometry, and a walker who goes that 
   expect (position(border, approach.along) - Vector.of(place)).length().is_near(approach.gap, 1e-6)
 }
 
-test "the corners between two distances leave out both ends, and run on into a second lap" {
+test "the corners between two distances leave out both ends, and go no further than one lap" {
   expect corners_between(triangle, 0.0, 70.0) == [triangle[1]]
-  expect corners_between(triangle, 41.0, 161.0) == [triangle[2], triangle[0], triangle[1]]
+  expect corners_between(triangle, 41.0, 161.0) == [triangle[2], triangle[0]]
 }
