@@ -36,7 +36,7 @@ view Page() {
   <main
     class="light"
     on.keydown={keys.press(event)}
-    on.keyup={keys.release(event)}
+    on.keyup={keys.notice_tab(event)}
     on.pointerdown={keys.stop_tabbing()}
   >
     <section class="desk" aria-label="The map">

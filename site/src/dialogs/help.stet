@@ -56,6 +56,6 @@ pub view Help(on.close) {
       "For a holding's name, point at it, or tab to the map and press the up and down arrows. "
       "You can double back, but not past a spot that you've struck, unless you take that strike back."
     </p>
-    <shortcuts.Sheet commands={keys.commands}/>
+    <shortcuts.Sheet commands={keys.commands_in_help}/>
   </dialog.Dialog>
 }

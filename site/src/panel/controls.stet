@@ -15,7 +15,13 @@ pub view Controls() {
   </div>
   if marching.phase == :gathering {
     <div class="setting-out">
-      <button class="primary big" autofocus on.click={marching.halt_or_walk_on()}>"Set out"</button>
+      <button
+        class="primary big"
+        autofocus={marching.is_waiting}
+        on.click={marching.halt_or_walk_on()}
+      >
+        "Set out"
+      </button>
       <StoneButton/>
     </div>
   } else {
