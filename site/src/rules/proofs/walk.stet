@@ -9,9 +9,9 @@ proof fn new_stone_keeps_the_order(
   a: Landmark,
   b: Landmark,
 ) {
-  require comes_before(border, listed(landmarks, stones), a, b)
+  require comes_before(border, in_tie_order(landmarks, stones), a, b)
   require stones.all(it => it.kind == :stone)
-  claim comes_before(border, listed(landmarks, stones + [new]), a, b)
+  claim comes_before(border, in_tie_order(landmarks, stones + [new]), a, b)
   claim if stone_comes_after(border, b, new.at) { stone_comes_after(border, a, new.at) }
 }
 
@@ -33,7 +33,7 @@ proof fn added_stone_is_wanted(
 
 proof fn stops_are_listed(walk: Walk, landmarks: [Landmark], index: Int) {
   require has_the_wanted_stops(walk, landmarks) and 0 <= index < walk.stops.size
-  claim listed(landmarks, walk.stones).has(walk.stops[index].landmark)
+  claim in_tie_order(landmarks, walk.stones).has(walk.stops[index].landmark)
 
   spec landmark = walk.stops[index].landmark
   prove walk.stops.map(stop => stop.landmark)[index] == landmark
@@ -52,7 +52,7 @@ proof fn added_stone_is_in_order(
   require has_the_wanted_stops(before, landmarks) and has_stops_in_order(before, landmarks)
   claim comes_before(
     after.border,
-    listed(landmarks, after.stones),
+    in_tie_order(landmarks, after.stones),
     after.stops[i].landmark,
     after.stops[j].landmark,
   )
@@ -114,7 +114,7 @@ pub proof fn added_stone_keeps_stops_right(
       every i in 0..j {
         comes_before(
           after.border,
-          listed(landmarks, after.stones),
+          in_tie_order(landmarks, after.stones),
           after.stops[i].landmark,
           after.stops[j].landmark,
         )
