@@ -7,8 +7,9 @@ import ../play/keys
 import ../play/placing { coarse_step }
 import ../rules/geometry { fewest_corners }
 import ../rules/landmarks { generation_years }
-import ../rules/stones { clearance, edge_margin, furthest_from_border }
-import ../rules/walk { most_buns, most_stones, most_strikes }
+import ../rules/walk {
+  clearance, edge_margin, furthest_from_border, most_buns, most_stones, most_strikes,
+}
 
 pub view Help(on.close) {
   <dialog.Dialog class="help" aria-label="How to play" on.close={on.close()}>

@@ -2,8 +2,7 @@
 import ../land/land { Land }
 import ../rules/geometry { Point, map_height, map_width }
 import ../rules/route
-import ../rules/stones { clearance, edge_margin, furthest_from_border, obstacles }
-import ../rules/walk { Walk }
+import ../rules/walk { Walk, clearance, edge_margin, furthest_from_border, obstacles }
 import ./paths
 
 const coarsest_tile = 32

@@ -3,7 +3,7 @@ import ../land/land { Land }
 import ../rules/geometry { Point, map_height, map_width }
 import ../rules/landmarks { Landmark, LandmarkKind }
 import ../rules/route { Vector, distance }
-import ../rules/stones { clearance }
+import ../rules/walk { clearance }
 import ./framing { Area }
 
 // How much the landmarks and their odds are enlarged.

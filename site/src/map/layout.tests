@@ -2,7 +2,7 @@ import ../land/sites { is_on_map }
 import ../rules/game { replay }
 import ../rules/players { careless_strikes, play_out }
 import ../rules/route
-import ../rules/stones { stone_at }
+import ../rules/walk { stone_at }
 
 const phone = scales_for(390, 800)
 

@@ -8,9 +8,10 @@ import ../play/placing
 import ../play/preview
 import ../rules/geometry { fewest_corners }
 import ../rules/landmarks { last_generation, year_of }
-import ../rules/stones { furthest_from_border, objections, stone_name }
 import ../rules/survey { count_in_place }
-import ../rules/walk { Spot, most_stones, most_strikes }
+import ../rules/walk {
+  Spot, furthest_from_border, most_stones, most_strikes, objections, stone_name,
+}
 import ./controls { Controls }
 import ./lifespans { Lifespans }
 import ./scene { Scene }

@@ -3,9 +3,8 @@ import ../land/land { Land }
 import ../rules/children { Child }
 import ../rules/landmarks { year_of }
 import ../rules/parishes { Transfer, parish_at }
-import ../rules/stones { Objection }
 import ../rules/survey { Entry }
-import ../rules/walk { Strike, Walk }
+import ../rules/walk { Objection, Strike, Walk }
 
 // Gives "a", "a and b" or "a, b and c".
 pub fn listed(words: [Text]) -> Text {

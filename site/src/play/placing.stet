@@ -1,6 +1,6 @@
 // The stone whose place is being chosen. It's no part of the game until the session sets it.
 import ../rules/geometry { Point, map_height, map_width }
-import ../rules/stones { try_stone }
+import ../rules/walk { try_stone }
 import ./current
 
 // How far an arrow moves a stone, unless it's being placed finely.

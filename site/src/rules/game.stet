@@ -6,9 +6,9 @@ import ./children { draw_children }
 import ./geometry { Point, fewest_corners }
 import ./landmarks { Landmark, last_generation }
 import ./route
-import ./stones { is_set_and_struck, may_set_stone, set_stone }
 import ./walk {
-  Strike, Walk, are_set_by, has_right_stops, has_taken_back, may_strike, surviving_spots,
+  Strike, Walk, are_set_by, has_right_stops, has_taken_back, is_set_and_struck, may_set_stone,
+  may_strike, set_stone, surviving_spots,
 }
 
 // All that a player can do. A game is saved as a list of these.

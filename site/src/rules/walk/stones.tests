@@ -1,6 +1,6 @@
 import random
-import ./game { Game, Move, replay }
-import ./landmarks { LandmarkKind }
+import ../game { Game, Move, replay }
+import ../landmarks { LandmarkKind }
 
 fn objections_after(moves: [Move], x: Int, y: Int) -> List<Objection> {
   land = Land(6)
@@ -33,8 +33,7 @@ test "a stone at the corner of the last strike comes before an oak, but after a 
 
   // Grey Stone is at a corner too.
   border = Land(6).ancient_border
-  expect walk.passing(border, Point { x: 925, y: 395 })
-    == walk.passing(border, Point { x: 890, y: 376 })
+  expect passing(border, Point { x: 925, y: 395 }) == passing(border, Point { x: 890, y: 376 })
   expect objections_after([:strike(8, false)], 925, 395) == []
 }
 
@@ -79,22 +78,22 @@ test "a place that's exactly 120 from a slanting leg is near enough" {
   // Floats make 435,28 a hair more than that from the first leg.
   border = [Point { x: 355, y: 238 }, Point { x: 543, y: 97 }, Point { x: 500, y: 700 }]
   land = Land { ..Land(6), landmarks: [], holdings: [] }
-  this_walk = Walk(0, border, [], [])
+  walk = Walk(0, border, [], [])
   for x in 270..480 {
     for y in 136 - (x - 283) * 3 / 4..148 - (x - 283) * 3 / 4 {
       at = Point { x, y }
-      expect objections(land, this_walk, at).has(:too_far) == not is_exactly_within_120(border, at)
+      expect objections(land, walk, at).has(:too_far) == not is_exactly_within_120(border, at)
     }
   }
 }
 
 // A walk's stops, worked out afresh from the rules in README.md, as their ids and how far along.
-fn model_stops(land: Land, this_walk: Walk) -> List<(Int, Int)> {
+fn model_stops(land: Land, walk: Walk) -> List<(Int, Int)> {
   var ranked = List<(Int, Int, Int, Int)>()
-  for it in land.landmarks + this_walk.stones {
-    if not (it.since <= this_walk.generation < it.until) { continue }
-    approach = route.closest_approach(this_walk.border, it.at)
-    if approach.gap <= 42.0 or (it.is_set and it.since == this_walk.generation) {
+  for it in land.landmarks + walk.stones {
+    if not (it.since <= walk.generation < it.until) { continue }
+    approach = route.closest_approach(walk.border, it.at)
+    if approach.gap <= 42.0 or (it.is_set and it.since == walk.generation) {
       set_in = if it.is_set { it.since } else { -1 }
       ranked.push((approach.along.round().to_int_clamped(), -it.kind.odds, set_in, it.id))
     }
@@ -153,8 +152,8 @@ test "at one corner, the land's stone is first, then the set stones by their yea
   var second = Walk(1, border, own, [], stones: first.stones)
   expect objections(land, second, Point { x: 500, y: 47 }) == [:too_near("Vestry Stone of 1640")]
   expect set_stone(land, edit second, Point { x: 528, y: 72 }, false)
-  for this_walk in [second, Walk(2, border, own, [], stones: second.stones)] {
-    expect this_walk.stops.map(stop => "{stop.landmark.name} {stop.along}")
+  for walk in [second, Walk(2, border, own, [], stones: second.stones)] {
+    expect walk.stops.map(stop => "{stop.landmark.name} {stop.along}")
       == ["Stone 400", "Vestry Stone of 1640 424", "Vestry Stone of 1665 448", "Oak 472"]
   }
 }
