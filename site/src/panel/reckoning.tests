@@ -1,8 +1,7 @@
-import test_tabs { css }
+import test_tabs { becomes_true, css }
 import ../play/old_saves { open_before_year, yarnbury_game }
 import ../player {
-  after_a_mixed_walk, marker_named, open_yarnbury, pass_years, path_of, strike, strike_named,
-  walk_home,
+  after_a_mixed_walk, marker_named, open_yarnbury, pass_years, path_of, strike, walk_home,
 }
 
 with test_tabs
@@ -28,14 +27,17 @@ test "the reckoning says what became of each spot and each child" {
   expect tab.count(css("p.lost")) == 0
 }
 
-// README.md gives this walk as its example.
+// These are the steps of README.md's example.
 test "a walk whose five spots are all remembered keeps 31 holdings in place" {
   tab = open_yarnbury()
   for name in ["Weeping Thorn", "Martlet Oak", "Grey Stone", "Cuckoo Elm", "Grey Elm"] {
-    strike_named(tab, name)
+    for _ in 0..2 { tab.click(marker_named(name)) }
   }
 
-  pass_years(tab)
+  tab.click("Walk on")
+  expect becomes_true(30s, () => tab.is_visible("Let 25 years pass"))
+  expect becomes_true(2s, () => tab.is_enabled("Let 25 years pass"))
+  tab.click("Let 25 years pass")
   expect tab.texts(css(".leaf h2")) == ["1665: 5 of 5 spots remembered"]
   expect tab.texts(css(".timeline b")) == ["40", "31"]
 }
