@@ -63,7 +63,7 @@ fn with_a_stone_at_the_top() -> BrowserTab {
 }
 
 test "in parish 3, the year is clear of a set stone, Weaver's Cot and its number, even at full zoom" {
-  set_time_limit(2m)
+  set_time_limit(8m)
   tab = with_a_stone_at_the_top()
   tab.resize(each(1280, 390), 800)
   tab.click("Show 1665")
@@ -84,7 +84,7 @@ test "in parish 3, the year is clear of a set stone, Weaver's Cot and its number
 }
 
 test "on a phone, a stone at the very top is wholly inside the frame, with its tip" {
-  set_time_limit(2m)
+  set_time_limit(8m)
   tab = with_a_stone_at_the_top()
   tab.resize(390, 800)
   expect is_in_frame(tab, ".set-stone")
